@@ -1,0 +1,3 @@
+# Moths at First Light
+
+A game in a web page, written in Stet. SPEC.md has the idea.
