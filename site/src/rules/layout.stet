@@ -1,0 +1,48 @@
+// The plan of the street, in pixels of its picture, and where on it a moth can rest.
+import json { Json }
+
+pub const width = 960
+pub const height = 600
+
+pub data Point { x: Int where 0 <= it < width, y: Int where 0 <= it < height }
+pub Point is Json
+
+pub fn Point.is_within(self, distance: Int, other: Point) -> Bool {
+  (across, down) = (@x - other.x, @y - other.y)
+  across * across + down * down <= distance * distance
+}
+
+// The limits are for a moth's middle, and leave room for its wings.
+pub table Surface | label: Str | left: Int | right: Int | top: Int | bottom: Int {
+  brick           | "brick"    | 84        | 352        | 168      | 504
+  bark            | "bark"     | 432       | 544        | 150      | 496
+  posters         | "posters"  | 628       | 880        | 186      | 496
+}
+
+pub Surface is Json
+
+pub fn Surface.holds(self, point: Point) -> Bool {
+  @left <= point.x <= @right and @top <= point.y <= @bottom
+}
+
+pub fn surface_at(point: Point) -> Surface? {
+  Surface.all.first_where(surface => surface.holds(point))
+}
+
+// Finds the closest place to rest, so that a click near the edge of a wall isn't wasted.
+pub fn resting_place_near(point: Point) -> Point? {
+  for surface in Surface.all {
+    nearest = Point {
+      x: point.x.clamp(surface.left, surface.right),
+      y: point.y.clamp(surface.top, surface.bottom),
+    }
+
+    if nearest.is_within(36, point) { return nearest }
+  }
+
+  none
+}
+
+expect resting_place_near(Point { x: 200, y: 300 }) == Point { x: 200, y: 300 }
+expect resting_place_near(Point { x: 410, y: 300 }) == Point { x: 432, y: 300 }
+expect resting_place_near(Point { x: 700, y: 40 }) is none

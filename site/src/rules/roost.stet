@@ -1,0 +1,109 @@
+// The evening's moths, and the spot that has been chosen for each.
+import json { Json }
+import random { Rng }
+import ./layout { Point, Surface }
+import ./moth { Moth }
+
+// No moth is this close to another, so one can't be hidden under another's wings.
+pub const wingspan = 58
+
+pub data Guest { moth: Moth, spot: Point? = none }
+pub Guest is Json
+
+pub data Perch { moth: Moth, spot: Point }
+pub Perch is Json
+
+pub type Refusal = nothing_to_rest_on | crowded
+
+pub type Roost { pub readonly guests: List<Guest> }
+  // Moths rest only on brick, bark or posters.
+  claim every guest in @guests {
+    if guest.spot is some(spot) { is_on_a_surface(spot) }
+  }
+  // allow(slow-guard): A roost has a dozen moths at most.
+  claim every first in 0..@guests.size {
+    every second in 0..@guests.size {
+      first == second or not are_touching(@guests[first].spot, @guests[second].spot)
+    }
+  }
+
+pub Roost is Json
+
+pub fn is_on_a_surface(spot: Point) -> Bool {
+  Surface.brick.holds(spot) or Surface.bark.holds(spot) or Surface.posters.holds(spot)
+}
+
+fn are_touching(first: Point?, second: Point?) -> Bool {
+  first is some(one) and second is some(other) and one.is_within(wingspan, other)
+}
+
+pub fn Roost.new(moths: [Moth]) -> Roost {
+  claim result.moths() == moths
+
+  Roost { guests: moths.map(moth => Guest { moth }) }
+}
+
+pub fn Roost.moths(self) -> List<Moth> { @guests.map(guest => guest.moth) }
+
+pub fn Roost.waiting_count(self) -> Int { @guests.count(guest => guest.spot is none) }
+
+// Says why the moth at `index` can't rest at `spot`, if it can't.
+pub fn Roost.refusal(self, index: Int, spot: Point) -> Refusal? {
+  if not is_on_a_surface(spot) { return :nothing_to_rest_on }
+  for other, guest in @guests {
+    if other != index and are_touching(guest.spot, spot) { return :crowded }
+  }
+
+  none
+}
+
+// Puts a moth on a spot, or moves it there. A refusal changes nothing.
+pub fn Roost.settle(edit self, index: Int, spot: Point) -> Refusal? {
+  require 0 <= index < @guests.size
+  claim @moths() == old @moths()
+  claim if result is none { @guests[index].spot == spot } else { identical(self, old self) }
+  claim every other in 0..@guests.size { other == index or @guests[other] == old @guests[other] }
+
+  if @refusal(index, spot) is some(refusal) { return refusal }
+  @guests[index].spot = spot
+  none
+}
+
+pub fn Roost.lift(edit self, index: Int) {
+  require 0 <= index < @guests.size
+  claim @moths() == old @moths()
+
+  @guests[index].spot = none
+}
+
+// Lets each moth that's still waiting pick a free spot at random.
+pub fn Roost.scatter(edit self, edit rng: Rng) {
+  claim @moths() == old @moths()
+
+  var spots = grid_of_spots()
+  rng.shuffle(edit spots)
+  for index in 0..@guests.size {
+    if @guests[index].spot is not none { continue }
+    for spot in spots {
+      if @settle(index, spot) is none { break }
+    }
+  }
+}
+
+fn grid_of_spots() -> List<Point> {
+  var spots = List<Point>()
+  for surface in Surface.all {
+    for y in surface.top..=surface.bottom by 11 {
+      for x in surface.left..=surface.right by 11 { spots.push(Point { x, y }) }
+    }
+  }
+
+  spots
+}
+
+// The moths that are out on the street.
+pub fn Roost.perches(self) -> List<Perch> {
+  claim if @waiting_count() == 0 { result.map(perch => perch.moth) == @moths() }
+
+  @guests.filter_map(guest => Perch { moth: guest.moth, spot: try guest.spot })
+}
