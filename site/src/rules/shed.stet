@@ -1,0 +1,64 @@
+// The adults that can breed today, and how they have been paired.
+import json { Json }
+import ./layout { Point }
+import ./moth { Moth }
+
+pub const max_pairs = 3
+
+// A wild moth was never released, so it has no spot.
+pub data Adult { moth: Moth, rested_at: Point? = none }
+pub Adult is Json
+
+// These are positions in the shed's list of adults.
+pub data Pair { mother: Size, father: Size } where mother != father
+pub Pair is Json
+
+pub fn Pair.has(self, adult: Int) -> Bool { @mother == adult or @father == adult }
+
+pub type Shed { pub readonly adults: List<Adult>, pub readonly pairs: List<Pair> }
+  claim @pairs.size <= max_pairs
+  claim every pair in @pairs { pair.mother < @adults.size and pair.father < @adults.size }
+  // No moth has two mates.
+  // allow(slow-guard): There are three pairs at most.
+  claim every first in 0..@pairs.size {
+    every second in 0..@pairs.size {
+      first == second
+        or not (@pairs[first].has(@pairs[second].mother)
+          or @pairs[first].has(@pairs[second].father))
+    }
+  }
+
+pub Shed is Json
+
+pub fn Shed.new(take adults: List<Adult>) -> Shed { Shed { adults, pairs: [] } }
+
+pub fn Shed.is_full(self) -> Bool { @pairs.size == max_pairs }
+
+pub fn Shed.is_single(self, adult: Int) -> Bool {
+  0 <= adult < @adults.size and not @pairs.any(pair => pair.has(adult))
+}
+
+// Returns false, and changes nothing, unless these are two single moths and a box is free.
+pub fn Shed.pair(edit self, mother: Int, father: Int) -> Bool {
+  claim result
+    == (mother != father
+      and old @is_single(mother)
+      and old @is_single(father)
+      and not old @is_full())
+  claim @adults == old @adults
+  claim @pairs.size == old @pairs.size + (if result { 1 } else { 0 })
+
+  if mother == father or @is_full() or not @is_single(mother) or not @is_single(father) {
+    return false
+  }
+
+  @pairs.push(Pair { mother, father })
+  true
+}
+
+// Parts a moth from its mate, if it has one.
+pub fn Shed.part(edit self, adult: Int) {
+  claim @adults == old @adults
+
+  if @pairs.find_where(pair => pair.has(adult)) is some(at) { @pairs.remove(at) }
+}
