@@ -5,7 +5,7 @@ import ./layout { Point, Surface }
 import ./moth { Moth }
 
 // No moth is this close to another, so one can't be hidden under another's wings.
-pub const wingspan = 58
+pub const wingspan = 62
 
 pub data Guest { moth: Moth, spot: Point? = none }
 pub Guest is Json

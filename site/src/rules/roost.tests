@@ -13,8 +13,8 @@ test "a moth keeps clear of the others, but not of where it was itself" {
   var roost = Roost(plain_moths(2))
   expect roost.settle(0, Point { x: 200, y: 300 }) is none
   expect roost.settle(0, Point { x: 201, y: 300 }) is none
-  expect roost.settle(1, Point { x: 259, y: 300 }) == :crowded
-  expect roost.settle(1, Point { x: 260, y: 300 }) is none
+  expect roost.settle(1, Point { x: 263, y: 300 }) == :crowded
+  expect roost.settle(1, Point { x: 264, y: 300 }) is none
   roost.lift(0)
   expect roost.waiting_count() == 1
   expect roost.settle(1, Point { x: 201, y: 300 }) is none

@@ -5,14 +5,14 @@ import ../paint/noise { Noise }
 const furrow_spacing = 10.0
 
 const woods = [rgb(116.0, 104.0, 88.0), rgb(104.0, 100.0, 92.0), rgb(122.0, 104.0, 80.0)]
-const lichen = rgb(172.0, 184.0, 156.0)
+const lichen = rgb(164.0, 174.0, 148.0)
 
 pub fn color_at(noise: Noise, x: F64, y: F64) -> Color {
-  ragged_edge = 0.3 * noise.layer(1).ragged(x / 26.0, y / 26.0)
+  ragged_edge = 0.5 * noise.layer(1).ragged(x / 20.0, y / 44.0)
   middle = 250.0 + 50.0 * noise.cell(0.0, 0.0)
   patch = ((x - 478.0) / 84.0).hypot((y - middle) / 88.0) + ragged_edge
   strays = noise.layer(2).ragged(x / 22.0, y / 30.0)
-  growth = max(ramp(0.98, 0.82, patch), 0.7 * ramp(0.5, 0.62, strays))
+  growth = max(ramp(1.1, 0.8, patch), 0.7 * ramp(0.5, 0.62, strays))
   wood(noise, x, y).mix(lichen_at(noise, x, y), 0.93 * growth)
 }
 

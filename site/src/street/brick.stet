@@ -5,7 +5,7 @@ import ../paint/noise { Noise }
 const course_height = 13.0
 const brick_length = 41.0
 
-const clays = [rgb(158.0, 88.0, 62.0), rgb(142.0, 80.0, 60.0), rgb(166.0, 112.0, 74.0)]
+const clays = [rgb(152.0, 90.0, 66.0), rgb(136.0, 82.0, 62.0), rgb(160.0, 112.0, 76.0)]
 const soot = rgb(58.0, 49.0, 46.0)
 const moss = rgb(84.0, 96.0, 56.0)
 

@@ -1,16 +1,34 @@
 // Paints the whole street as it looks at first light, with no moths on it.
-import ../paint/color { Color }
+import ../paint/color { Color, ramp }
 import ../paint/noise { Noise }
 import ../paint/picture { Picture }
 import ../rules/layout
-import ./bark
 import ./brick
+import ./furniture
+import ./posters { Hoarding }
+import ./tree
 
-pub fn paint(seed: u32) -> Picture {
+// The wall meets the hoarding out of sight, behind the tree.
+const wall_end = 490.0
+const wall_top = 122.0
+const coping_height = 13.0
+const hoarding_top = 148.0
+
+// A seed chooses the street, and only its posters change from night to night.
+pub fn paint(seed: u32, night: Int) -> Picture {
   noise = Noise { seed }
-  Picture.painted(layout.width, layout.height, (x, y) => color_at(noise, x, y))
+  hoarding = Hoarding(noise.layer(1), night)
+  Picture.painted(layout.width, layout.height, (x, y) => {
+    behind = backdrop_at(noise, hoarding, x, y)
+    furniture.with_lamps(tree.with_tree(behind, noise.layer(2), x, y), x, y)
+  })
 }
 
-fn color_at(noise: Noise, x: F64, y: F64) -> Color {
-  if x < 400.0 { brick.color_at(noise.layer(1), x, y) } else { bark.color_at(noise.layer(2), x, y) }
+fn backdrop_at(noise: Noise, hoarding: Hoarding, x: F64, y: F64) -> Color {
+  if y >= furniture.pavement_top { return furniture.pavement_at(noise.layer(3), x, y) }
+  if x >= wall_end and y >= hoarding_top { return hoarding.color_at(x, y) }
+  if x >= wall_end or y < wall_top { return furniture.sky_at(noise.layer(4), x, y) }
+  depth = y - wall_top
+  if depth < coping_height { return furniture.coping_at(noise.layer(5), x, depth) }
+  brick.color_at(noise.layer(6), x, y) * (1.0 - 0.4 * ramp(8.0, 0.0, depth - coping_height))
 }
