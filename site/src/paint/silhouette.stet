@@ -4,6 +4,10 @@ import math { tau }
 
 // A place on a moth, in pixels from its middle: toward its right wing tip, and toward its tail.
 pub data Offset { across: F64, along: F64 }
+pub Offset is vector
+
+pub fn Offset.mirrored(self) -> Offset { Offset { ..self, across: -@across } }
+pub fn Offset.length(self) -> F64 { @across.hypot(@along) }
 
 // No part of a moth, or of its shadow, is further than this from its middle.
 pub const reach = 31

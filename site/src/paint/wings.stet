@@ -35,7 +35,7 @@ pub fn paint(edit picture: Picture, looks: Genes, middle_x: Int, middle_y: Int) 
 
 // Gives the color at one place on or beside a moth that's drawn `zoom` times its real size.
 pub fn cover(under: Color, looks: Genes, place: Offset, zoom: F64) -> Color {
-  if place.across.hypot(place.along) >= F64(reach) { return under }
+  if place.length() >= F64(reach) { return under }
   depth = silhouette.depth(place)
   shadow = 0.13 * ramp(-2.0, 0.0, depth) + 0.4 * feeler_at(place, zoom)
   shaded = under * (1.0 - shadow)
