@@ -1,0 +1,34 @@
+import ../paint/color { rgb }
+import ../paint/wings
+import ../rules/genes { Genes }
+import ../rules/samples { plain }
+
+const learned = Genes { ..plain, bands: 3, speckles: 12, motif: :wavy, angle: 1 }
+
+fn scene_of(looks: Genes, wall: F64) -> Picture {
+  var scene = Picture.painted(80, 80, (_, _) => rgb(wall, wall, wall))
+  wings.paint(edit scene, looks, 40, 40)
+  scene
+}
+
+// The second moth is on another wall, which the bird has to ignore.
+fn likeness_of(looks: Genes) -> Int {
+  memory = Memory(scene_of(learned, 30.0), Pose { x: 40, y: 40, hour: learned.angle })
+  memory.pattern()
+    .likeness(Retina(scene_of(looks, 220.0)), Pose { x: 40, y: 40, hour: looks.angle })
+}
+
+test "the bird knows a twin at any angle" {
+  for angle in 0..12 { expect likeness_of(Genes { ..learned, angle }) >= 22 }
+}
+
+test "a close relative looks familiar" {
+  expect likeness_of(Genes { ..learned, shade: 11, speckles: 13, spacing: 11 }) >= 16
+}
+
+test "another color, or other markings, look strange" {
+  expect likeness_of(Genes { ..learned, shade: 16 }) == 0
+  expect likeness_of(Genes { ..learned, hue: 19 }) == 0
+  expect likeness_of(Genes { ..learned, bands: 10, motif: :arched }) == 0
+  expect likeness_of(Genes { ..learned, spacing: 0, motif: :zigzag }) <= 4
+}
