@@ -94,7 +94,7 @@ fn Patch.contrast_with(self, other: Patch) -> F64 { 1.6 * @tone.distance(other.t
 
 fn Patch.break_with(self, other: Patch) -> F64 {
   turn = (@grain.0 - other.grain.0).hypot(@grain.1 - other.grain.1)
-  16.0 * turn + 14.0 * (@roughness / other.roughness).ln().abs()
+  22.0 * turn + 14.0 * (@roughness / other.roughness).ln().abs()
 }
 
 // The sharpest third of the outline is left out, since any mortar line or crack can supply that.
