@@ -2,12 +2,15 @@
 import json { Json }
 import ./layout { Point }
 import ./moth { Moth }
+import ./roost { Perch }
 
 pub const max_pairs = 3
 
 // A wild moth was never released, so it has no spot.
 pub data Adult { moth: Moth, rested_at: Point? = none }
 pub Adult is Json
+
+pub fn Adult.perch(self) -> Perch? { Perch { moth: @moth, spot: try @rested_at } }
 
 // These are positions in the shed's list of adults.
 pub data Pair { mother: Size, father: Size } where mother != father

@@ -1,0 +1,182 @@
+// A whole game. Each night goes from dusk to dawn, and then to pairing and the nursery.
+import json { Json }
+import random { Rng }
+import ../bird/memory { Memory }
+import ../street/street
+import ./dawn { Dawn }
+import ./genes
+import ./hunt { Eagerness }
+import ./layout { Point }
+import ./moth { Leaf, Moth }
+import ./names { name_of }
+import ./nursery { Clutch, clutch_size }
+import ./roost { Perch, Refusal, Roost }
+import ./shed { Adult, Shed }
+
+pub const last_night = 8
+const founders = 12
+const wild_visitors = 2
+
+pub type Night = Int where 1 <= it <= last_night
+
+// The bird gets hungrier and sharper as the season goes on.
+pub fn eagerness_on(night: Night) -> Eagerness {
+  Eagerness { threshold: 50 - 2 * night, pecks: 4 + night }
+}
+
+// `over` holds the moths that came home from the last dawn.
+pub type Phase =
+  | dusk(Roost)
+  | dawn(Morning)
+  | pairing(Shed)
+  | nursery(List<Clutch>)
+  | over(List<Perch>)
+
+pub Phase is Json
+
+// The bird's earlier memory is kept so that the hunt can be shown again from its start.
+pub data Morning { dawn: Dawn, memory_before: Memory? }
+pub Morning is Json
+
+// One line of the journal. `example` is one of the moths that came home.
+pub data Entry { released: Size, returned: Size, chased: Size, example: Perch? }
+  where released == returned + chased
+
+pub Entry is Json
+
+pub type Season {
+  pub readonly seed: u32,
+  pub readonly night: Night,
+  pub readonly phase: Phase,
+  pub readonly memory: Memory?,
+  pub readonly journal: List<Entry>,
+}
+  // Every dawn so far is in the journal, just once.
+  claim @journal.size == if @phase is :dusk(_) { @night - 1 } else { @night }
+  claim if @phase is :pairing(_) | :nursery(_) { @night < last_night }
+
+pub Season is Json
+
+pub fn Season.new(seed: u32) -> Season {
+  var rng = random.stream(seed, 0)
+  moths = List.filled_by(founders, number => Moth {
+    name: name_of(1, number),
+    genes: genes.wild(edit rng),
+  })
+
+  Season { seed, night: 1, phase: :dusk(Roost(moths)), memory: none, journal: [] }
+}
+
+// Each use of chance has its own stream for each night, so reloading the page never changes luck.
+type Chance = scattering | visitors | eggs
+
+fn Season.rng(self, chance: Chance) -> Rng { random.stream(@seed, @night * 3 + Int(chance)) }
+
+pub fn Season.settle(edit self, index: Int, spot: Point) -> Refusal? {
+  if edit @phase is :dusk(roost) and 0 <= index < roost.guests.size {
+    roost.settle(index, spot)
+  } else {
+    none
+  }
+}
+
+pub fn Season.lift(edit self, index: Int) {
+  if edit @phase is :dusk(roost) and 0 <= index < roost.guests.size { roost.lift(index) }
+}
+
+pub fn Season.scatter(edit self) {
+  var rng = @rng(:scattering)
+  if edit @phase is :dusk(roost) { roost.scatter(edit rng) }
+}
+
+// Holds the hunt, unless a moth has still to be given a spot.
+pub fn Season.put_out_lamps(edit self) {
+  claim match old @phase {
+    :dusk(roost) if roost.waiting_count() == 0 => @phase is :dawn(morning)
+      and morning.dawn.perches.map(perch => perch.moth) == roost.moths()
+      and @journal.size == old @journal.size + 1
+      and @journal[..@night - 1] == old @journal
+      and @journal[@night - 1].released == roost.guests.size
+      and @journal[@night - 1].returned == morning.dawn.fates().returned.size
+    else => identical(self, old self)
+  }
+
+  :dusk(roost) = @phase else return
+  if roost.waiting_count() > 0 { return }
+  outcome = hunt.hunt(street.paint(@seed, @night), roost.perches(), @memory, eagerness_on(@night))
+  fates = outcome.dawn.fates()
+  @journal.push(Entry {
+    released: roost.guests.size,
+    returned: fates.returned.size,
+    chased: fates.chased.size,
+    example: fates.returned.first(),
+  })
+
+  @phase = :dawn(Morning { dawn: outcome.dawn, memory_before: @memory })
+  @memory = outcome.memory
+}
+
+// Takes the moths that returned to the shed, where two wild ones join them. The season ends after
+// the last dawn, or sooner if none returned.
+pub fn Season.go_home(edit self) {
+  claim @journal == old @journal
+
+  // A moth that was chased away never breeds, and one that returned always may.
+  claim if old @phase is :dawn(morning) and @phase is :pairing(shed) {
+    shed.adults.filter_map(adult => adult.perch()) == morning.dawn.fates().returned
+  }
+
+  :dawn(morning) = @phase else return
+  returned = morning.dawn.fates().returned
+  if returned.is_empty() or @night == last_night {
+    @phase = :over(returned)
+    return
+  }
+
+  var rng = @rng(:visitors)
+  var adults = returned.map(perch => Adult { moth: perch.moth, rested_at: perch.spot })
+  for number in founders..founders + wild_visitors {
+    adults.push(Adult { moth: Moth { name: name_of(@night, number), genes: genes.wild(edit rng) } })
+  }
+
+  @phase = :pairing(Shed(adults))
+}
+
+pub fn Season.pair(edit self, mother: Int, father: Int) {
+  if edit @phase is :pairing(shed) { _ = shed.pair(mother, father) }
+}
+
+pub fn Season.part(edit self, adult: Int) {
+  if edit @phase is :pairing(shed) { shed.part(adult) }
+}
+
+pub fn Season.lay_eggs(edit self) {
+  :pairing(shed) = @phase else return
+  var rng = @rng(:eggs)
+  if not shed.pairs.is_empty() { @phase = :nursery(nursery.lay_eggs(shed, edit rng)) }
+}
+
+pub fn Season.feed(edit self, box: Int, leaf: Leaf) {
+  if edit @phase is :nursery(clutches) and 0 <= box < clutches.size { clutches[box].feed(leaf) }
+}
+
+// The moths that one box of caterpillars will become, on what they have eaten so far.
+pub fn Season.brood(self, box: Int, clutch: Clutch) -> List<Moth> {
+  List.filled_by(clutch_size, at => Moth {
+    name: name_of(@night + 1, box * clutch_size + at),
+    genes: clutch.eggs[at],
+    diet: clutch.diet,
+  })
+}
+
+// Begins the next night, unless some caterpillars are still hungry.
+pub fn Season.take_out_brood(edit self) {
+  claim @journal == old @journal
+
+  :nursery(clutches) = @phase else return
+  if not clutches.all(clutch => clutch.is_grown()) { return }
+  var moths = List<Moth>()
+  for box, clutch in clutches { moths += @brood(box, clutch) }
+  @phase = :dusk(Roost(moths))
+  @night += 1
+}
