@@ -37,6 +37,12 @@ pub fn Picture.sample(self, x: F64, y: F64) -> Color {
   upper.mix(lower, y - y.floor())
 }
 
+// Copies out the part that's centered on a pixel.
+pub fn Picture.around(self, x: Int, y: Int, width: Side, height: Side) -> Picture {
+  (left, top) = (F64(x - width / 2), F64(y - height / 2))
+  Picture.painted(width, height, (across, down) => @sample(left + across, top + down))
+}
+
 // Paint that falls beyond the edges is lost.
 pub fn Picture.set(edit self, x: Int, y: Int, color: Color) {
   if not (0 <= x < @width and 0 <= y < @height) { return }
@@ -52,5 +58,6 @@ test "a picture keeps its pixels, blends between them and repeats its edges" {
   picture = Picture.painted(2, 2, (x, y) => rgb(x * 100.0, y * 300.0, -5.0))
   expect picture.bytes == [0, 0, 0, 255, 100, 0, 0, 255, 0, 255, 0, 255, 100, 255, 0, 255]
   expect picture.sample(0.25, 0.5) == rgb(25.0, 127.5, 0.0)
+  expect picture.around(1, 1, 1, 1).bytes == [100, 255, 0, 255]
   expect picture.at(9, -9) == rgb(100.0, 0.0, 0.0)
 }

@@ -69,11 +69,9 @@ pub fn Roost.settle(edit self, index: Int, spot: Point) -> Refusal? {
   none
 }
 
-pub fn Roost.lift(edit self, index: Int) {
-  require 0 <= index < @guests.size
-  claim @moths() == old @moths()
-
-  @guests[index].spot = none
+// The position of the moth whose wings are under a point, if there is one.
+pub fn Roost.guest_at(self, point: Point) -> Int? {
+  @guests.find_where(guest => guest.spot is some(spot) and spot.is_within(24, point))
 }
 
 // Lets each moth that's still waiting pick a free spot at random.

@@ -15,8 +15,8 @@ test "a moth keeps clear of the others, but not of where it was itself" {
   expect roost.settle(0, Point { x: 201, y: 300 }) is none
   expect roost.settle(1, Point { x: 263, y: 300 }) == :crowded
   expect roost.settle(1, Point { x: 264, y: 300 }) is none
-  roost.lift(0)
-  expect roost.waiting_count() == 1
+  expect roost.guest_at(Point { x: 250, y: 310 }) == 1
+  expect roost.settle(0, Point { x: 490, y: 300 }) is none
   expect roost.settle(1, Point { x: 201, y: 300 }) is none
 }
 

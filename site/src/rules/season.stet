@@ -80,10 +80,6 @@ pub fn Season.settle(edit self, index: Int, spot: Point) -> Refusal? {
   }
 }
 
-pub fn Season.lift(edit self, index: Int) {
-  if edit @phase is :dusk(roost) and 0 <= index < roost.guests.size { roost.lift(index) }
-}
-
 pub fn Season.scatter(edit self) {
   var rng = @rng(:scattering)
   if edit @phase is :dusk(roost) { roost.scatter(edit rng) }

@@ -15,13 +15,22 @@ const coping_height = 13.0
 const hoarding_top = 148.0
 
 // A seed chooses the street, and only its posters change from night to night.
-pub fn paint(seed: u32, night: Int) -> Picture {
+pub type Street { noise: Noise, hoarding: Hoarding }
+
+pub fn Street.new(seed: u32, night: Int) -> Street {
   noise = Noise { seed }
-  hoarding = Hoarding(noise.layer(1), night)
-  Picture.painted(layout.width, layout.height, (x, y) => {
-    behind = backdrop_at(noise, hoarding, x, y)
-    furniture.with_lamps(tree.with_tree(behind, noise.layer(2), x, y), x, y)
-  })
+  Street { noise, hoarding: Hoarding(noise.layer(1), night) }
+}
+
+// The place may be between pixels, which keeps a close-up sharp.
+pub fn Street.color_at(self, x: F64, y: F64) -> Color {
+  behind = backdrop_at(@noise, @hoarding, x, y)
+  furniture.with_lamps(tree.with_tree(behind, @noise.layer(2), x, y), x, y)
+}
+
+pub fn paint(seed: u32, night: Int) -> Picture {
+  street = Street(seed, night)
+  Picture.painted(layout.width, layout.height, (x, y) => street.color_at(x, y))
 }
 
 fn backdrop_at(noise: Noise, hoarding: Hoarding, x: F64, y: F64) -> Color {

@@ -1,0 +1,98 @@
+import test_tabs { BrowserTab, css, wait }
+import ../rules/season { Season }
+import ./playing { click_street, open_season, point_at_street, saved_season, status }
+
+with test_tabs
+
+fn spot_of(tab: BrowserTab, index: Int) -> Point? {
+  :dusk(roost) = saved_season(tab).phase else panic("it isn't dusk")
+  roost.guests[index].spot
+}
+
+// A screen's pixels aren't the street's, so a click may be one off.
+fn is_at(tab: BrowserTab, index: Int, x: Int, y: Int) -> Bool {
+  spot_of(tab, index) is some(spot) and spot.is_within(2, Point { x, y })
+}
+
+test "each click settles the next moth, and a reload keeps them" {
+  set_time_limit(120s)
+  tab = open_season(Season(1))
+  expect status(tab) == "Find a wall that looks like Ash. 12 to go."
+  click_street(tab, 200, 300)
+  click_street(tab, 490, 400)
+  click_street(tab, 750, 300)
+  tab.reload()
+  expect [
+    "Ash, on the brick",
+    "Brindle, on the bark",
+    "Carpet, on the posters",
+    "Dagger, waiting",
+  ].all(label => tab.is_visible(label))
+  expect is_at(tab, 0, 200, 300) and is_at(tab, 1, 490, 400)
+  expect status(tab) == "Find a wall that looks like Dagger. 9 to go."
+}
+
+test "the sky and a crowded spot are refused, with the reason" {
+  set_time_limit(120s)
+  tab = open_season(Season(1))
+  click_street(tab, 750, 40)
+  expect status(tab) == "A moth can rest only on brick, bark or posters."
+  click_street(tab, 200, 300)
+  click_street(tab, 245, 300)
+  expect status(tab) == "That's too close to another moth."
+  expect spot_of(tab, 1) is none
+}
+
+test "a moth can be picked up and moved, and Escape leaves it where it was" {
+  set_time_limit(120s)
+  tab = open_season(Season(1))
+  click_street(tab, 200, 300)
+  click_street(tab, 205, 305)
+  expect status(tab) == "Pick a new spot for Ash."
+  point_at_street(tab, 490, 400)
+  tab.press("escape")
+  expect is_at(tab, 0, 200, 300) and status(tab).contains("Brindle")
+  tab.click("Ash, on the brick")
+  click_street(tab, 490, 400)
+  expect is_at(tab, 0, 490, 400) and spot_of(tab, 1) is none
+}
+
+test "the keyboard can aim and settle" {
+  set_time_limit(120s)
+  tab = open_season(Season(1))
+  tab.focus(css(".overlay"))
+  for key in ["left", "down", "down", "shift+right", "enter"] { tab.press(key) }
+  expect spot_of(tab, 0) == Point { x: 477, y: 354 }
+}
+
+test "a finger settles a moth on a phone" {
+  set_time_limit(120s)
+  tab = open_season(Season(1))
+  tab.resize(390, 800)
+  tab.tap(css(".overlay"))
+  expect tab.is_visible("Ash, on the bark") and not tab.overflows_horizontally(css("html"))
+}
+
+test "when the street is zoomed, a drag settles nothing and a click lands where it points" {
+  set_time_limit(120s)
+  tab = open_season(Season(1))
+  tab.click("Zoom in")
+  wait(1s)
+  point_at_street(tab, 480, 300)
+  tab.pointer_down()
+  point_at_street(tab, 520, 320)
+  tab.pointer_up()
+  wait(1s)
+  expect spot_of(tab, 0) is none
+  click_street(tab, 450, 260)
+  expect is_at(tab, 0, 450, 260)
+}
+
+test "scattering gives every other moth a spot" {
+  set_time_limit(120s)
+  tab = open_season(Season(1))
+  click_street(tab, 200, 300)
+  tab.click("Scatter the rest")
+  expect status(tab) == "Every moth has a spot. Pick one up to move it."
+  expect is_at(tab, 0, 200, 300) and tab.is_disabled("Scatter the rest")
+}

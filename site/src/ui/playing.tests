@@ -1,0 +1,35 @@
+// Steps that the page tests share.
+import json
+import test_tabs { BrowserTab, css, open_blank_tab, wait }
+import ../rules/layout
+import ../rules/season { Season }
+
+// Opens the page as if this season had been saved on an earlier visit.
+pub fn open_season(season: Season) -> BrowserTab {
+  tab = open_blank_tab()
+  tab.visit("/")
+  tab.set_frame_rate(4)
+  tab.store(:local, "season", json.encode(season))
+  wait(100ms)
+  tab
+}
+
+pub fn saved_season(tab: BrowserTab) -> Season {
+  json.try_decode<Season>(tab.stored(:local, "season") else "") else panic("no season is saved")
+}
+
+// The place is in the street's own pixels, whatever size it's drawn at.
+pub fn point_at_street(tab: BrowserTab, x: Int, y: Int) {
+  scale = tab.bounding_box(css(".overlay")).width / F64(layout.width)
+  tab.point_at(css(".overlay"), F64(x) * scale, F64(y) * scale)
+}
+
+// This pauses afterward, so that the next click isn't taken for a double one.
+pub fn click_street(tab: BrowserTab, x: Int, y: Int) {
+  point_at_street(tab, x, y)
+  tab.pointer_down()
+  tab.pointer_up()
+  wait(600ms)
+}
+
+pub fn status(tab: BrowserTab) -> Text { tab.texts(css(".panel [role=status]")).join("") }

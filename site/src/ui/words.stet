@@ -1,0 +1,44 @@
+// How the page puts a moth into words.
+import ../rules/genes { Genes, Level }
+
+pub fn describe(looks: Genes) -> Text {
+  "{shade(looks.shade)} {hue(looks.hue)}, {markings(looks)}. Rests {angle(looks.angle)}."
+}
+
+table shade(level: Level) -> Str {
+  0..=3   => "Sooty"
+  4..=7   => "Dark"
+  8..=12  => "Mid"
+  13..=16 => "Pale"
+  else    => "Chalky"
+}
+
+table hue(level: Level) -> Str {
+  0..=3   => "green"
+  4..=7   => "gray"
+  8..=12  => "buff"
+  13..=16 => "tan"
+  else    => "rust"
+}
+
+fn markings(looks: Genes) -> Text {
+  speckles = if looks.speckles >= 14 {
+    "heavy speckles"
+  } else if looks.speckles >= 6 {
+    "light speckles"
+  } else {
+    ""
+  }
+
+  tone = if looks.bands <= 7 { "dark" } else if looks.bands >= 13 { "pale" } else { "" }
+  bands = if tone.is_empty() { "" } else { "{tone} {looks.motif.name} bands" }
+  marks = [bands, Text(speckles)].filter(mark => not mark.is_empty())
+  if marks.is_empty() { "nearly plain" } else { "with {marks.join(" and ")}" }
+}
+
+table angle(hour: Int) -> Str {
+  0      => "head up"
+  6      => "head down"
+  3 or 9 => "sideways"
+  else   => "at a slant"
+}
