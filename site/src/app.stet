@@ -1,5 +1,8 @@
+import site
 import ./ui/dusk { Dusk }
 import ./ui/game
+
+const config = site.Config { base: "./", wasm: ["site/src/street/street"] }
 
 view Page() {
   <div class="app dark">

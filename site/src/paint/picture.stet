@@ -5,12 +5,8 @@ import ./color { Color, rgb }
 pub type Side = Int where 1 <= it <= 4096
 
 // There are four bytes for each pixel, in the order that a canvas takes them.
-pub type Picture {
-  pub readonly width: Side,
-  pub readonly height: Side,
-  pub readonly bytes: List<u8>,
-}
-  claim @bytes.size == @width * @height * 4
+pub data Picture { width: Side, height: Side, bytes: List<u8> }
+  where bytes.size == width * height * 4
 
 pub Picture is Json
 

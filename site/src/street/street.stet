@@ -28,7 +28,7 @@ pub fn Street.color_at(self, x: F64, y: F64) -> Color {
   furniture.with_lamps(tree.with_tree(behind, @noise.layer(2), x, y), x, y)
 }
 
-pub fn paint(seed: u32, night: Int) -> Picture {
+export fn paint(seed: u32, night: Int) -> Picture {
   street = Street(seed, night)
   Picture.painted(layout.width, layout.height, (x, y) => street.color_at(x, y))
 }
