@@ -66,6 +66,11 @@ h1, h2, h3 {
   outline-offset: -3px;
 }
 
+.lamps-out .overlay {
+  opacity: 0;
+  transition: opacity 1.1s ease-in;
+}
+
 .panel {
   display: flex;
   flex-direction: column;
@@ -136,6 +141,29 @@ h1, h2, h3 {
 .tile[aria-pressed="true"] .portrait {
   outline: 2px solid var(--lamp);
   outline-offset: 2px;
+}
+
+/* A badge's sign says the same as its color. */
+.fate-returned::after,
+.fate-chased::after {
+  position: absolute;
+  top: -4px;
+  right: -4px;
+  width: 20px;
+  border-radius: 50%;
+  color: #10121f;
+  font-weight: 700;
+  line-height: 20px;
+}
+
+.fate-returned::after {
+  content: "✓";
+  background: var(--safe);
+}
+
+.fate-chased::after {
+  content: "✕";
+  background: var(--seen);
 }
 
 .loupe {

@@ -1,12 +1,17 @@
 import site
 import ./ui/dusk { Dusk }
 import ./ui/game
+import ./ui/morning { MorningScreen }
 
-const config = site.Config { base: "./", wasm: ["site/src/street/street"] }
+const config = site.Config { base: "./", wasm: ["site/src/street/street", "site/src/bird/search"] }
 
 view Page() {
   <div class="app dark">
     <header class="masthead"><h1>"Moths at First Light"</h1></header>
-    if game.season.phase is :dusk(roost) { <Dusk roost={roost}/> }
+    match game.season.phase {
+      :dusk(roost) => <Dusk roost={roost}/>
+      :dawn(morning) => <MorningScreen morning={morning}/>
+      else => {}
+    }
   </div>
 }

@@ -49,9 +49,13 @@ pub fn Sighting.strongest_cue(self) -> Cue {
 pub type Search { retina: Retina, unvisited: List<Sighting> }
 
 pub fn Search.new(scene: Picture) -> Search {
+  Search { retina: Retina(scene), unvisited: survey(scene) }
+}
+
+// This is the heaviest work on the page, so it runs as Wasm.
+export fn survey(scene: Picture) -> List<Sighting> {
   retina = Retina(scene)
-  unvisited = glance.places_to_look(retina).map(pose => sighting_at(retina, pose))
-  Search { retina, unvisited }
+  glance.places_to_look(retina).map(pose => sighting_at(retina, pose))
 }
 
 fn sighting_at(retina: Retina, pose: Pose) -> Sighting {

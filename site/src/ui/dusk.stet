@@ -83,7 +83,12 @@ pub view Dusk(roost: Roost) {
     }
   }
 
-  <main class="play" on.keydown.escape={@chosen = none}>
+  <main
+    class="play"
+    class.lamps-out={game.put_out_lamps.running}
+    inert={game.put_out_lamps.running}
+    on.keydown.escape={@chosen = none}
+  >
     <section class="scenery">
       <Stage
         scene={@scene}
@@ -123,6 +128,13 @@ pub view Dusk(roost: Roost) {
           }
         >
           "Scatter the rest"
+        </button>
+        <button
+          class="primary"
+          disabled={roost.waiting_count() > 0}
+          on.click={game.put_out_lamps()}
+        >
+          "Put out the lamps"
         </button>
       </footer>
     </aside>

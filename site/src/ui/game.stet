@@ -1,5 +1,6 @@
 // The season that's being played, which the browser keeps from one visit to the next.
 import storage
+import worker
 import ../rules/season { Season }
 import ../street/street
 
@@ -15,6 +16,33 @@ pub fn play(move: fn(edit Season)) {
   var next = copy @season
   move(edit next)
   @saved.set(next)
+}
+
+// A dawn's outcome is saved at once. This is true while it's being shown for the player to watch.
+pub var is_watching = false
+
+pub fn watch() { @is_watching = true }
+pub fn stop_watching() { @is_watching = false }
+
+// The hunt takes a moment to work out, so a worker does that while the lamps fade.
+pub action put_out_lamps() {
+  skip if running
+
+  before = copy @season
+  faded_at = Clock.now() + 1.2s
+  after = await worker.run(() => after_hunt(before)) else after_hunt(before)
+  await sleep(max(faded_at - Clock.now(), 0s))
+
+  // Another tab may have moved on in the meantime.
+  if @season != before { return }
+  @is_watching = not Window.matches_media("(prefers-reduced-motion: reduce)")
+  @saved.set(after)
+}
+
+fn after_hunt(before: Season) -> Season {
+  var after = copy before
+  after.put_out_lamps()
+  after
 }
 
 fn new_seed() -> u32 { u32(Random.below(1_000_000)) }

@@ -1,11 +1,16 @@
 // Rings and labels that are drawn over the street for the player. The bird never sees them.
 import browser
 import math { tau }
+import ../paint/color { Color }
 import ../rules/layout { Point }
 
 pub const gold = "#ffd98a"
 pub const green = "#9fe6a8"
 pub const red = "#ff9482"
+
+pub fn css(color: Color) -> Text {
+  "rgb({color.red.round()} {color.green.round()} {color.blue.round()})"
+}
 
 pub fn ring(pen: CanvasRenderingContext2D, point: Point, color: Str, is_dashed: Bool = false) {
   pen.save()

@@ -7,11 +7,24 @@ import ../rules/season { Season }
 // Opens the page as if this season had been saved on an earlier visit.
 pub fn open_season(season: Season) -> BrowserTab {
   tab = open_blank_tab()
-  tab.visit("/")
   tab.set_frame_rate(4)
   tab.store(:local, "season", json.encode(season))
+  tab.visit("/")
   wait(100ms)
   tab
+}
+
+// On street 1, the bird finds five of the twelve moths when they're scattered.
+pub fn scattered() -> Season {
+  var season = Season(1)
+  season.scatter()
+  season
+}
+
+pub fn first_dawn() -> Season {
+  var season = scattered()
+  season.put_out_lamps()
+  season
 }
 
 pub fn saved_season(tab: BrowserTab) -> Season {

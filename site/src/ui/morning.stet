@@ -1,0 +1,143 @@
+// The dawn, when the hunt is shown and then left for the player to go over.
+import browser
+import ../rules/dawn { Dawn }
+import ../rules/hunt
+import ../rules/layout
+import ../rules/roost { Perch }
+import ../rules/season { Morning }
+import ./chase
+import ./game
+import ./marks
+import ./portrait { Portrait }
+import ./stage { Stage }
+import ./timeline
+
+table Fate | label: Str {
+  resting  | "resting"
+  returned | "returned"
+  chased   | "chased away"
+}
+
+pub view MorningScreen(morning: Morning) {
+  var pen: CanvasRenderingContext2D? = none
+  var seconds = 0.0
+
+  live dawn = morning.dawn
+  live decided = if game.is_watching {
+    min(timeline.decided_count(@seconds), @dawn.visits.size)
+  } else {
+    @dawn.visits.size
+  }
+
+  live fates = fates_so_far(@dawn, @decided, game.is_watching)
+  live whole_scene = hunt.scene_of(game.bare_street, @dawn.perches)
+  live scene = if game.is_watching {
+    hunt.scene_of(game.bare_street, still_resting(@dawn, @fates))
+  } else {
+    @whole_scene
+  }
+
+  task play_hunt {
+    run while game.is_watching
+
+    @seconds = 0.0
+    var last_frame = await Window.next_frame()
+    while @seconds < timeline.length(@dawn.visits.size) {
+      now = await Window.next_frame()
+
+      // A hidden tab gets no frames, so a long gap counts as a short one.
+      @seconds += min(now - last_frame, 250.0) / 1000.0
+      last_frame = now
+    }
+
+    game.stop_watching()
+  }
+
+  task draw {
+    restart on @pen, @seconds, @fates
+
+    if @pen is some(pen) {
+      pen.clear_rect(0, 0, layout.width, layout.height)
+      if game.is_watching {
+        chase.draw(pen, @dawn, @seconds)
+      } else {
+        draw_fates(pen, @dawn, @fates)
+      }
+    }
+  }
+
+  <main class="play">
+    <section class="scenery">
+      <Stage scene={@scene} pen={edit @pen} role="img" aria-label="The street at dawn"/>
+      <ul class="tray" aria-label="This morning's moths">
+        for index, perch in @dawn.perches key index {
+          <li><FateTile perch={perch} fate={@fates[index]}/></li>
+        }
+      </ul>
+    </section>
+    <aside class="panel">
+      <hgroup>
+        <h2>
+          if game.is_watching { "The bird is here" } else { "The bird has gone" }
+        </h2>
+        <p role="status">{tally(@fates)}</p>
+      </hgroup>
+      <footer>
+        if game.is_watching {
+          <button on.click={game.stop_watching()}>"Skip to the end"</button>
+        } else {
+          <button
+            on.click={
+              @seconds = 0.0
+              game.watch()
+            }
+          >
+            "Watch again"
+          </button>
+        }
+      </footer>
+    </aside>
+  </main>
+}
+
+view FateTile(perch: Perch, fate: Fate, ...button) {
+  <button class="plain tile fate-{fate.name}" aria-label="{perch.moth.name}, {fate.label}" ...>
+    <Portrait looks={perch.moth.looks()} spot={perch.spot}/>
+    <span>{perch.moth.name}</span>
+  </button>
+}
+
+// Gives away no more than the first `decided` visits have shown.
+fn fates_so_far(dawn: Dawn, decided: Int, is_bird_here: Bool) -> List<Fate> {
+  List.filled_by(dawn.perches.size, index => {
+    if dawn.visits[..decided].any(visit => visit.outcome == :chased(index)) { return Fate.chased }
+    if is_bird_here { Fate.resting } else { Fate.returned }
+  })
+}
+
+fn still_resting(dawn: Dawn, fates: [Fate]) -> List<Perch> {
+  var resting = List<Perch>()
+  for index, perch in dawn.perches {
+    if fates[index] != :chased { resting.push(perch) }
+  }
+
+  resting
+}
+
+fn tally(fates: [Fate]) -> Text {
+  chased = fates.count(fate => fate == :chased)
+  rest = if fates.has(:resting) { "still resting" } else { "returned" }
+  "{fates.size - chased} {rest}, and {chased} chased away."
+}
+
+fn draw_fates(pen: CanvasRenderingContext2D, dawn: Dawn, fates: [Fate]) {
+  for index, perch in dawn.perches {
+    is_chased = fates[index] == :chased
+    marks.ring(
+      pen,
+      perch.spot,
+      if is_chased { marks.red } else { marks.green },
+      is_dashed: is_chased,
+    )
+  }
+}

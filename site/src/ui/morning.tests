@@ -1,0 +1,81 @@
+import test_tabs { BrowserTab, TestColor, css, wait }
+import ../paint/picture { Picture }
+import ../rules/season { Season }
+import ../street/street
+import ./playing { first_dawn, open_season, saved_season, scattered, status }
+
+with test_tabs
+
+fn dawn_of(season: Season) -> Dawn {
+  :dawn(morning) = season.phase else panic("it isn't dawn")
+  morning.dawn
+}
+
+fn shows_pixel_of(tab: BrowserTab, scene: Picture, x: Int, y: Int) -> Bool {
+  scale = tab.bounding_box(css(".scene")).width / F64(layout.width)
+  at = (y * scene.width + x) * 4
+  tab.color_at(css(".scene"), (F64(x) + 0.5) * scale, (F64(y) + 0.5) * scale)
+    == TestColor { r: scene.bytes[at], g: scene.bytes[at + 1], b: scene.bytes[at + 2], a: 255 }
+}
+
+test "the lamps can't go out while a moth is waiting" {
+  set_time_limit(120s)
+  tab = open_season(Season(1))
+  expect tab.is_disabled("Put out the lamps")
+  tab.click("Scatter the rest")
+  expect tab.is_enabled("Put out the lamps")
+}
+
+test "the hunt is shown a peck at a time, and watching it again counts nothing twice" {
+  set_time_limit(180s)
+  tab = open_season(scattered())
+  tab.click("Put out the lamps")
+  wait(2s)
+  expect status(tab) == "12 still resting, and 0 chased away."
+  wait(1.5s)
+  expect status(tab) == "11 still resting, and 1 chased away."
+  wait(10s)
+  expect status(tab) == "7 returned, and 5 chased away."
+  tab.click("Watch again")
+  expect status(tab) == "12 still resting, and 0 chased away."
+  tab.click("Skip to the end")
+  expect tab.count(css(".fate-returned")) == 7 and tab.count(css(".fate-chased")) == 5
+  expect saved_season(tab) == first_dawn()
+}
+
+test "a reload in the middle of the hunt can't undo it" {
+  set_time_limit(120s)
+  tab = open_season(scattered())
+  tab.click("Put out the lamps")
+  wait(2s)
+  tab.reload()
+  expect status(tab) == "7 returned, and 5 chased away."
+}
+
+test "someone who asks for less motion goes straight to the result" {
+  set_time_limit(120s)
+  tab = open_season(scattered())
+  tab.set_reduced_motion(true)
+  tab.click("Put out the lamps")
+  wait(2s)
+  expect status(tab) == "7 returned, and 5 chased away."
+}
+
+test "the canvas has the pixels that the bird was given, and a chased moth leaves it" {
+  set_time_limit(120s)
+  season = first_dawn()
+  (dawn, bare) = (dawn_of(season), street.paint(1, 1))
+  scene = hunt.scene_of(bare, dawn.perches)
+  tab = open_season(season)
+  for perch in dawn.perches {
+    expect shows_pixel_of(tab, scene, perch.spot.x + 5, perch.spot.y)
+  }
+
+  for perch in dawn.fates().chased { expect tab.is_visible("{perch.moth.name}, chased away") }
+
+  tab.click("Watch again")
+  wait(2s)
+  first = dawn.visits[0].sighting.pose
+  expect shows_pixel_of(tab, bare, first.x, first.y)
+    and not shows_pixel_of(tab, scene, first.x, first.y)
+}
