@@ -18,6 +18,7 @@ body {
 }
 
 h1, h2, h3 {
+  font-family: var(--font-heading);
   font-weight: 500;
   letter-spacing: 0;
   color: #f6ecd6;
@@ -74,8 +75,8 @@ h1, h2, h3 {
 .panel {
   display: flex;
   flex-direction: column;
-  gap: 14px;
-  padding: 16px;
+  gap: 10px;
+  padding: 14px 16px;
   border: 1px solid var(--line);
   border-radius: var(--radius);
   background: var(--slate);
@@ -85,7 +86,7 @@ h1, h2, h3 {
   font-size: 1.45rem;
 }
 
-.panel [role="status"] {
+.instruction {
   min-height: 3em;
 }
 
@@ -133,7 +134,11 @@ h1, h2, h3 {
   background: none;
 }
 
-.tile:hover,
+.tile:disabled {
+  opacity: 1;
+}
+
+.tile:enabled:hover,
 .tile[aria-pressed="true"] {
   color: var(--lamp);
 }
@@ -188,6 +193,117 @@ h1, h2, h3 {
 
 .loupe strong {
   color: var(--lamp);
+}
+
+/* The bird */
+
+.bird-card {
+  display: grid;
+  grid-template-columns: 72px 1fr;
+  gap: 12px;
+  align-items: center;
+  padding: 8px;
+  border-radius: 8px;
+  background: rgb(255 255 255 / 0.05);
+  font-size: 0.85rem;
+}
+
+.bird-card canvas {
+  width: 100%;
+  border-radius: 6px;
+}
+
+.bird-card svg {
+  width: 100%;
+  height: 52px;
+  padding: 8px;
+  color: var(--lamp);
+  stroke-width: 1.3;
+}
+
+.report,
+.report figure {
+  display: grid;
+  gap: 6px;
+  margin: 0;
+}
+
+.verdict {
+  min-height: 2.6em;
+  font-weight: 600;
+  line-height: 1.3;
+}
+
+.close-up {
+  aspect-ratio: 144 / 100;
+  overflow: hidden;
+  border-radius: 8px;
+}
+
+.twins {
+  display: grid;
+  grid-template-columns: 1fr 1fr;
+  gap: 6px;
+  align-items: center;
+  padding: 6px;
+  background: rgb(0 0 0 / 0.3);
+}
+
+.twins canvas {
+  width: 100%;
+  border-radius: 6px;
+}
+
+.report figcaption {
+  min-height: 2.5em;
+  color: var(--muted-foreground);
+  font-size: 0.8rem;
+  line-height: 1.25;
+}
+
+.cue {
+  display: grid;
+  grid-template-columns: 7.2em 1fr 2em;
+  gap: 8px;
+  align-items: center;
+  width: 100%;
+  min-height: 25px;
+  padding: 0 6px;
+  font-size: 0.85rem;
+  text-align: start;
+}
+
+.cue[aria-pressed="true"] {
+  background: rgb(255 217 138 / 0.13);
+  color: var(--lamp);
+}
+
+.cue .bar {
+  height: 6px;
+  border-radius: 3px;
+  background: rgb(255 255 255 / 0.1);
+}
+
+.cue .bar span {
+  display: block;
+  height: 100%;
+  border-radius: inherit;
+  background: currentColor;
+}
+
+.points {
+  font-variant-numeric: tabular-nums;
+  text-align: end;
+}
+
+.total {
+  margin-top: 3px;
+  border-top: 1px solid var(--line);
+  font-weight: 700;
+}
+
+.total small {
+  font-weight: 400;
 }
 
 @media (max-width: 900px) {

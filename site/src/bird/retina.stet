@@ -1,5 +1,5 @@
 // A picture as the bird's eye takes it in.
-import ../paint/color { Color }
+import ../paint/color { Color, rgb }
 import ../paint/picture { Picture, Side }
 
 // A color as lightness and two oppositions, scaled so that equal steps look about equally large.
@@ -13,6 +13,18 @@ pub fn Tone.of(color: Color) -> Tone {
     rust: 7.0 * (red - green),
     yellow: 5.0 * ((red + green) / 2.0 - blue),
   }
+}
+
+// This undoes `Tone.of`.
+pub fn Tone.color(self) -> Color {
+  (more_red, more_blue) = (@rust / 7.0, @rust / 14.0 - @yellow / 5.0)
+  green = @light / 8.0 - 0.3 * more_red - 0.11 * more_blue
+  rgb((green + more_red).powi(2), green.powi(2), (green + more_blue).powi(2))
+}
+
+test "a tone gives back its color" (red: u8, green: u8, blue: u8) {
+  gap = Tone.of(rgb(F64(red), F64(green), F64(blue))).color() - rgb(F64(red), F64(green), F64(blue))
+  expect gap.red.abs() + gap.green.abs() + gap.blue.abs() < 0.001
 }
 
 pub fn Tone.distance(self, other: Tone) -> F64 {

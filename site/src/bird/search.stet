@@ -58,7 +58,7 @@ export fn survey(scene: Picture) -> List<Sighting> {
   glance.places_to_look(retina).map(pose => sighting_at(retina, pose))
 }
 
-fn sighting_at(retina: Retina, pose: Pose) -> Sighting {
+pub fn sighting_at(retina: Retina, pose: Pose) -> Sighting {
   seen = evidence.examine(retina, pose)
   Sighting { pose, outline: seen.outline(), contrast: seen.contrast(), texture: seen.texture() }
 }

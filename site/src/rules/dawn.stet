@@ -32,7 +32,7 @@ pub type Dawn { pub readonly perches: List<Perch>, pub readonly visits: List<Vis
 
 pub Dawn is Json
 
-fn lands_on(sighting: Sighting, perch: Perch) -> Bool {
+pub fn lands_on(sighting: Sighting, perch: Perch) -> Bool {
   (x, y) = (sighting.pose.x, sighting.pose.y)
   perch.spot.x - beak_reach <= x <= perch.spot.x + beak_reach
     and perch.spot.y - beak_reach <= y <= perch.spot.y + beak_reach
@@ -67,16 +67,6 @@ pub fn Dawn.peck(edit self, sighting: Sighting) -> Bool {
 // The bird stares at a place, and decides that it's only wall.
 pub fn Dawn.pass_over(edit self, sighting: Sighting) {
   @visits.push(Visit { sighting, outcome: :passed_over })
-}
-
-// The sighting that gave a moth away, if it was chased.
-pub fn Dawn.discovery_of(self, index: Size) -> Sighting? {
-  claim (result is not none) == @is_chased(index)
-  claim if result is some(sighting) {
-    index < @perches.size and lands_on(sighting, @perches[index])
-  }
-
-  @visits.first_where(visit => visit.outcome == :chased(index))?.sighting
 }
 
 pub data Fates { returned: List<Perch> = [], chased: List<Perch> = [] }

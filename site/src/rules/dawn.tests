@@ -22,7 +22,6 @@ test "a peck chases only the moth under it, and only once" {
   expect not dawn.peck(sighting_at(200, 300))
   expect names(dawn.fates().chased) == ["Moth 1"]
   expect names(dawn.fates().returned) == ["Moth 0", "Moth 2"]
-  expect dawn.discovery_of(1) == sighting_at(218, 300) and dawn.discovery_of(0) is none
 }
 
 test "a moth that's only stared at comes home" {

@@ -5,6 +5,8 @@ import ../paint/wings
 import ../rules/hunt
 import ../rules/layout { Point }
 import ../rules/roost { Guest, Perch, Refusal, Roost }
+import ../rules/season { eagerness_on }
+import ./bird_card { BirdCard }
 import ./game
 import ./light
 import ./marks
@@ -111,13 +113,14 @@ pub view Dusk(roost: Roost) {
     <aside class="panel">
       <hgroup>
         <h2>"Choose their spots"</h2>
-        <p role="status" class.warning={not @notice.is_empty()}>
+        <p role="status" class="instruction" class.warning={not @notice.is_empty()}>
           if @notice.is_empty() { {instruction(roost, @held)} } else { {@notice} }
         </p>
       </hgroup>
       if roost.guests.get(@held else @hovered else 0) is some(guest) {
         <Loupe guest={guest} target={@target}/>
       }
+      <BirdCard memory={game.season.memory} eagerness={eagerness_on(game.night)}/>
       <footer>
         <button
           disabled={roost.waiting_count() == 0}

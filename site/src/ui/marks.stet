@@ -6,7 +6,7 @@ import ../rules/layout { Point }
 
 pub const gold = "#ffd98a"
 pub const green = "#9fe6a8"
-pub const red = "#ff9482"
+pub const red = "#ff7f6b"
 
 pub fn css(color: Color) -> Text {
   "rgb({color.red.round()} {color.green.round()} {color.blue.round()})"

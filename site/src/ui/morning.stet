@@ -1,14 +1,19 @@
 // The dawn, when the hunt is shown and then left for the player to go over.
 import browser
+import ../bird/memory { Memory }
+import ../bird/retina { Retina }
 import ../rules/dawn { Dawn }
+import ../rules/finding
 import ../rules/hunt
-import ../rules/layout
+import ../rules/layout { Point }
 import ../rules/roost { Perch }
-import ../rules/season { Morning }
+import ../rules/season { Morning, eagerness_on }
+import ./bird_card { BirdCard }
 import ./chase
 import ./game
 import ./marks
 import ./portrait { Portrait }
+import ./report { Report }
 import ./stage { Stage }
 import ./timeline
 
@@ -21,6 +26,7 @@ table Fate | label: Str {
 pub view MorningScreen(morning: Morning) {
   var pen: CanvasRenderingContext2D? = none
   var seconds = 0.0
+  var chosen: Size? = none
 
   live dawn = morning.dawn
   live decided = if game.is_watching {
@@ -35,6 +41,31 @@ pub view MorningScreen(morning: Morning) {
     hunt.scene_of(game.bare_street, still_resting(@dawn, @fates))
   } else {
     @whole_scene
+  }
+
+  live retina = Retina(@whole_scene)
+
+  // The report follows the bird while it hunts, and afterward shows the moth that's chosen.
+  live visit = min(timeline.visit_at(@seconds - timeline.lands_at), @dawn.visits.size - 1)
+  live selected = @chosen else first_found(@dawn)
+  live shown = if game.is_watching {
+    finding.of_visit(@dawn, @visit)
+  } else {
+    finding.of_moth(@dawn, @retina, @selected)
+  }
+
+  live memory_now = memory_at(@decided)
+  live memory_then = if @shown?.visit is some(at) { memory_at(at) } else { none }
+
+  fn memory_at(visit_count: Int) -> Memory? {
+    hunt.memory_after(@dawn.visits[..visit_count], @whole_scene, morning.memory_before)
+  }
+
+  fn choose_at(point: Point) {
+    if game.is_watching { return }
+    if @dawn.perches.find_where(perch => perch.spot.is_within(31, point)) is some(index) {
+      @chosen = index
+    }
   }
 
   task play_hunt {
@@ -54,24 +85,37 @@ pub view MorningScreen(morning: Morning) {
   }
 
   task draw {
-    restart on @pen, @seconds, @fates
+    restart on @pen, @seconds, @fates, @selected
 
     if @pen is some(pen) {
       pen.clear_rect(0, 0, layout.width, layout.height)
       if game.is_watching {
         chase.draw(pen, @dawn, @seconds)
       } else {
-        draw_fates(pen, @dawn, @fates)
+        draw_fates(pen, @dawn, @selected)
       }
     }
   }
 
   <main class="play">
     <section class="scenery">
-      <Stage scene={@scene} pen={edit @pen} role="img" aria-label="The street at dawn"/>
+      <Stage
+        scene={@scene}
+        pen={edit @pen}
+        role="presentation"
+        on.click={choose_at(marks.point_of(event))}
+      />
       <ul class="tray" aria-label="This morning's moths">
         for index, perch in @dawn.perches key index {
-          <li><FateTile perch={perch} fate={@fates[index]}/></li>
+          <li>
+            <FateTile
+              perch={perch}
+              fate={@fates[index]}
+              aria-pressed={not game.is_watching and index == @selected}
+              disabled={game.is_watching}
+              on.click={@chosen = index}
+            />
+          </li>
         }
       </ul>
     </section>
@@ -82,6 +126,18 @@ pub view MorningScreen(morning: Morning) {
         </h2>
         <p role="status">{tally(@fates)}</p>
       </hgroup>
+      if @shown is some(shown) {
+        <Report
+          key={shown.sighting.pose}
+          finding={shown}
+          scene={@whole_scene}
+          retina={@retina}
+          memory={@memory_then}
+          threshold={eagerness_on(game.night).threshold}
+          is_pending={game.is_watching and @decided <= @visit}
+        />
+      }
+      <BirdCard memory={@memory_now}/>
       <footer>
         if game.is_watching {
           <button on.click={game.stop_watching()}>"Skip to the end"</button>
@@ -130,14 +186,21 @@ fn tally(fates: [Fate]) -> Text {
   "{fates.size - chased} {rest}, and {chased} chased away."
 }
 
-fn draw_fates(pen: CanvasRenderingContext2D, dawn: Dawn, fates: [Fate]) {
+// The position of the first moth that was chased, or else just of the first moth.
+fn first_found(dawn: Dawn) -> Size {
+  for visit in dawn.visits {
+    if visit.outcome is :chased(index) { return index }
+  }
+
+  0
+}
+
+fn draw_fates(pen: CanvasRenderingContext2D, dawn: Dawn, selected: Int) {
   for index, perch in dawn.perches {
-    is_chased = fates[index] == :chased
-    marks.ring(
-      pen,
-      perch.spot,
-      if is_chased { marks.red } else { marks.green },
-      is_dashed: is_chased,
-    )
+    marks.ring(pen, perch.spot, if dawn.is_chased(index) { marks.red } else { marks.green })
+  }
+
+  if dawn.perches.get(selected) is some(perch) {
+    marks.label(pen, perch.spot, perch.moth.name, marks.gold)
   }
 }

@@ -2,14 +2,9 @@ import test_tabs { BrowserTab, TestColor, css, wait }
 import ../paint/picture { Picture }
 import ../rules/season { Season }
 import ../street/street
-import ./playing { first_dawn, open_season, saved_season, scattered, status }
+import ./playing { dawn_of, first_dawn, open_season, saved_season, scattered, status }
 
 with test_tabs
-
-fn dawn_of(season: Season) -> Dawn {
-  :dawn(morning) = season.phase else panic("it isn't dawn")
-  morning.dawn
-}
 
 fn shows_pixel_of(tab: BrowserTab, scene: Picture, x: Int, y: Int) -> Bool {
   scale = tab.bounding_box(css(".scene")).width / F64(layout.width)

@@ -1,6 +1,7 @@
 // Steps that the page tests share.
 import json
 import test_tabs { BrowserTab, css, open_blank_tab, wait }
+import ../rules/dawn { Dawn }
 import ../rules/layout
 import ../rules/season { Season }
 
@@ -25,6 +26,11 @@ pub fn first_dawn() -> Season {
   var season = scattered()
   season.put_out_lamps()
   season
+}
+
+pub fn dawn_of(season: Season) -> Dawn {
+  :dawn(morning) = season.phase else panic("it isn't dawn")
+  morning.dawn
 }
 
 pub fn saved_season(tab: BrowserTab) -> Season {

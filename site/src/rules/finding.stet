@@ -1,0 +1,50 @@
+// What the bird made of one place or one moth, for the player to go over afterward.
+import ../bird/retina { Retina }
+import ../bird/search { Sighting }
+import ../paint/silhouette { Pose }
+import ./dawn { Dawn, Visit, lands_on }
+
+pub type Verdict = chased(name: Text) | false_alarm | doubted(name: Text?) | overlooked(name: Text)
+
+// `visit` is the position of the bird's visit, if it came.
+pub data Finding { verdict: Verdict, sighting: Sighting, visit: Int? }
+
+pub fn of_visit(dawn: Dawn, at: Int) -> Finding? {
+  visit = try dawn.visits.get(at)
+  verdict: Verdict = match visit.outcome {
+    :chased(index) => :chased(dawn.perches[index].moth.name)
+    :nothing_there => :false_alarm
+    :passed_over =>
+      :doubted(dawn.perches.first_where(perch => lands_on(visit.sighting, perch))?.moth.name)
+  }
+
+  Finding { verdict, sighting: visit.sighting, visit: at }
+}
+
+// A moth that the bird never came to is measured where it really was, to help with breeding.
+pub fn of_moth(dawn: Dawn, retina: Retina, index: Size) -> Finding? {
+  // Each moth that was chased away can show the sighting that gave it away, and no other is said
+  // to have been chased.
+  claim if index < dawn.perches.size {
+    result is some(finding)
+      and (finding.verdict is :chased(_)) == dawn.is_chased(index)
+      and (not dawn.is_chased(index)
+        or dawn.visits.has(Visit { sighting: finding.sighting, outcome: :chased(index) }))
+  }
+
+  perch = try dawn.perches.get(index)
+  if dawn.visits.find_where(visit => visit.outcome == :chased(index)) is some(at) {
+    return of_visit(dawn, at)
+  }
+
+  stare = dawn.visits.find_where(
+    visit => visit.outcome == :passed_over and lands_on(visit.sighting, perch)
+  )
+  if stare is some(at) { return of_visit(dawn, at) }
+  pose = Pose { x: perch.spot.x, y: perch.spot.y, hour: perch.moth.genes.angle }
+  Finding {
+    verdict: :overlooked(perch.moth.name),
+    sighting: search.sighting_at(retina, pose),
+    visit: none,
+  }
+}

@@ -1,0 +1,80 @@
+import test_tabs { BrowserTab, css, wait }
+import ../paint/silhouette
+import ../paint/wings
+import ./playing { click_street, dawn_of, first_dawn, open_season }
+
+with test_tabs
+
+fn verdict(tab: BrowserTab) -> Text { tab.texts(css(".verdict")).join("") }
+
+// Reads the canvas at a place that's measured from its middle, in the street's pixels.
+fn color_in(tab: BrowserTab, canvas: Str, columns: F64, x: F64, y: F64) -> test_tabs.TestColor {
+  box = tab.bounding_box(css(canvas))
+  scale = box.width / columns
+  tab.color_at(
+    css(canvas),
+    box.width / 2.0 + (x + 0.5) * scale,
+    box.height / 2.0 + (y + 0.5) * scale,
+  )
+}
+
+test "every discovery shows its own cues, and they add up to its suspicion" {
+  set_time_limit(120s)
+  season = first_dawn()
+  (tab, dawn) = (open_season(season), dawn_of(season))
+  for at, visit in dawn.visits {
+    :chased(index) = visit.outcome else continue
+    (name, seen) = (dawn.perches[index].moth.name, visit.sighting)
+    tab.click("{name}, chased away")
+    expect verdict(tab).starts_with("{name} was chased away, mostly for")
+
+    // The bird has no pattern in mind until after its first find.
+    cues = [seen.outline, seen.contrast, seen.texture, seen.likeness][..if at == 0 { 3 } else { 4 }]
+    expect tab.texts(css(".points")) == cues.map(points => "{points}") + ["{cues.sum()}"]
+    expect cues.sum() >= 48 and tab.is_visible("It pecks at 48")
+  }
+}
+
+test "the close-up marks the moth's own edge, and its own color" {
+  set_time_limit(120s)
+  season = first_dawn()
+  (tab, dawn) = (open_season(season), dawn_of(season))
+  first = dawn.visits[0]
+  :chased(index) = first.outcome else panic("the first peck finds a moth")
+  pose = first.sighting.pose
+
+  tab.click("Outline: {first.sighting.outline}")
+  (edge_x, edge_y) = pose.locate(silhouette.Offset { across: 17.5, along: -12.5 })
+  expect color_in(tab, ".cue-marks", 144.0, edge_x - F64(pose.x), edge_y - F64(pose.y)).r > 200
+  expect color_in(tab, ".cue-marks", 144.0, 0.0, 0.0).a == 0
+
+  tab.click("Contrast: {first.sighting.contrast}")
+  swatch = color_in(tab, ".cue-marks", 144.0, 0.0, 0.0)
+  ground = wings.ground_color(dawn.perches[index].moth.looks())
+  expect swatch.a == 255
+    and (F64(swatch.r) - ground.red).abs() < 30.0
+    and (F64(swatch.b) - ground.blue).abs() < 30.0
+}
+
+test "a click on the street picks a moth, and a lucky one is told from a well-hidden one" {
+  set_time_limit(120s)
+  season = first_dawn()
+  (tab, returned) = (open_season(season), dawn_of(season).fates().returned)
+  click_street(tab, returned[0].spot.x, returned[0].spot.y)
+  expect verdict(tab) == "Ash went unnoticed." and tab.texts(css(".total .points")) == ["40"]
+  click_street(tab, returned[4].spot.x, returned[4].spot.y)
+  expect verdict(tab) == "Footman was lucky. It shows, but the bird never came."
+  expect tab.texts(css(".total .points")) == ["48"]
+}
+
+test "the report keeps the outcome back until the bird pecks, and then the bird has learned it" {
+  set_time_limit(120s)
+  tab = open_season(first_dawn())
+  tab.click("Watch again")
+  wait(1.2s)
+  expect verdict(tab) == "Something has caught its eye…"
+    and tab.is_visible("The bird knows no pattern yet.")
+  wait(700ms)
+  expect verdict(tab).contains("was chased away")
+    and tab.is_visible("The bird is watching for this pattern.")
+}
