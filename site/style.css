@@ -90,6 +90,10 @@ h1, h2, h3 {
   min-height: 3em;
 }
 
+.hint {
+  font-size: 0.85rem;
+}
+
 .panel > footer {
   display: flex;
   flex-wrap: wrap;
@@ -134,7 +138,7 @@ h1, h2, h3 {
   background: none;
 }
 
-.tile:disabled {
+.tray .tile:disabled {
   opacity: 1;
 }
 

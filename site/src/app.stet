@@ -2,6 +2,7 @@ import site
 import ./ui/dusk { Dusk }
 import ./ui/game
 import ./ui/morning { MorningScreen }
+import ./ui/pairing { Pairing }
 
 const config = site.Config { base: "./", wasm: ["site/src/street/street", "site/src/bird/search"] }
 
@@ -11,6 +12,7 @@ view Page() {
     match game.season.phase {
       :dusk(roost) => <Dusk roost={roost}/>
       :dawn(morning) => <MorningScreen morning={morning}/>
+      :pairing(shed) => <Pairing shed={shed}/>
       else => {}
     }
   </div>

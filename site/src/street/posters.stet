@@ -4,7 +4,7 @@ import ../paint/noise { Noise }
 import ./lettering { Word }
 
 // The bill sticker covers one poster on each of these nights.
-pub const pasting_nights = [4, 7]
+const pasting_nights = [4, 7]
 
 const half_width = 76.0
 const half_height = 88.0
@@ -84,6 +84,15 @@ table place_of(number: Int) -> Int {
   5    => 3
   else => number
 }
+
+// Names the poster that will be covered on the night after this one, if any will.
+pub fn next_pasting(night: Int) -> Str? {
+  count = try pasting_nights.find(night + 1)
+  ["top left", "top right", "bottom left", "bottom right"][place_of(middles.size + count)]
+}
+
+expect [2, 3, 6].map(night => next_pasting(night) else "none")
+  == ["none", "top left", "bottom right"]
 
 fn paste(noise: Noise, number: Int, age: Int) -> Poster {
   (x, y) = middles[place_of(number)]

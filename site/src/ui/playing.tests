@@ -28,6 +28,12 @@ pub fn first_dawn() -> Season {
   season
 }
 
+pub fn first_morning() -> Season {
+  var season = first_dawn()
+  season.go_home()
+  season
+}
+
 pub fn dawn_of(season: Season) -> Dawn {
   :dawn(morning) = season.phase else panic("it isn't dawn")
   morning.dawn

@@ -1,0 +1,122 @@
+// The morning in the shed, when the moths that came home are paired.
+import icons { Icon }
+import ../rules/layout
+import ../rules/nursery { clutch_size }
+import ../rules/shed { Adult, Pair, Shed, max_pairs }
+import ../street/posters
+import ./bird_card { BirdCard }
+import ./game
+import ./portrait { Portrait }
+import ./words
+
+pub view Pairing(shed: Shed) {
+  // This moth has been chosen, and is waiting for a mate.
+  var suitor: Int? = none
+
+  fn choose(index: Int) {
+    if not shed.is_single(index) { return game.play(season => season.part(index)) }
+    if @suitor is some(first) {
+      game.play(season => season.pair(first, index))
+      @suitor = none
+    } else {
+      @suitor = index
+    }
+  }
+
+  <main class="play" on.keydown.escape={@suitor = none}>
+    <ul class="adults" aria-label="Moths that can breed">
+      for index, adult in shed.adults key index {
+        <li>
+          <AdultCard
+            adult={adult}
+            box={shed.pairs.find_where(pair => pair.has(index))}
+            aria-pressed={index == @suitor or not shed.is_single(index)}
+            disabled={shed.is_full() and shed.is_single(index)}
+            on.click={choose(index)}
+          />
+        </li>
+      }
+    </ul>
+    <aside class="panel">
+      <hgroup>
+        <h2>"Pair the adults"</h2>
+        <p role="status" class="instruction">{instruction(shed, @suitor)}</p>
+      </hgroup>
+      <ol class="boxes">
+        for box in 0..max_pairs { <PairBox shed={shed} pair={shed.pairs.get(box)}/> }
+      </ol>
+      <p class="muted hint">
+        "Each trait comes from one parent or the other, so pair moths that suit the same wall. Breed more than one look, since the bird learns whichever it finds."
+      </p>
+      if posters.next_pasting(game.night) is some(corner) {
+        <p class="forecast">
+          <Icon name={icons.paint_roller}/>"The {corner} poster will be pasted over tonight."
+        </p>
+      }
+      <BirdCard memory={game.season.memory}/>
+      <footer>
+        <button
+          class="primary"
+          disabled={shed.pairs.is_empty()}
+          on.click={game.play(season => season.lay_eggs())}
+        >
+          if shed.pairs.is_empty() {
+            "Lay eggs"
+          } else {
+            "Lay {shed.pairs.size * clutch_size} eggs"
+          }
+        </button>
+      </footer>
+    </aside>
+  </main>
+}
+
+view AdultCard(adult: Adult, box: Int?, ...button) {
+  <button
+    class="plain tile adult"
+    aria-label={adult.moth.name}
+    aria-description={words.describe(adult.moth.genes)}
+    ...
+  >
+    // An adult is shown without the tint of its diet, since its young won't inherit that.
+    <Portrait looks={adult.moth.genes} spot={adult.rested_at} zoom={3}/>
+    if box is some(number) { <span class="pair-number">"Pair {number + 1}"</span> }
+    <span><strong>{adult.moth.name}</strong>" · {origin(adult)}"</span>
+    <small>{words.describe(adult.moth.genes)}</small>
+  </button>
+}
+
+view PairBox(shed: Shed, pair: Pair?) {
+  <li class.vacant={pair is none}>
+    if pair is some(both) {
+      (mother, father) = (shed.adults[both.mother].moth, shed.adults[both.father].moth)
+      <Portrait looks={mother.genes}/>
+      <Portrait looks={father.genes}/>
+      <span>"{mother.name} and {father.name}"</span>
+      <button
+        class="ghost icon"
+        aria-label="Part {mother.name} and {father.name}"
+        on.click={game.play(season => season.part(both.mother))}
+      >
+        <Icon name={icons.x}/>
+      </button>
+    } else {
+      "Room for a pair"
+    }
+  </li>
+}
+
+fn origin(adult: Adult) -> Str {
+  spot = adult.rested_at else return "wild"
+  layout.surface_at(spot)?.label else "wild"
+}
+
+fn instruction(shed: Shed, suitor: Int?) -> Text {
+  if suitor is some(index) and shed.adults.get(index) is some(adult) {
+    return "Choose a mate for {adult.moth.name}."
+  }
+
+  if shed.is_full() { return "Every box has a pair." }
+  if shed.adults.size - 2 * shed.pairs.size < 2 { return "There are no more to pair." }
+  "Choose two moths. Each pair lays {clutch_size} eggs."
+}

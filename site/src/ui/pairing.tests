@@ -1,0 +1,43 @@
+import test_tabs { BrowserTab, css }
+import ./playing { dawn_of, first_dawn, first_morning, open_season, status }
+
+with test_tabs
+
+fn pairs(tab: BrowserTab) -> List<Text> { tab.texts(css(".boxes li > span")) }
+
+test "the shed has the moths that returned and two wild ones, and none that was chased" {
+  set_time_limit(120s)
+  season = first_dawn()
+  tab = open_season(season)
+  tab.click("Back to the shed")
+  returned = dawn_of(season).fates().returned.map(perch => perch.moth.name)
+  expect tab.texts(css(".adult strong")) == returned + ["Magpie", "Nutmeg"]
+  expect tab.is_disabled("Lay eggs")
+}
+
+test "moths are paired two clicks at a time, and can be parted" {
+  set_time_limit(120s)
+  tab = open_season(first_morning())
+  tab.click("Ash")
+  expect status(tab) == "Choose a mate for Ash."
+  tab.click("Ash")
+  expect pairs(tab) == [] and status(tab) == "Choose two moths. Each pair lays 4 eggs."
+  for name in ["Ash", "Nutmeg", "Magpie"] { tab.click(name) }
+  expect pairs(tab) == ["Ash and Nutmeg"] and tab.is_enabled("Lay 4 eggs")
+
+  // A moth that has a mate is parted from it, and is then free for the one that's waiting.
+  tab.click("Nutmeg")
+  tab.click("Nutmeg")
+  expect pairs(tab) == ["Magpie and Nutmeg"]
+  tab.click("Part Magpie and Nutmeg")
+  expect pairs(tab) == [] and tab.is_disabled("Lay eggs")
+}
+
+test "there's no fourth pair" {
+  set_time_limit(120s)
+  var season = first_morning()
+  for first in [0, 2, 4] { season.pair(first, first + 1) }
+  tab = open_season(season)
+  expect status(tab) == "Every box has a pair."
+  expect tab.is_disabled("Magpie") and tab.is_enabled("Lay 12 eggs")
+}
