@@ -82,7 +82,7 @@ h1, h2, h3 {
   background: var(--slate);
 }
 
-.panel h2 {
+h2 {
   font-size: 1.45rem;
 }
 

@@ -3,6 +3,7 @@ import ./ui/dusk { Dusk }
 import ./ui/game
 import ./ui/morning { MorningScreen }
 import ./ui/pairing { Pairing }
+import ./ui/raising { Raising }
 
 const config = site.Config { base: "./", wasm: ["site/src/street/street", "site/src/bird/search"] }
 
@@ -13,6 +14,7 @@ view Page() {
       :dusk(roost) => <Dusk roost={roost}/>
       :dawn(morning) => <MorningScreen morning={morning}/>
       :pairing(shed) => <Pairing shed={shed}/>
+      :nursery(clutches) => <Raising clutches={clutches}/>
       else => {}
     }
   </div>

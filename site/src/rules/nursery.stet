@@ -2,26 +2,29 @@
 import json { Json }
 import random { Rng }
 import ./genes { Genes, takes_after }
-import ./moth { Diet, Leaf, Moth, meals_to_grow }
-import ./shed { Shed }
+import ./moth { Diet, Leaf, meals_to_grow }
+import ./shed { Adult, Shed }
 
 pub const clutch_size = 4
 
 pub type Clutch {
-  pub readonly mother: Moth,
-  pub readonly father: Moth,
+  pub readonly mother: Adult,
+  pub readonly father: Adult,
   pub readonly eggs: List<Genes>,
   pub readonly diet: Diet,
 }
   claim @eggs.size == clutch_size
   // This is about the parents' genes, so what they ate can't be passed on.
-  claim every egg in @eggs { takes_after(egg, @mother.genes, @father.genes) }
+  claim every egg in @eggs { takes_after(egg, @mother.moth.genes, @father.moth.genes) }
 
 pub Clutch is Json
 
-fn Clutch.new(mother: Moth, father: Moth, edit rng: Rng) -> Clutch {
+fn Clutch.new(mother: Adult, father: Adult, edit rng: Rng) -> Clutch {
   var eggs = List<Genes>()
-  for _ in 0..clutch_size { eggs.push(genes.cross(mother.genes, father.genes, edit rng)) }
+  for _ in 0..clutch_size {
+    eggs.push(genes.cross(mother.moth.genes, father.moth.genes, edit rng))
+  }
+
   Clutch { mother, father, eggs, diet: [] }
 }
 
@@ -39,13 +42,13 @@ pub fn Clutch.feed(edit self, leaf: Leaf) {
 pub fn lay_eggs(shed: Shed, edit rng: Rng) -> List<Clutch> {
   claim result.size == shed.pairs.size
   claim every at, clutch in result {
-    clutch.mother == shed.adults[shed.pairs[at].mother].moth
-      and clutch.father == shed.adults[shed.pairs[at].father].moth
+    clutch.mother == shed.adults[shed.pairs[at].mother]
+      and clutch.father == shed.adults[shed.pairs[at].father]
   }
 
   var clutches = List<Clutch>()
   for pair in shed.pairs {
-    clutches.push(Clutch(shed.adults[pair.mother].moth, shed.adults[pair.father].moth, edit rng))
+    clutches.push(Clutch(shed.adults[pair.mother], shed.adults[pair.father], edit rng))
   }
 
   clutches

@@ -1,12 +1,12 @@
 import random
 import ./samples { plain_moths }
-import ./shed { Adult }
 
 test "a pair's caterpillars are grown after three leaves, and refuse a fourth" {
   var shed = Shed(plain_moths(3).map(moth => Adult { moth })), rng = random.new(1)
   expect shed.pair(2, 0)
   var clutches = lay_eggs(shed, edit rng)
-  expect clutches.map(clutch => "{clutch.mother.name}, {clutch.father.name}") == ["Moth 2, Moth 0"]
+  expect clutches.map(clutch => "{clutch.mother.moth.name}, {clutch.father.moth.name}")
+    == ["Moth 2, Moth 0"]
 
   edit clutch = clutches[0]
   clutch.feed(:ivy)

@@ -156,6 +156,14 @@ pub fn Season.feed(edit self, box: Int, leaf: Leaf) {
   if edit @phase is :nursery(clutches) and 0 <= box < clutches.size { clutches[box].feed(leaf) }
 }
 
+pub fn Season.feed_the_rest(edit self, leaf: Leaf) {
+  if edit @phase is :nursery(clutches) {
+    for edit clutch in clutches {
+      while not clutch.is_grown() { clutch.feed(leaf) }
+    }
+  }
+}
+
 // The moths that one box of caterpillars will become, on what they have eaten so far.
 pub fn Season.brood(self, box: Int, clutch: Clutch) -> List<Moth> {
   List.filled_by(clutch_size, at => Moth {

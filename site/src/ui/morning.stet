@@ -150,7 +150,9 @@ pub view MorningScreen(morning: Morning) {
           >
             "Watch again"
           </button>
-          <button class="primary" on.click={game.play(season => season.go_home())}>"Back to the shed"</button>
+          <button class="primary" on.click={game.play(season => season.go_home())}>
+            "Back to the shed"
+          </button>
         }
       </footer>
     </aside>

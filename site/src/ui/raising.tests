@@ -1,0 +1,31 @@
+import test_tabs { css }
+import ./playing { first_morning, open_season, saved_season, status }
+
+with test_tabs
+
+test "each clutch has its own diet, and the moths that come out are the next night's" {
+  set_time_limit(180s)
+  var season = first_morning()
+  season.pair(0, 1)
+  season.pair(2, 8)
+  tab = open_season(season)
+  tab.click("Lay 8 eggs")
+  expect tab.texts(css("h3")) == ["Ash and Brindle", "Carpet and Nutmeg"]
+  for leaf in ["Ivy", "Dock", "Ivy"] { tab.click("Feed {leaf} to clutch 2") }
+  tab.click("Feed Willow to clutch 1")
+  expect tab.texts(css(".diet")) == ["Fed on willow. 2 leaves to go.", "Raised on ivy, dock, ivy."]
+  expect tab.texts(css(".brood li")) == ["Sallow", "Tussock", "Umber", "Vestal"]
+  expect tab.is_disabled("Take them to the street")
+
+  tab.click("Give the rest clover")
+  expect tab.texts(css(".diet"))
+    == ["Raised on willow, clover, clover.", "Raised on ivy, dock, ivy."]
+  came_out = tab.texts(css(".brood li"))
+  tab.click("Take them to the street")
+  expect tab.texts(css(".tray li")) == came_out and saved_season(tab).night == 2
+  expect status(tab) == "Find a wall that looks like Olive. 8 to go."
+  expect tab.has_text(
+    css(".bird-card"),
+    "this pattern. At dawn it has 6 pecks, for anything that scores 46 or more.",
+  )
+}
