@@ -32,6 +32,19 @@ h1, h2, h3 {
   margin-inline: auto;
   padding: 12px 18px;
   background: none;
+  --background: #12152a;
+  --card: var(--slate);
+  --popover: var(--slate);
+  --secondary: #2b3150;
+  --muted: #232843;
+  --accent: #2b3150;
+  --border: var(--line);
+  --muted-foreground: #aab0c8;
+}
+
+/* Each screen takes the focus when it opens, so that Tab goes on from there. */
+main:focus {
+  outline: none;
 }
 
 .play {

@@ -1,6 +1,8 @@
 import site
 import ./ui/dusk { Dusk }
+import ./ui/ending { Ending }
 import ./ui/game
+import ./ui/masthead { Masthead }
 import ./ui/morning { MorningScreen }
 import ./ui/pairing { Pairing }
 import ./ui/raising { Raising }
@@ -9,13 +11,14 @@ const config = site.Config { base: "./", wasm: ["site/src/street/street", "site/
 
 view Page() {
   <div class="app dark">
-    <header class="masthead"><h1>"Moths at First Light"</h1></header>
+    <Masthead/>
     match game.season.phase {
-      :dusk(roost) => <Dusk roost={roost}/>
+      // The key makes the screen forget the moth in hand when the street changes.
+      :dusk(roost) => <Dusk key={game.seed} roost={roost}/>
       :dawn(morning) => <MorningScreen morning={morning}/>
       :pairing(shed) => <Pairing shed={shed}/>
       :nursery(clutches) => <Raising clutches={clutches}/>
-      else => {}
+      :over(survivors) => <Ending survivors={survivors}/>
     }
   </div>
 }

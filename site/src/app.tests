@@ -1,5 +1,99 @@
-import test_tabs { css, open_tab }
+import json
+import test_tabs { BrowserTab, css, open_tab, wait }
+import ./rules/season { Season }
+import ./ui/playing {
+  click_street, first_dawn, first_morning, open_season, saved_season, scattered, status,
+}
 
-test "the page has its title" with test_tabs {
-  expect open_tab("/").texts(css("h1")) == ["Moths at First Light"]
+with test_tabs
+
+fn totals(tab: BrowserTab) -> List<Text> { tab.texts(css(".totals b")) }
+
+test "a first visit opens on the street, with twelve moths to hide" {
+  set_time_limit(120s)
+  tab = open_tab("/")
+  expect tab.texts(css("h1")) == ["Moths at First Light"]
+    and tab.texts(css(".nights")) == ["Night 1 of 8"]
+  expect tab.count(css(".tray li")) == 12 and totals(tab) == ["0", "0"]
+  tab.click("Journal")
+  expect tab.is_visible("The bird hasn't been yet.")
+}
+
+test "the totals and the journal don't give away a hunt that's still being shown" {
+  set_time_limit(120s)
+  tab = open_season(scattered())
+  tab.click("Put out the lamps")
+  wait(2s)
+  expect totals(tab) == ["0", "0"]
+  tab.click("Skip to the end")
+  expect totals(tab) == ["7", "5"]
+  tab.click("Journal")
+  expect tab.texts(css("tbody td")) == ["1", "12", "7", "5"]
+}
+
+test "the last dawn leads to the score, which is kept as the best" {
+  set_time_limit(120s)
+  earlier = `{"released":8,"returned":6,"chased":2},`.repeat(7)
+  saved = json.encode(first_dawn())
+    .replace(`"night":1,`, `"night":8,`)
+    .replace(`"journal":[`, `"journal":[` + earlier)
+  tab = open_season(json.decode<Season>(saved))
+  tab.click("End the season")
+  expect tab.texts(css("h2")) == ["A promising moth keeper"]
+  expect tab.is_visible("Your family lasted all 8 nights, and 7 moths came home from the last.")
+  expect tab.texts(css(".stats dd")) == ["49", "19", "49"]
+  expect tab.texts(css("tbody td"))[24..] == ["7", "8", "6", "2", "8", "12", "7", "5"]
+  expect tab.texts(css(".lineage li")) == ["Night 8: Ash"]
+  tab.click("Try another street")
+  expect totals(tab) == ["0", "0"] and tab.stored(:local, "best") == "49"
+}
+
+test "leaving a street in the middle of a season asks first" {
+  set_time_limit(120s)
+  season = first_morning()
+  tab = open_season(season)
+  tab.click("New street")
+  tab.click("Stay")
+  expect saved_season(tab) == season
+  tab.click("New street")
+  tab.click("Leave")
+  expect saved_season(tab).seed != 1 and status(tab) == "Find a wall that looks like Ash. 12 to go."
+}
+
+test "a new street that's begun while the lamps fade isn't replaced by the old one's dawn" {
+  set_time_limit(120s)
+  tab = open_season(scattered())
+  tab.click("Put out the lamps")
+  tab.click("New street")
+  wait(3s)
+  expect status(tab) == "Find a wall that looks like Ash. 12 to go." and totals(tab) == ["0", "0"]
+}
+
+test "two tabs that put out the lamps together count the dawn once" {
+  set_time_limit(180s)
+  (first, second) = (open_season(scattered()), open_tab("/"))
+  first.click("Put out the lamps")
+  second.click("Put out the lamps")
+  wait(2s)
+  expect saved_season(first) == first_dawn()
+  second.reload()
+  expect totals(second) == ["7", "5"]
+}
+
+test "a double click on Skip doesn't skip the report too" {
+  set_time_limit(120s)
+  tab = open_season(first_dawn())
+  tab.click("Watch again")
+  tab.double_click("Skip to the end")
+  expect tab.is_visible("The bird has gone")
+}
+
+test "a save whose counts don't add up is set aside, and the game goes on when nothing can be saved" {
+  set_time_limit(120s)
+  tab = open_tab("/")
+  tab.store(:local, "season", json.encode(first_dawn()).replace(`"returned":7`, `"returned":12`))
+  expect totals(tab) == ["0", "0"]
+  tab.set_storage_full(true)
+  click_street(tab, 200, 300)
+  expect tab.is_visible("Ash, on the brick")
 }

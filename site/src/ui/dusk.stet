@@ -87,6 +87,8 @@ pub view Dusk(roost: Roost) {
 
   <main
     class="play"
+    tabindex="-1"
+    autofocus
     class.lamps-out={game.put_out_lamps.running}
     inert={game.put_out_lamps.running}
     on.keydown.escape={@chosen = none}

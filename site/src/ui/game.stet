@@ -6,11 +6,29 @@ import ../street/street
 
 var first_seed = new_seed()
 live saved = storage.slot("season", Season(@first_seed))
+live saved_best = storage.slot("best", 0)
 
 pub live season = @saved.value
 pub live seed = @season.seed
 pub live night = @season.night
 pub live bare_street = street.paint(@seed, @night)
+
+// A hunt that's being shown is left out of these, so that they don't give away its end.
+pub live journal = if @is_watching and @season.phase is :dawn(_) { @season.journal[..@night - 1].list() } else { @season.journal }
+pub live returned = @journal.sum(entry => entry.returned)
+pub live chased = @journal.sum(entry => entry.chased)
+pub live best = @saved_best.value
+
+pub fn start_over() {
+  put_out_lamps.stop()
+  @is_watching = false
+  @saved.set(Season(new_seed()))
+}
+
+pub fn go_home() {
+  play(season => season.go_home())
+  if @season.phase is :over(_) { @saved_best.set(max(@best, @returned)) }
+}
 
 pub fn play(move: fn(edit Season)) {
   var next = copy @season

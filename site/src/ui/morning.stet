@@ -7,7 +7,7 @@ import ../rules/finding
 import ../rules/hunt
 import ../rules/layout { Point }
 import ../rules/roost { Perch }
-import ../rules/season { Morning, eagerness_on }
+import ../rules/season { Morning, eagerness_on, last_night }
 import ./bird_card { BirdCard }
 import ./chase
 import ./game
@@ -97,7 +97,7 @@ pub view MorningScreen(morning: Morning) {
     }
   }
 
-  <main class="play">
+  <main class="play" tabindex="-1" autofocus>
     <section class="scenery">
       <Stage
         scene={@scene}
@@ -150,8 +150,8 @@ pub view MorningScreen(morning: Morning) {
           >
             "Watch again"
           </button>
-          <button class="primary" on.click={game.play(season => season.go_home())}>
-            "Back to the shed"
+          <button class="primary" on.click={game.go_home()}>
+            if game.night == last_night or not @fates.has(:returned) { "End the season" } else { "Back to the shed" }
           </button>
         }
       </footer>

@@ -23,7 +23,7 @@ pub view Pairing(shed: Shed) {
     }
   }
 
-  <main class="play" on.keydown.escape={@suitor = none}>
+  <main class="play" tabindex="-1" autofocus on.keydown.escape={@suitor = none}>
     <ul class="adults" aria-label="Moths that can breed">
       for index, adult in shed.adults key index {
         <li>

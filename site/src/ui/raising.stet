@@ -10,7 +10,7 @@ import ./twig { Twig }
 pub view Raising(clutches: [Clutch]) {
   live hungry = clutches.count(clutch => not clutch.is_grown())
 
-  <main class="nursery">
+  <main class="nursery" tabindex="-1" autofocus>
     <header>
       <hgroup>
         <h2>"Raise the caterpillars"</h2>

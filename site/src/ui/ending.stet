@@ -1,0 +1,46 @@
+// The end of a season: the score, how the family changed, and the journal.
+import ../rules/roost { Perch }
+import ../rules/season { last_night }
+import ./game
+import ./journal { Journal }
+import ./portrait { Portrait }
+
+// Moths that are scattered at random bring about 25 home, and 96 is the most that can be released.
+table title(returned: Int) -> Str {
+  0..=34 => "A friend to birds"
+  35..=49 => "A promising moth keeper"
+  50..=64 => "A dealer in disguises"
+  65..=79 => "A master of the wall"
+  else => "Moths? What moths?"
+}
+
+pub view Ending(survivors: [Perch]) {
+  <main class="ending" tabindex="-1" autofocus>
+    <hgroup>
+      <h2>{title(game.returned)}</h2>
+      <p role="status">
+        if survivors.is_empty() {
+          "No moth came home on night {game.night}, and that's the end of the family."
+        } else {
+          "Your family lasted all {last_night} nights, and {survivors.size.with_noun("moth")} came home from the last."
+        }
+      </p>
+    </hgroup>
+    <dl class="stats">
+      <div><dt>"Returned"</dt><dd>"{game.returned}"</dd></div>
+      <div><dt>"Chased away"</dt><dd>"{game.chased}"</dd></div>
+      <div><dt>"Most returned in a season"</dt><dd>"{game.best}"</dd></div>
+    </dl>
+    <ol class="lineage" aria-label="One moth that came home from each night">
+      for at, entry in game.journal key at {
+        perch = entry.example else continue
+        <li class="tile">
+          <Portrait looks={perch.moth.looks()} spot={perch.spot} night={at + 1}/>
+          <span>"Night {at + 1}: {perch.moth.name}"</span>
+        </li>
+      }
+    </ol>
+    <Journal entries={game.journal}/>
+    <button class="primary" on.click={game.start_over()}>"Try another street"</button>
+  </main>
+}
