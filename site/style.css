@@ -200,7 +200,7 @@ h2 {
   aspect-ratio: 132 / 92;
   object-fit: contain;
   border-radius: 8px;
-  background: #dad3c3;
+  background: rgb(228 220 202);
 }
 
 .loupe figcaption {

@@ -18,7 +18,7 @@ pub view BirdCard(memory: Memory?, eagerness: Eagerness? = none) {
         "The bird is watching for this pattern."
       }
       if eagerness is some(keen) {
-        " At dawn it has {keen.pecks} pecks, for anything that scores {keen.threshold} or more."
+        " At dawn it has {keen.pecks} pecks, and uses one when its suspicion reaches {keen.threshold}."
       }
     </p>
   </section>

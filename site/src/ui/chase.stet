@@ -2,11 +2,10 @@
 import browser
 import math { pi }
 import ../paint/color { ramp }
-import ../paint/silhouette { half_outline }
-import ../paint/wings
 import ../rules/dawn { Dawn, Visit }
 import ../rules/layout { Point }
 import ../rules/roost { Perch }
+import ./flutter
 import ./great_tit { Stance }
 import ./marks
 import ./timeline { lands_at, pecks_at }
@@ -80,20 +79,7 @@ fn draw_outcome(pen: CanvasRenderingContext2D, dawn: Dawn, visit: Visit, seconds
 
 fn draw_fleeing(pen: CanvasRenderingContext2D, perch: Perch, seconds: F64) {
   away = if perch.spot.x < layout.width / 2 { -1.0 } else { 1.0 }
-  pen.save()
-  pen.translate(
-    F64(perch.spot.x) + away * 70.0 * seconds + 22.0 * (seconds * 11.0).sin(),
-    F64(perch.spot.y) - 110.0 * seconds - 190.0 * seconds * seconds,
-  )
-
-  pen.rotate(0.5 * (seconds * 11.0).cos())
-  pen.scale(0.65 + 0.35 * (seconds * 48.0).cos(), 1)
-  pen.begin_path()
-  for corner in half_outline { pen.line_to(corner.across, corner.along) }
-  for corner in half_outline.reversed() { pen.line_to(-corner.across, corner.along) }
-  pen.fill_style = marks.css(wings.ground_color(perch.moth.looks()))
-  pen.fill()
-  pen.stroke_style = "rgb(255 244 220 / 0.8)"
-  pen.stroke()
-  pen.restore()
+  x = F64(perch.spot.x) + away * 70.0 * seconds + 22.0 * (seconds * 11.0).sin()
+  y = F64(perch.spot.y) - 110.0 * seconds - 190.0 * seconds * seconds
+  flutter.draw(pen, perch.moth.looks(), x, y, 1.0, seconds)
 }

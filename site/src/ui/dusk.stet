@@ -1,14 +1,12 @@
 // The evening, when each moth is given a spot.
 import browser
-import ../paint/picture { Picture, Side }
-import ../paint/wings
 import ../rules/hunt
 import ../rules/layout { Point }
 import ../rules/roost { Guest, Perch, Refusal, Roost }
 import ../rules/season { eagerness_on }
+import ./aim { Aim, preview, steered }
 import ./bird_card { BirdCard }
 import ./game
-import ./light
 import ./marks
 import ./picture_view { PictureView }
 import ./portrait { Portrait }
@@ -27,6 +25,7 @@ pub view Dusk(roost: Roost) {
   var chosen: Int? = none
   var pointer: Point? = none
   var notice = ""
+  var seconds = 0.0
 
   // The moth in hand is the one that was chosen, or else the next that needs a spot.
   live held = if @chosen is some(index) and index < roost.guests.size {
@@ -35,11 +34,11 @@ pub view Dusk(roost: Roost) {
     roost.guests.find_where(guest => guest.spot is none)
   }
 
-  live hovered = if @pointer is some(point) { roost.guest_at(point) } else { none }
-  live target = target_for(roost, @held, @pointer)
-  live is_carrying = @target is not none
-  live resting = perches_except(roost, if @is_carrying { @held } else { none })
+  live aiming = Aim { roost, held: @held, pointer: @pointer }
+  live target = @aiming.target()
+  live resting = @aiming.resting()
   live scene = hunt.scene_of(game.bare_street, @resting)
+  live ghost = @target.map(perch => preview(@scene, perch, 64, 64))
 
   fn press(point: Point) {
     @notice = ""
@@ -62,26 +61,32 @@ pub view Dusk(roost: Roost) {
 
   fn steer(event: KeyEvent) {
     from = @pointer else middle_of_street
-    step = if event.shift { 1 } else { 12 }
-    match event.key {
-      "ArrowLeft" => @pointer = nudged(from, -step, 0)
-      "ArrowRight" => @pointer = nudged(from, step, 0)
-      "ArrowUp" => @pointer = nudged(from, 0, -step)
-      "ArrowDown" => @pointer = nudged(from, 0, step)
-      "Enter" | " " => press(from)
-      else => return
+    if event.key is "Enter" | " " {
+      press(from)
+    } else {
+      @pointer = steered(from, event) else return
     }
 
     event.prevent_default()
     event.stop_propagation()
   }
 
+  fn scatter() {
+    game.play(season => season.scatter())
+    @chosen = none
+    @notice = ""
+  }
+
+  // The picture moves only while some moth is still circling a lamp.
   task draw {
-    restart on @pen, @target, @pointer, @held, @scene
+    restart on @pen, @aiming, @ghost
 
     if @pen is some(pen) {
-      draw_street(pen, @scene, @target)
-      draw_marks(pen, roost, @held, @target, @pointer)
+      @aiming.draw(pen, @ghost, @seconds)
+      while roost.waiting_count() > 0 and not game.prefers_stillness() {
+        @seconds = await Window.next_frame() / 1000.0
+        @aiming.draw(pen, @ghost, @seconds)
+      }
     }
   }
 
@@ -119,19 +124,17 @@ pub view Dusk(roost: Roost) {
           if @notice.is_empty() { {instruction(roost, @held)} } else { {@notice} }
         </p>
       </hgroup>
-      if roost.guests.get(@held else @hovered else 0) is some(guest) {
+      if roost.guests.get(@held else @aiming.hovered() else 0) is some(guest) {
         <Loupe guest={guest} target={@target}/>
+      }
+      if game.night == 1 {
+        <p class="muted hint">
+          "When the lamps go out, a bird will search this street for outlines and broken textures. The moths that it misses come home to breed."
+        </p>
       }
       <BirdCard memory={game.season.memory} eagerness={eagerness_on(game.night)}/>
       <footer>
-        <button
-          disabled={roost.waiting_count() == 0}
-          on.click={
-            game.play(season => season.scatter())
-            @chosen = none
-            @notice = ""
-          }
-        >
+        <button disabled={roost.waiting_count() == 0} on.click={scatter()}>
           "Scatter the rest"
         </button>
         <button
@@ -172,7 +175,7 @@ view Loupe(guest: Guest, target: Perch?) {
       <Portrait looks={guest.moth.looks()} zoom={4}/>
     }
     <figcaption>
-      <strong>{guest.moth.name}</strong>" {words.describe(guest.moth.looks())}"
+      <strong>"{guest.moth.name}."</strong>" {words.describe(guest.moth.looks())}"
     </figcaption>
   </figure>
 }
@@ -186,72 +189,4 @@ fn instruction(roost: Roost, held: Int?) -> Text {
 fn whereabouts(guest: Guest) -> Text {
   surface = layout.surface_at(guest.spot else return "waiting") else return "waiting"
   "on the {surface.label}"
-}
-
-// Where the moth in hand would settle, if the pointer were pressed now.
-fn target_for(roost: Roost, held: Int?, pointer: Point?) -> Perch? {
-  (index, point) = (try held, try pointer)
-  if roost.guest_at(point) is some(other) and other != index { return none }
-  spot = try layout.resting_place_near(point)
-  if roost.refusal(index, spot) is none {
-    Perch { moth: roost.guests[index].moth, spot }
-  } else {
-    none
-  }
-}
-
-fn perches_except(roost: Roost, lifted: Int?) -> List<Perch> {
-  left_spot = if lifted is some(index) { roost.guests[index].spot } else { none }
-  roost.perches().filter(perch => perch.spot != left_spot)
-}
-
-fn preview(scene: Picture, perch: Perch, width: Side, height: Side) -> Picture {
-  var part = scene.around(perch.spot.x, perch.spot.y, width, height)
-  wings.paint(edit part, perch.moth.looks(), width / 2, height / 2)
-  part
-}
-
-// The moth in hand is painted just as it would rest, under the same night as everything else.
-fn draw_street(pen: CanvasRenderingContext2D, scene: Picture, target: Perch?) {
-  pen.clear_rect(0, 0, layout.width, layout.height)
-  if target is some(perch) {
-    picture_view.put(pen, preview(scene, perch, 64, 64), perch.spot.x - 32, perch.spot.y - 32)
-  }
-
-  light.draw_night(pen, 1.0)
-}
-
-fn draw_marks(
-  pen: CanvasRenderingContext2D,
-  roost: Roost,
-  held: Int?,
-  target: Perch?,
-  pointer: Point?,
-) {
-  if target is some(perch) {
-    return marks.ring(pen, perch.spot, marks.gold, is_dashed: true)
-  }
-
-  if held is some(index) and roost.guests[index].spot is some(spot) {
-    marks.ring(pen, spot, marks.gold)
-  }
-
-  point = pointer else return
-  if roost.guest_at(point) is some(index) and roost.guests[index].spot is some(spot) {
-    marks.label(pen, spot, roost.guests[index].moth.name, marks.gold)
-  } else {
-    marks.ring(
-      pen,
-      point,
-      if held is none { "rgb(255 255 255 / 0.4)" } else { marks.red },
-      is_dashed: true,
-    )
-  }
-}
-
-fn nudged(point: Point, across: Int, down: Int) -> Point {
-  Point {
-    x: (point.x + across).clamp(0, layout.width - 1),
-    y: (point.y + down).clamp(0, layout.height - 1),
-  }
 }

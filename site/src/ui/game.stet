@@ -53,7 +53,7 @@ pub action put_out_lamps() {
 
   // Another tab may have moved on in the meantime.
   if @season != before { return }
-  @is_watching = not Window.matches_media("(prefers-reduced-motion: reduce)")
+  @is_watching = not prefers_stillness()
   @saved.set(after)
 }
 
@@ -62,5 +62,7 @@ fn after_hunt(before: Season) -> Season {
   after.put_out_lamps()
   after
 }
+
+pub fn prefers_stillness() -> Bool { Window.matches_media("(prefers-reduced-motion: reduce)") }
 
 fn new_seed() -> u32 { u32(Random.below(1_000_000)) }

@@ -2,14 +2,11 @@
 import browser
 import math { tau }
 import ../rules/layout
+import ../rules/roost { Guest }
 import ../street/furniture
+import ./flutter
 
-// `darkness` runs from 0 at first light to 1 at night.
-pub fn draw_night(pen: CanvasRenderingContext2D, darkness: F64) {
-  if darkness <= 0.0 { return }
-  pen.save()
-  pen.global_alpha = darkness
-
+pub fn draw_night(pen: CanvasRenderingContext2D) {
   // The walls are kept light enough to judge a disguise by.
   gloom = pen.create_linear_gradient(0, 0, 0, layout.height)
   gloom.add_color_stop(0, "rgb(8 12 42 / 0.86)")
@@ -21,7 +18,19 @@ pub fn draw_night(pen: CanvasRenderingContext2D, darkness: F64) {
   pen.fill_rect(0, 0, layout.width, layout.height)
   draw_stars(pen)
   for (x, y) in furniture.lamps { draw_glow(pen, x, y) }
-  pen.restore()
+}
+
+// The moths that have no spot yet circle the lamps.
+pub fn draw_circling(pen: CanvasRenderingContext2D, guests: [Guest], seconds: F64) {
+  for index, guest in guests {
+    if guest.spot is not none { continue }
+    (x, y) = furniture.lamps[index % furniture.lamps.size]
+    inward = if x < F64(layout.width / 2) { 30.0 } else { -30.0 }
+    own_time = seconds * (0.8 + 0.05 * F64(index)) + 2.3 * F64(index)
+    across = (34.0 + 2.0 * F64(index)) * own_time.cos() + 6.0 * (own_time * 5.0).sin()
+    down = 44.0 * (own_time * 1.3).sin() + 5.0 * (own_time * 7.0).cos()
+    flutter.draw(pen, guest.moth.looks(), x + inward + across, y + down, 0.36, own_time)
+  }
 }
 
 fn draw_stars(pen: CanvasRenderingContext2D) {

@@ -6,16 +6,18 @@
 }
 
 .masthead h1 {
+  margin: 0;
   font-size: 1.7rem;
 }
 
 .masthead p {
+  margin: 0;
   color: var(--muted-foreground);
 }
 
 .masthead nav {
   display: flex;
-  margin-inline-start: auto;
+  margin: 0 0 0 auto;
 }
 
 .nights,

@@ -12,6 +12,9 @@ import ./picture_view { PictureView }
 // A portrait shows this many of the street's pixels each way.
 const span = 68
 
+// The style sheet gives the loupe this color too.
+const card = rgb(228.0, 220.0, 202.0)
+
 // The street is tonight's, unless another night is given.
 pub view Portrait(looks: Genes, spot: Point? = none, night: Int? = none, zoom: Int = 2) {
   live picture = paint(looks, Street(game.seed, night else game.night), spot, zoom)
@@ -25,7 +28,7 @@ fn paint(looks: Genes, street: Street, spot: Point?, zoom: Int) -> Picture {
     (across, down) = (x / F64(zoom) - F64(span / 2), y / F64(zoom) - F64(span / 2))
     under = match spot {
       some(point) => street.color_at(F64(point.x) + across, F64(point.y) + down)
-      none => rgb(236.0, 229.0, 212.0) * (1.0 - across.hypot(down) / 420.0)
+      none => card
     }
 
     wings.cover(under, looks, pose.offset_of(across, down), F64(zoom))

@@ -26,6 +26,6 @@ test "each clutch has its own diet, and the moths that come out are the next nig
   expect status(tab) == "Find a wall that looks like Olive. 8 to go."
   expect tab.has_text(
     css(".bird-card"),
-    "this pattern. At dawn it has 6 pecks, for anything that scores 46 or more.",
+    "this pattern. At dawn it has 6 pecks, and uses one when its suspicion reaches 46.",
   )
 }

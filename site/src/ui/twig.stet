@@ -5,6 +5,7 @@ import ../paint/color { Color }
 import ../paint/wings
 import ../rules/genes { Genes }
 import ../rules/moth { Leaf, meals_to_grow }
+import ./game
 import ./marks
 
 const width = 640
@@ -26,7 +27,7 @@ pub view Twig(brood: [Genes], diet: [Leaf]) {
 
     if @pen is some(pen) {
       is_still =
-        diet.size == meals_to_grow or Window.matches_media("(prefers-reduced-motion: reduce)")
+        diet.size == meals_to_grow or game.prefers_stillness()
       draw(pen, brood, diet, 0.0)
       while not is_still { draw(pen, brood, diet, await Window.next_frame() / 1000.0) }
     }
