@@ -1,10 +1,13 @@
 // One dawn's hunt. This is the only place where the bird and the moths meet: the moths are painted
 // onto the street, the bird is handed the picture, and its pecks are checked against the perches.
-import ../bird/memory { Memory }
+import ../bird/memory { Memory, full_likeness }
+import ../bird/retina { Retina }
 import ../bird/search { Search }
 import ../paint/picture { Picture }
+import ../paint/silhouette { Pose }
 import ../paint/wings
 import ./dawn { Dawn, Visit }
+import ./genes { Genes }
 import ./roost { Perch }
 
 // The bird pecks at whatever reaches `threshold`, until it has used up its pecks.
@@ -76,4 +79,12 @@ pub fn memory_after(visits: [Visit], scene: Picture, before: Memory?) -> Memory?
 
   latest = visits.last_where(visit => visit.outcome is :chased(_)) else return before
   Memory(scene, latest.sighting.pose)
+}
+
+// Whether a moth with these looks would get at least a third of the points for a known pattern.
+pub fn looks_familiar(known: Memory, looks: Genes) -> Bool {
+  var card = Picture.painted(64, 64, (_, _) => wings.ground_color(looks))
+  wings.paint(edit card, looks, 32, 32)
+  known.pattern().likeness(Retina(card), Pose { x: 32, y: 32, hour: looks.angle }) * 3
+    >= full_likeness
 }

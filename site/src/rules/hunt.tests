@@ -1,5 +1,4 @@
 import ../street/street
-import ./genes { Genes }
 import ./layout { Point }
 import ./moth { Moth }
 import ./samples { plain }
@@ -56,6 +55,8 @@ test "the bird keeps its last find until the next dawn, and forgets it for a new
   bare = street.paint(1, 1)
   twins = on_bark([bark_family[0]; 2])
   learned = hunt(bare, [perch_at(200, 360, bark_family[0])], none, keen).memory
+  expect learned is some(known)
+    and bark_family.map(looks => looks_familiar(known, looks)) == [true, false, false, false]
   expect hunt(bare, [], learned, keen).memory == learned
   expect chased_count(hunt(bare, twins, learned, keen)) == 2
 

@@ -6,6 +6,7 @@ import ../rules/roost { Guest, Perch, Refusal, Roost }
 import ../rules/season { eagerness_on }
 import ./aim { Aim, preview, steered }
 import ./bird_card { BirdCard }
+import ./familiar { FamiliarBadge }
 import ./game
 import ./marks
 import ./picture_view { PictureView }
@@ -39,6 +40,10 @@ pub view Dusk(roost: Roost) {
   live resting = @aiming.resting()
   live scene = hunt.scene_of(game.bare_street, @resting)
   live ghost = @target.map(perch => preview(@scene, perch, 64, 64))
+
+  live moths = roost.moths()
+  live memory = game.season.memory
+  live has_familiar = @memory is some(known) and @moths.any(moth => hunt.looks_familiar(known, moth.looks()))
 
   fn press(point: Point) {
     @notice = ""
@@ -132,6 +137,9 @@ pub view Dusk(roost: Roost) {
           "When the lamps go out, a bird will search this street for outlines and broken textures. The moths that it misses come home to breed."
         </p>
       }
+      if @has_familiar {
+        <p class="muted hint">"An eye marks each moth that looks like the bird's last find. Those need the best spots."</p>
+      }
       <BirdCard memory={game.season.memory} eagerness={eagerness_on(game.night)}/>
       <footer>
         <button disabled={roost.waiting_count() == 0} on.click={scatter()}>
@@ -157,6 +165,7 @@ view GuestButton(guest: Guest, is_held: Bool, on.click) {
     on.click={on.click()}
   >
     <Portrait looks={guest.moth.looks()} spot={guest.spot}/>
+    <FamiliarBadge looks={guest.moth.looks()}/>
     <span>{guest.moth.name}</span>
   </button>
 }

@@ -5,6 +5,7 @@ import ../rules/nursery { clutch_size }
 import ../rules/shed { Adult, Pair, Shed, max_pairs }
 import ../street/posters
 import ./bird_card { BirdCard }
+import ./familiar { FamiliarBadge }
 import ./game
 import ./portrait { Portrait }
 import ./words
@@ -80,6 +81,7 @@ view AdultCard(adult: Adult, box: Int?, ...button) {
   >
     // An adult is shown without the tint of its diet, since its young won't inherit that.
     <Portrait looks={adult.moth.genes} spot={adult.rested_at} zoom={3}/>
+    <FamiliarBadge looks={adult.moth.genes}/>
     if box is some(number) { <span class="pair-number">"Pair {number + 1}"</span> }
     <span><strong>{adult.moth.name}</strong>" · {origin(adult)}"</span>
     <small>{words.describe(adult.moth.genes)}</small>

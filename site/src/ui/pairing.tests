@@ -1,4 +1,6 @@
+import json
 import test_tabs { BrowserTab, css }
+import ../rules/season { Season }
 import ./playing { dawn_of, first_dawn, first_morning, open_season, status }
 
 with test_tabs
@@ -40,4 +42,17 @@ test "there's no fourth pair" {
   tab = open_season(season)
   expect status(tab) == "Every box has a pair."
   expect tab.is_disabled("Magpie") and tab.is_enabled("Lay 12 eggs")
+}
+
+test "a moth that looks like the bird's last find is marked, and no other is" {
+  set_time_limit(120s)
+  season = first_morning()
+  dawn = dawn_of(first_dawn())
+  :chased(last) = dawn.visits[4].outcome else panic("the fifth peck finds a moth")
+
+  // Ash is given the genes of the moth that was found last.
+  (ash, twin) =
+    (json.encode(dawn.perches[0].moth.genes), json.encode(dawn.perches[last].moth.genes))
+  tab = open_season(json.decode<Season>(json.encode(season).replace(ash, twin)))
+  expect tab.count(css(".familiar")) == 1 and tab.count(css("[aria-label=Ash] .familiar")) == 1
 }
