@@ -45,6 +45,7 @@ h1, h2, h3 {
 /* Each screen takes the focus when it opens, so that Tab goes on from there. */
 main:focus {
   outline: none;
+  scroll-margin-top: 100vh;
 }
 
 .play {
@@ -116,6 +117,10 @@ h2 {
 
 .panel > footer > button {
   flex: auto;
+}
+
+.app :is(table, thead, tbody, tr, th, td) {
+  background: var(--slate);
 }
 
 /* Moths */
@@ -341,6 +346,12 @@ h2 {
 
   .play {
     grid-template-columns: minmax(0, 1fr);
+  }
+
+  /* On a small screen the zoom buttons would cover a poster, so they go up in the tree. */
+  .stage :has(> button) {
+    inset: 4px auto auto 50%;
+    translate: -50% 0;
   }
 
   .tray {

@@ -13,8 +13,17 @@ const names_a_night = 14
 
 // No two moths that are alive together share a name, and none has a parent's.
 pub fn name_of(night: Int, number: Int) -> Text {
-  names[((night - 1) * names_a_night + number).floor_mod(names.size)]
+  // The list lasts four nights, and is then gone through again from a little further on.
+  first = (night - 1) * names_a_night + (night - 1) / 4 * 5
+  names[(first + number).floor_mod(names.size)]
 }
 
 expect Set.of(names).size == 56
+
+test "two nights running have no name in common" {
+  for night in 1..8 {
+    expect Set.of(List.filled_by(28, at => name_of(night + at / 14, at % 14))).size == 28
+  }
+}
+
 expect [name_of(1, 0), name_of(2, 1)] == ["Ash", "Pug"]

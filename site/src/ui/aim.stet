@@ -51,7 +51,10 @@ pub fn Aim.draw(self, pen: CanvasRenderingContext2D, ghost: Picture?, seconds: F
 }
 
 fn Aim.draw_marks(self, pen: CanvasRenderingContext2D) {
-  if @target() is some(perch) { return marks.ring(pen, perch.spot, marks.gold, is_dashed: true) }
+  if @target() is some(perch) {
+    return marks.ring(pen, perch.spot, marks.gold, is_dashed: true)
+  }
+
   if @spot_of(@held) is some(spot) { marks.ring(pen, spot, marks.gold) }
   if @hovered() is some(index) and @spot_of(index) is some(spot) {
     marks.label(pen, spot, @roost.guests[index].moth.name, marks.gold)
@@ -72,5 +75,8 @@ pub fn steered(from: Point, event: KeyEvent) -> Point? {
     else => return none
   }
 
-  Point { x: (from.x + across).clamp(0, layout.width - 1), y: (from.y + down).clamp(0, layout.height - 1) }
+  Point {
+    x: (from.x + across).clamp(0, layout.width - 1),
+    y: (from.y + down).clamp(0, layout.height - 1),
+  }
 }

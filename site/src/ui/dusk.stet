@@ -43,7 +43,8 @@ pub view Dusk(roost: Roost) {
 
   live moths = roost.moths()
   live memory = game.season.memory
-  live has_familiar = @memory is some(known) and @moths.any(moth => hunt.looks_familiar(known, moth.looks()))
+  live has_familiar =
+    @memory is some(known) and @moths.any(moth => hunt.looks_familiar(known, moth.looks()))
 
   fn press(point: Point) {
     @notice = ""
@@ -138,7 +139,9 @@ pub view Dusk(roost: Roost) {
         </p>
       }
       if @has_familiar {
-        <p class="muted hint">"An eye marks each moth that looks like the bird's last find. Those need the best spots."</p>
+        <p class="muted hint">
+          "An eye marks each moth that looks like the bird's last find. Those need the best spots."
+        </p>
       }
       <BirdCard memory={game.season.memory} eagerness={eagerness_on(game.night)}/>
       <footer>

@@ -34,3 +34,19 @@
 .ending > button {
   justify-self: center;
 }
+
+.ending .stats,
+.journal {
+  width: min(100%, 620px);
+  margin-inline: auto;
+}
+
+.ending .stats {
+  display: grid;
+  grid-template-columns: repeat(3, 1fr);
+  text-align: center;
+}
+
+.ending .stats div {
+  justify-items: center;
+}

@@ -7,11 +7,11 @@ import ./portrait { Portrait }
 
 // Moths that are scattered at random bring about 25 home, and 96 is the most that can be released.
 table title(returned: Int) -> Str {
-  0..=34 => "A friend to birds"
+  0..=34  => "A friend to birds"
   35..=49 => "A promising moth keeper"
   50..=64 => "A dealer in disguises"
   65..=79 => "A master of the wall"
-  else => "Moths? What moths?"
+  else    => "Moths? What moths?"
 }
 
 pub view Ending(survivors: [Perch]) {
@@ -29,7 +29,7 @@ pub view Ending(survivors: [Perch]) {
     <dl class="stats">
       <div><dt>"Returned"</dt><dd>"{game.returned}"</dd></div>
       <div><dt>"Chased away"</dt><dd>"{game.chased}"</dd></div>
-      <div><dt>"Most returned in a season"</dt><dd>"{game.best}"</dd></div>
+      <div><dt>"Your best"</dt><dd>"{game.best}"</dd></div>
     </dl>
     <ol class="lineage" aria-label="One moth that came home from each night">
       for at, entry in game.journal key at {
@@ -40,7 +40,7 @@ pub view Ending(survivors: [Perch]) {
         </li>
       }
     </ol>
-    <Journal entries={game.journal}/>
     <button class="primary" on.click={game.start_over()}>"Try another street"</button>
+    <div class="panel journal"><Journal entries={game.journal}/></div>
   </main>
 }

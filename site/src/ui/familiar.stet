@@ -8,6 +8,8 @@ pub view FamiliarBadge(looks: Genes) {
   live memory = game.season.memory
 
   if @memory is some(known) and hunt.looks_familiar(known, looks) {
-    <span class="familiar" role="img" aria-label="The bird knows this look"><Icon name={icons.eye}/></span>
+    <span class="familiar" role="img" aria-label="The bird knows this look">
+      <Icon name={icons.eye}/>
+    </span>
   }
 }

@@ -14,7 +14,12 @@ pub live night = @season.night
 pub live bare_street = street.paint(@seed, @night)
 
 // A hunt that's being shown is left out of these, so that they don't give away its end.
-pub live journal = if @is_watching and @season.phase is :dawn(_) { @season.journal[..@night - 1].list() } else { @season.journal }
+pub live journal = if @is_watching and @season.phase is :dawn(_) {
+  @season.journal[..@night - 1].list()
+} else {
+  @season.journal
+}
+
 pub live returned = @journal.sum(entry => entry.returned)
 pub live chased = @journal.sum(entry => entry.chased)
 pub live best = @saved_best.value

@@ -1,6 +1,6 @@
 // The season's record, with a row for each dawn.
-import extra/data_table
 import fields
+import extra/data_table
 import ../rules/season { Entry }
 
 pub data Row { night: Int, released: Int, returned: Int, chased: Int }
@@ -15,7 +15,12 @@ const columns = [
 
 pub view Journal(entries: [Entry]) {
   live rows = List.filled_by(entries.size, at => {
-    Row { night: at + 1, released: entries[at].released, returned: entries[at].returned, chased: entries[at].chased }
+    Row {
+      night: at + 1,
+      released: entries[at].released,
+      returned: entries[at].returned,
+      chased: entries[at].chased,
+    }
   })
 
   live table = data_table.table(@rows, row => "{row.night}", columns, is_paged: false)

@@ -12,7 +12,14 @@ pub view Masthead() {
 
   fn ask_to_start_over() {
     has_progress = not game.season.journal.is_empty() and game.season.phase is not :over(_)
-    if not has_progress or await dialog.confirm("Leave this street?", detail: "This family of moths will be lost.", accept: "Leave", decline: "Stay", is_destructive: true) {
+    if not has_progress
+        or await dialog.confirm(
+          "Leave this street?",
+          detail: "This family of moths will be lost.",
+          accept: "Leave",
+          decline: "Stay",
+          is_destructive: true,
+        ) {
       game.start_over()
     }
   }
@@ -21,20 +28,28 @@ pub view Masthead() {
     <h1>"Moths at First Light"</h1>
     <p class="nights">
       <span aria-hidden="true">
-        for night in 1..=last_night { <i class.past={night < game.night} class.tonight={night == game.night}></i> }
+        for night in 1..=last_night {
+          <i class.past={night < game.night} class.tonight={night == game.night}></i>
+        }
       </span>
       "Night {game.night} of {last_night}"
     </p>
     <p class="totals"><b>"{game.returned}"</b>" returned, "<b>"{game.chased}"</b>" chased away"</p>
     <nav aria-label="Game">
       <button class="ghost" on.click={@open = :help}><Icon name={icons.info}/>"How to play"</button>
-      <button class="ghost" on.click={@open = :journal}><Icon name={icons.notebook_pen}/>"Journal"</button>
-      <button class="ghost" on.click={await ask_to_start_over()}><Icon name={icons.signpost}/>"New street"</button>
+      <button class="ghost" on.click={@open = :journal}>
+        <Icon name={icons.notebook_pen}/>"Journal"
+      </button>
+      <button class="ghost" on.click={await ask_to_start_over()}>
+        <Icon name={icons.signpost}/>"New street"
+      </button>
     </nav>
   </header>
   if @open is some(sheet) {
     <dialog.Dialog aria-labelledby="sheet-title" on.close={@open = none}>
-      <h2 id="sheet-title">if sheet == :help { "How to play" } else { "Journal" }</h2>
+      <h2 id="sheet-title">
+        if sheet == :help { "How to play" } else { "Journal" }
+      </h2>
       if sheet == :help { <Help/> } else { <Journal entries={game.journal}/> }
       <footer><button on.click={@open = none}>"Close"</button></footer>
     </dialog.Dialog>
@@ -46,11 +61,24 @@ view Help() {
   <div class="help">
     <p>"Bring as many moths home as you can, over {last_night} nights."</p>
     <ol>
-      <li><b>"Hide them."</b>" Match each moth's color, bands and speckles to brick, bark or a poster. It rests at the angle it was born with, so look for a grain that runs the same way."</li>
-      <li><b>"Put out the lamps."</b>" The bird sees only the picture that you see. It pecks where an outline, a contrast and a broken texture add up, and it gets keener every dawn."</li>
-      <li><b>"Pair those that return,"</b>" and feed their caterpillars. Two wild moths turn up each day."</li>
+      <li>
+        <b>"Hide them."</b>
+        " Match each moth's color, bands and speckles to brick, bark or a poster. It rests at the angle it was born with, so look for a grain that runs the same way."
+      </li>
+      <li>
+        <b>"Put out the lamps."</b>
+        " The bird sees only the picture that you see. It pecks where an outline, a contrast and a broken texture add up, and it gets keener every dawn."
+      </li>
+      <li>
+        <b>"Pair those that return,"</b>
+        " and feed their caterpillars. Two wild moths turn up each day."
+      </li>
     </ol>
-    <p>"The bird learns the last pattern that it found, and spots its look-alikes sooner. One slip can give away a whole family of twins, so keep yours varied."</p>
-    <p class="muted">"On a keyboard, Tab to the street, aim with the arrow keys and press Enter. Hold Shift for small steps."</p>
+    <p>
+      "The bird learns the last pattern that it found, and spots its look-alikes sooner. One slip can give away a whole family of twins, so keep yours varied."
+    </p>
+    <p class="muted">
+      "On a keyboard, Tab to the street, aim with the arrow keys and press Enter. Hold Shift for small steps."
+    </p>
   </div>
 }

@@ -151,7 +151,11 @@ pub view MorningScreen(morning: Morning) {
             "Watch again"
           </button>
           <button class="primary" on.click={game.go_home()}>
-            if game.night == last_night or not @fates.has(:returned) { "End the season" } else { "Back to the shed" }
+            if game.night == last_night or not @fates.has(:returned) {
+              "End the season"
+            } else {
+              "Back to the shed"
+            }
           </button>
         }
       </footer>

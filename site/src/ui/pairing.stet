@@ -25,30 +25,37 @@ pub view Pairing(shed: Shed) {
   }
 
   <main class="play" tabindex="-1" autofocus on.keydown.escape={@suitor = none}>
-    <ul class="adults" aria-label="Moths that can breed">
-      for index, adult in shed.adults key index {
-        <li>
-          <AdultCard
-            adult={adult}
-            box={shed.pairs.find_where(pair => pair.has(index))}
-            aria-pressed={index == @suitor or not shed.is_single(index)}
-            disabled={shed.is_full() and shed.is_single(index)}
-            on.click={choose(index)}
-          />
-        </li>
-      }
-    </ul>
-    <aside class="panel">
+    <section class="scenery">
       <hgroup>
         <h2>"Pair the adults"</h2>
-        <p role="status" class="instruction">{instruction(shed, @suitor)}</p>
+        <p role="status">{instruction(shed, @suitor)}</p>
       </hgroup>
+      <ul class="adults" aria-label="Moths that can breed">
+        for index, adult in shed.adults key index {
+          <li>
+            <AdultCard
+              adult={adult}
+              box={shed.pairs.find_where(pair => pair.has(index))}
+              aria-pressed={index == @suitor or not shed.is_single(index)}
+              disabled={shed.is_full() and shed.is_single(index)}
+              on.click={choose(index)}
+            />
+          </li>
+        }
+      </ul>
+    </section>
+    <aside class="panel">
       <ol class="boxes">
         for box in 0..max_pairs { <PairBox shed={shed} pair={shed.pairs.get(box)}/> }
       </ol>
       <p class="muted hint">
         "Each trait comes from one parent or the other, so pair moths that suit the same wall. Breed more than one look, since the bird learns whichever it finds."
       </p>
+      if shed.adults.any(adult => not adult.moth.diet.is_empty()) {
+        <p class="muted hint">
+          "They're shown without the tint of their diet, which their young won't inherit."
+        </p>
+      }
       if posters.next_pasting(game.night) is some(corner) {
         <p class="forecast">
           <Icon name={icons.paint_roller}/>"The {corner} poster will be pasted over tonight."
@@ -79,7 +86,6 @@ view AdultCard(adult: Adult, box: Int?, ...button) {
     aria-description={words.describe(adult.moth.genes)}
     ...
   >
-    // An adult is shown without the tint of its diet, since its young won't inherit that.
     <Portrait looks={adult.moth.genes} spot={adult.rested_at} zoom={3}/>
     <FamiliarBadge looks={adult.moth.genes}/>
     if box is some(number) { <span class="pair-number">"Pair {number + 1}"</span> }

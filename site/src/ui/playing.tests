@@ -57,4 +57,4 @@ pub fn click_street(tab: BrowserTab, x: Int, y: Int) {
   wait(600ms)
 }
 
-pub fn status(tab: BrowserTab) -> Text { tab.texts(css(".panel [role=status]")).join("") }
+pub fn status(tab: BrowserTab) -> Text { tab.texts(css("main hgroup [role=status]")).join("") }
