@@ -97,3 +97,13 @@ test "a save whose counts don't add up is set aside, and the game goes on when n
   click_street(tab, 200, 300)
   expect tab.is_visible("Ash, on the brick")
 }
+
+test "random clicks and reloads break nothing, whichever screen they start on" {
+  set_time_limit(400s)
+  for at, season in [scattered(), first_dawn(), first_morning()] {
+    tab = open_season(season, browser: "browser {at}")
+    tab.run_random_steps(25)
+    expect tab.texts(css("h1")) == ["Moths at First Light"]
+    tab.close()
+  }
+}

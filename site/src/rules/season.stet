@@ -117,9 +117,16 @@ pub fn Season.put_out_lamps(edit self) {
 pub fn Season.go_home(edit self) {
   claim @journal == old @journal
 
-  // A moth that was chased away never breeds, and one that returned always may.
-  claim if old @phase is :dawn(morning) and @phase is :pairing(shed) {
-    shed.adults.filter_map(adult => adult.perch()) == morning.dawn.fates().returned
+  // Every moth that returned may breed, and besides those there are only the wild ones.
+  claim if old @phase is :dawn(morning) {
+    home = morning.dawn.fates().returned
+    if home.is_empty() or @night == last_night {
+      @phase == :over(home)
+    } else {
+      @phase is :pairing(shed)
+        and shed.adults.filter_map(adult => adult.perch()) == home
+        and shed.adults.size == home.size + 2
+    }
   }
 
   :dawn(morning) = @phase else return

@@ -70,3 +70,40 @@ test "a season reads back from what's saved" {
   season = after_first_dawn()
   expect json.try_decode<Season>(json.encode(season)) == season
 }
+
+test "through a whole season, the bird carries its last find forward and every moth is counted" {
+  set_time_limit(300s)
+  var season = Season(3), released = 0
+  while season.phase is :dusk(_) {
+    (known, count) = (copy season.memory, season.roost().guests.size)
+    released += count
+    season.scatter()
+    season.put_out_lamps()
+    :dawn(morning) = copy season.phase else panic("the lamps are out")
+    scene = hunt.scene_of(street.paint(3, season.night), morning.dawn.perches)
+    finds = morning.dawn.visits.filter(visit => visit.outcome is :chased(_))
+    expect morning.memory_before == known
+    expect season.memory == Memory(scene, finds[finds.size - 1].sighting.pose)
+    expect season.journal[season.night - 1].chased == finds.size
+    season.go_home()
+    for first in [0, 2, 4] { season.pair(first, first + 1) }
+    season.lay_eggs()
+    season.feed_the_rest(:clover)
+    season.take_out_brood()
+  }
+
+  expect season.phase is :over(_) and season.night > 3
+  expect season.journal.sum(entry => entry.returned + entry.chased) == released
+}
+
+test "the pattern that the bird learned yesterday counts from its first peck today" {
+  set_time_limit(120s)
+  first = after_first_dawn()
+  :dawn(morning) = first.phase else panic("the lamps are out")
+  :chased(index) = morning.dawn.visits[4].outcome else panic("the fifth peck finds a moth")
+  last_found = morning.dawn.perches[index]
+  var season = Season { ..first, night: 2, phase: :dusk(Roost([last_found.moth])) }
+  expect season.settle(0, last_found.spot) is none
+  season.put_out_lamps()
+  expect season.phase is :dawn(next) and next.dawn.visits[0].sighting.likeness >= 22
+}

@@ -6,8 +6,8 @@ import ../rules/layout
 import ../rules/season { Season }
 
 // Opens the page as if this season had been saved on an earlier visit.
-pub fn open_season(season: Season) -> BrowserTab {
-  tab = open_blank_tab()
+pub fn open_season(season: Season, browser: Str = "tab") -> BrowserTab {
+  tab = open_blank_tab(browser)
   tab.set_frame_rate(4)
   tab.store(:local, "season", json.encode(season))
   tab.visit("/")
