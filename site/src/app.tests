@@ -31,13 +31,24 @@ test "the totals and the journal don't give away a hunt that's still being shown
   expect tab.texts(css("tbody td")) == ["1", "12", "7", "5"]
 }
 
+// Seven nights on which 6 of 8 returned, and then a dawn on which 7 of 12 did.
+fn last_dawn() -> Season {
+  earlier = `{"released":8,"returned":6,"chased":2},`.repeat(7)
+  saved = json.encode(first_dawn()).replace(`"night":1,`, `"night":8,`)
+  json.decode<Season>(saved.replace(`"journal":[`, `"journal":[` + earlier))
+}
+
+test "a worse season leaves the best score alone" {
+  set_time_limit(120s)
+  tab = open_season(last_dawn())
+  tab.store(:local, "best", "60")
+  tab.click("End the season")
+  expect tab.texts(css(".stats dd")) == ["49", "19", "60"]
+}
+
 test "the last dawn leads to the score, which is kept as the best" {
   set_time_limit(120s)
-  earlier = `{"released":8,"returned":6,"chased":2},`.repeat(7)
-  saved = json.encode(first_dawn())
-    .replace(`"night":1,`, `"night":8,`)
-    .replace(`"journal":[`, `"journal":[` + earlier)
-  tab = open_season(json.decode<Season>(saved))
+  tab = open_season(last_dawn())
   tab.click("End the season")
   expect tab.texts(css("h2")) == ["A promising moth keeper"]
   expect tab.is_visible("Your family lasted all 8 nights, and 7 moths came home from the last.")

@@ -1,6 +1,6 @@
 import test_tabs { BrowserTab, css, wait }
 import ../rules/season { Season }
-import ./playing { click_street, open_season, point_at_street, saved_season, status }
+import ./playing { click_street, open_season, point_at_street, saved_season, shows_moth, status }
 
 with test_tabs
 
@@ -95,4 +95,22 @@ test "scattering gives every other moth a spot" {
   tab.click("Scatter the rest")
   expect status(tab) == "Every moth has a spot. Pick one up to move it."
   expect is_at(tab, 0, 200, 300) and tab.is_disabled("Scatter the rest")
+}
+
+test "aiming shows the moth in hand on the street and in the loupe, and settles nothing" {
+  set_time_limit(120s)
+  season = Season(1)
+  :dusk(roost) = season.phase else panic("a season starts at dusk")
+  tab = open_season(season)
+  tab.click("Carpet, waiting")
+  point_at_street(tab, 480, 300)
+  wait(300ms)
+  expect shows_moth(tab, ".loupe canvas", roost.guests[2].moth.looks())
+  expect not shows_moth(tab, ".loupe canvas", roost.guests[0].moth.looks())
+
+  // The night alone is see-through, so a solid pixel is the moth's.
+  box = tab.bounding_box(css(".overlay"))
+  expect tab.color_at(css(".overlay"), box.width / 2.0, box.height / 2.0).a == 255
+  expect tab.color_at(css(".overlay"), box.width / 4.0, box.height / 2.0).a < 128
+  expect spot_of(tab, 2) is none
 }

@@ -1,7 +1,11 @@
 // Steps that the page tests share.
 import json
 import test_tabs { BrowserTab, css, open_blank_tab, wait }
+import ../paint/color { Color }
+import ../paint/silhouette { Offset }
+import ../paint/wings
 import ../rules/dawn { Dawn }
+import ../rules/genes { Genes }
 import ../rules/layout
 import ../rules/season { Season }
 
@@ -55,6 +59,14 @@ pub fn click_street(tab: BrowserTab, x: Int, y: Int) {
   tab.pointer_down()
   tab.pointer_up()
   wait(600ms)
+}
+
+// Whether the pixel in the middle of a canvas is the color of this moth's back.
+pub fn shows_moth(tab: BrowserTab, canvas: Str, looks: Genes) -> Bool {
+  box = tab.bounding_box(css(canvas))
+  found = tab.color_at(css(canvas), box.width / 2.0 + 0.2, box.height / 2.0 + 0.2)
+  back = wings.cover(Color {}, looks, Offset { across: 0.0, along: 0.0 }, 1.0)
+  (F64(found.r) - back.red).abs() <= 1.0 and (F64(found.b) - back.blue).abs() <= 1.0
 }
 
 pub fn status(tab: BrowserTab) -> Text { tab.texts(css("main hgroup [role=status]")).join("") }

@@ -1,5 +1,5 @@
-import test_tabs { css }
-import ./playing { first_morning, open_season, saved_season, status }
+import test_tabs { css, wait }
+import ./playing { first_morning, open_season, saved_season, shows_moth, status }
 
 with test_tabs
 
@@ -15,6 +15,16 @@ test "each clutch has its own diet, and the moths that come out are the next nig
   tab.click("Feed Willow to clutch 1")
   expect tab.texts(css(".diet")) == ["Fed on willow. 2 leaves to go.", "Raised on ivy, dock, ivy."]
   expect tab.texts(css(".brood li")) == ["Sallow", "Tussock", "Umber", "Vestal"]
+  :nursery(clutches) = saved_season(tab).phase else panic("the eggs have been laid")
+  (egg, mother) = (clutches[1].eggs[0], clutches[0].mother.moth.genes)
+  wait(2s)
+  expect shows_moth(tab, ".brood li:first-child canvas", Genes {
+    ..egg,
+    shade: genes.shifted(egg.shade, -2),
+    hue: genes.shifted(egg.hue, 1),
+  })
+
+  expect shows_moth(tab, ".parents canvas:first-child", Genes { ..mother, shade: mother.shade + 1 })
   expect tab.is_disabled("Take them to the street")
 
   tab.click("Give the rest clover")

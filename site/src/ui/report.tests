@@ -26,11 +26,13 @@ test "every discovery shows its own cues, and they add up to its suspicion" {
     :chased(index) = visit.outcome else continue
     (name, seen) = (dawn.perches[index].moth.name, visit.sighting)
     tab.click("{name}, chased away")
-    expect verdict(tab).starts_with("{name} was chased away, mostly for")
 
     // The bird has no pattern in mind until after its first find.
     cues = [seen.outline, seen.contrast, seen.texture, seen.likeness][..if at == 0 { 3 } else { 4 }]
     expect tab.texts(css(".points")) == cues.map(points => "{points}") + ["{cues.sum()}"]
+    reasons = ["its outline", "its color", "breaking the grain", "looking familiar"]
+    strongest = cues.find(cues.max() else 0) else 0
+    expect verdict(tab) == "{name} was chased away, mostly for {reasons[strongest]}."
     expect cues.sum() >= 48 and tab.is_visible("It pecks at 48")
   }
 }
