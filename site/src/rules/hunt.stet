@@ -33,6 +33,9 @@ pub fn scene_of(street: Picture, perches: [Perch]) -> Picture {
 
 pub fn hunt(street: Picture, perches: [Perch], memory: Memory?, eagerness: Eagerness) -> Hunt {
   claim result.dawn.perches == perches
+  claim if result.dawn.visits.all(visit => visit.outcome is not :chased(_)) {
+    identical(result.memory, memory)
+  }
 
   scene = scene_of(street, perches)
   var search = Search(scene), dawn = Dawn(perches)

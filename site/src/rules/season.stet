@@ -92,6 +92,8 @@ pub fn Season.put_out_lamps(edit self) {
       and morning.dawn.perches.map(perch => perch.moth) == roost.moths()
       and @journal.size == old @journal.size + 1
       and @journal[..@night - 1] == old @journal
+      and (morning.dawn.visits.any(visit => visit.outcome is :chased(_))
+        or identical(@memory, old @memory))
       and @journal[@night - 1].released == roost.guests.size
       and @journal[@night - 1].returned == morning.dawn.fates().returned.size
     else => identical(self, old self)
