@@ -5,5 +5,7 @@ limits site
   may connect to self
   // The bird's folder is left off this line, so it can reach nothing but pictures and a moth's shape.
   only site/src/app, site/src/rules/, site/src/ui/, site/src/street/, site/src/paint/wings may use site/src/rules/, site/src/street/, site/src/ui/, site/src/paint/wings.stet
+  // Nor can it read the saved season, or anything else outside the program.
+  only site/src/app, site/src/ui/ may use ports
 
 ui site/
