@@ -1,4 +1,4 @@
-// The bird's search of one scene. All that it's given is the picture and what it remembers.
+// The places in one scene that catch the bird's eye, and how suspicious it finds each.
 import json { Json }
 import ../paint/picture { Picture }
 import ../paint/silhouette { Pose }
@@ -46,12 +46,6 @@ pub fn Sighting.strongest_cue(self) -> Cue {
   strongest
 }
 
-pub type Search { retina: Retina, unvisited: List<Sighting> }
-
-pub fn Search.new(scene: Picture) -> Search {
-  Search { retina: Retina(scene), unvisited: survey(scene) }
-}
-
 // This is the heaviest work on the page, so it runs as Wasm.
 export fn survey(scene: Picture) -> List<Sighting> {
   retina = Retina(scene)
@@ -64,18 +58,8 @@ pub fn sighting_at(retina: Retina, pose: Pose) -> Sighting {
 }
 
 // Looks at every place afresh with this pattern in mind, in place of any other.
-pub fn Search.bear_in_mind(edit self, memory: Memory) {
-  pattern = memory.pattern()
-  for edit sighting in @unvisited { sighting.likeness = pattern.likeness(@retina, sighting.pose) }
-}
-
-pub fn Search.most_suspicious(self) -> Sighting? {
-  @unvisited.max_by(sighting => sighting.suspicion())
-}
-
-// Loses interest in everything within `radius` pixels of a place.
-pub fn Search.cross_off(edit self, place: Pose, radius: F64) {
-  @unvisited.retain(
-    other => F64(other.pose.x - place.x).hypot(F64(other.pose.y - place.y)) > radius
-  )
+pub fn appraise(places: [Sighting], retina: Retina, in_mind: Memory?) -> List<Sighting> {
+  known = in_mind else return places.list()
+  pattern = known.pattern()
+  places.map(place => Sighting { ..place, likeness: pattern.likeness(retina, place.pose) })
 }

@@ -1,5 +1,6 @@
 // The record of one dawn: where the bird went, and what became of each moth.
 import json { Json }
+import ../bird/round { Move, Stop }
 import ../bird/search { Sighting }
 import ./roost { Perch }
 
@@ -12,6 +13,16 @@ pub Outcome is Json
 
 pub data Visit { sighting: Sighting, outcome: Outcome }
 pub Visit is Json
+
+// A visit as the bird knows it, which doesn't say which moth flew up.
+pub fn Visit.stop(self) -> Stop {
+  claim result.move.sighting == @sighting
+  claim (result.move.act == :stare) == (@outcome == :passed_over)
+  claim result.flew_up == (@outcome is :chased(_))
+
+  act: round.Act = if @outcome == :passed_over { :stare } else { :peck }
+  Stop { move: Move { act, sighting: @sighting }, flew_up: @outcome is :chased(_) }
+}
 
 pub type Dawn { pub readonly perches: List<Perch>, pub readonly visits: List<Visit> }
   // A moth is only chased by a peck that landed on it, so each discovery has a sighting to show.
@@ -40,6 +51,8 @@ pub fn lands_on(sighting: Sighting, perch: Perch) -> Bool {
 
 pub fn Dawn.new(take perches: List<Perch>) -> Dawn { Dawn { perches, visits: [] } }
 
+pub fn Dawn.stops(self) -> List<Stop> { @visits.map(visit => visit.stop()) }
+
 pub fn Dawn.is_chased(self, index: Size) -> Bool {
   @visits.any(visit => visit.outcome == :chased(index))
 }
@@ -52,6 +65,7 @@ pub fn Dawn.peck(edit self, sighting: Sighting) -> Bool {
   claim @visits.size == old @visits.size + 1 and @visits[..old @visits.size] == old @visits
   claim @visits[@visits.size - 1].sighting == sighting
   claim result == (@visits[@visits.size - 1].outcome is :chased(_))
+  claim @visits[@visits.size - 1].outcome != :passed_over
 
   for index, perch in @perches {
     if lands_on(sighting, perch) and not @is_chased(index) {

@@ -2,23 +2,13 @@
 // onto the street, the bird is handed the picture, and its pecks are checked against the perches.
 import ../bird/memory { Memory, full_likeness }
 import ../bird/retina { Retina }
-import ../bird/search { Search }
+import ../bird/round { Eagerness, Round, Stop }
 import ../paint/picture { Picture }
 import ../paint/silhouette { Pose }
 import ../paint/wings
-import ./dawn { Dawn, Visit }
+import ./dawn { Dawn }
 import ./genes { Genes }
 import ./roost { Perch }
-
-// The bird pecks at whatever reaches `threshold`, until it has used up its pecks.
-pub data Eagerness { threshold: Int, pecks: Size }
-
-// Before it leaves, the bird stares at this many more places.
-const last_looks = 2
-
-// After a visit, the bird ignores everything this close. A moth that flies up clears more wall.
-const looked_at_radius = 20.0
-const vacated_radius = 44.0
 
 pub data Hunt { dawn: Dawn, memory: Memory? }
 
@@ -37,51 +27,30 @@ pub fn hunt(street: Picture, perches: [Perch], memory: Memory?, eagerness: Eager
     identical(result.memory, memory)
   }
 
-  scene = scene_of(street, perches)
-  var search = Search(scene), dawn = Dawn(perches)
-  if memory is some(known) { search.bear_in_mind(known) }
-  peck_around(edit search, edit dawn, scene, eagerness)
-  linger(edit search, edit dawn, eagerness)
-  Hunt { memory: memory_after(dawn.visits, scene, memory), dawn }
-}
+  // Where the bird goes, when it leaves and what it learns all follow from the pixels, what it knew
+  // and which pecks flushed something. The perches have no other say.
+  claim round.is_whole(result.dawn.stops(), scene_of(street, perches), memory, eagerness)
+  claim result.memory == round.memory_after(result.dawn.stops(), scene_of(street, perches), memory)
 
-fn peck_around(edit search: Search, edit dawn: Dawn, scene: Picture, eagerness: Eagerness) {
-  claim dawn.perches == old dawn.perches
+  var bird = Round(scene_of(street, perches), memory, eagerness), dawn = Dawn(perches)
+  spec scene = bird.scene
+  while bird.next_move() is some(move) {
+    invariant bird.scene == scene and bird.known == memory and bird.eagerness == eagerness
+    invariant dawn.perches == perches and dawn.stops() == bird.stops
+    invariant round.is_begun(bird.stops, scene, memory, eagerness)
 
-  for _ in 0..eagerness.pecks {
-    invariant dawn.perches == old dawn.perches
-
-    sighting = search.most_suspicious() else return
-    if sighting.suspicion() < eagerness.threshold { return }
-    if dawn.peck(sighting) {
-      search.cross_off(sighting.pose, vacated_radius)
-      search.bear_in_mind(Memory(scene, sighting.pose))
-    } else {
-      search.cross_off(sighting.pose, looked_at_radius)
+    flew_up = match move.act {
+      :peck => dawn.peck(move.sighting)
+      :stare => {
+        dawn.pass_over(move.sighting)
+        false
+      }
     }
+
+    bird.note(Stop { move, flew_up })
   }
-}
 
-// A bird that has run out of pecks doesn't linger over something that it would have pecked.
-fn linger(edit search: Search, edit dawn: Dawn, eagerness: Eagerness) {
-  claim dawn.perches == old dawn.perches
-
-  for _ in 0..last_looks {
-    invariant dawn.perches == old dawn.perches
-
-    sighting = search.most_suspicious() else return
-    if sighting.suspicion() >= eagerness.threshold { return }
-    dawn.pass_over(sighting)
-    search.cross_off(sighting.pose, vacated_radius)
-  }
-}
-
-// The bird remembers its most recent find. If it has found nothing, it keeps what it knew before.
-pub fn memory_after(visits: [Visit], scene: Picture, before: Memory?) -> Memory? {
-  claim if visits.all(visit => visit.outcome is not :chased(_)) { identical(result, before) }
-
-  latest = visits.last_where(visit => visit.outcome is :chased(_)) else return before
-  Memory(scene, latest.sighting.pose)
+  Hunt { dawn, memory: bird.in_mind }
 }
 
 // Whether a moth with these looks would get at least a third of the points for a known pattern.

@@ -2,10 +2,11 @@
 import json { Json }
 import random { Rng }
 import ../bird/memory { Memory }
+import ../bird/round { Eagerness }
 import ../street/street
 import ./dawn { Dawn }
 import ./genes
-import ./hunt { Eagerness }
+import ./hunt
 import ./layout { Point }
 import ./moth { Leaf, Moth }
 import ./names { name_of }

@@ -1,6 +1,6 @@
 import icons { Icon }
 import ../bird/memory { Memory }
-import ../rules/hunt { Eagerness }
+import ../bird/round { Eagerness }
 import ./picture_view { PictureView }
 
 // Shows the very scrap that the bird remembers, and how keen it is for the coming dawn.

@@ -2,6 +2,7 @@
 import browser
 import ../bird/memory { Memory }
 import ../bird/retina { Retina }
+import ../bird/round
 import ../rules/dawn { Dawn }
 import ../rules/finding
 import ../rules/hunt
@@ -58,7 +59,7 @@ pub view MorningScreen(morning: Morning) {
   live memory_then = if @shown?.visit is some(at) { memory_at(at) } else { none }
 
   fn memory_at(visit_count: Int) -> Memory? {
-    hunt.memory_after(@dawn.visits[..visit_count], @whole_scene, morning.memory_before)
+    round.memory_after(@dawn.stops()[..visit_count], @whole_scene, morning.memory_before)
   }
 
   fn choose_at(point: Point) {
