@@ -35,3 +35,23 @@ test "a new pattern takes the place of the one before" {
   likenesses = [60, 150, 240].map(x => bird.places.first_where(seen => seen.pose.x == x)?.likeness)
   expect likenesses == [24, 0, 0]
 }
+
+fn moves_of(eagerness: Eagerness) -> List<(Act, Int)> {
+  var bird = Round(three_moths(), none, eagerness)
+  while bird.next_move() is some(move) { bird.note(Stop { move, flew_up: move.act == :peck }) }
+
+  bird.stops.map(stop => (stop.move.act, stop.move.sighting.pose.x))
+}
+
+test "the bird pecks until its pecks are gone, and stares at no more than two places" {
+  expect moves_of(Eagerness { threshold: 0, pecks: 2 }) == [(:peck, 150), (:peck, 240)]
+  expect moves_of(Eagerness { threshold: 0, pecks: 0 }) == []
+  expect moves_of(Eagerness { threshold: 400, pecks: 9 }) == [(:stare, 150), (:stare, 240)]
+}
+
+test "a wasted peck teaches the bird nothing" {
+  var bird = Round(three_moths(), none, tireless)
+  move = bird.next_move() else panic("there are three moths to see")
+  bird.note(Stop { move, flew_up: false })
+  expect bird.in_mind is none and bird.next_move()?.sighting.likeness == 0
+}

@@ -33,7 +33,11 @@ pub fn Sighting.points(self, cue: Cue) -> Points {
   }
 }
 
-pub fn Sighting.suspicion(self) -> Int { @outline + @contrast + @texture + @likeness }
+pub fn Sighting.suspicion(self) -> Int {
+  claim result == Cue.all.sum(cue => @points(cue))
+
+  @outline + @contrast + @texture + @likeness
+}
 
 pub fn Sighting.strongest_cue(self) -> Cue {
   claim every cue: Cue { @points(cue) <= @points(result) }
@@ -48,18 +52,43 @@ pub fn Sighting.strongest_cue(self) -> Cue {
 
 // This is the heaviest work on the page, so it runs as Wasm.
 export fn survey(scene: Picture) -> List<Sighting> {
+  claim result.map(place => place.pose) == glance.places_to_look(Retina(scene))
+  claim every place in result { is_measured(place, Retina(scene)) and place.likeness == 0 }
+
   retina = Retina(scene)
   glance.places_to_look(retina).map(pose => sighting_at(retina, pose))
 }
 
+// The points are those of the evidence at that place, which is what a close-up draws.
+pub spec fn is_measured(sighting: Sighting, retina: Retina) -> Bool {
+  seen = evidence.examine(retina, sighting.pose)
+  sighting.outline == seen.outline()
+    and sighting.contrast == seen.contrast()
+    and sighting.texture == seen.texture()
+}
+
+// The points for a known pattern are for this one, and there are none if the bird knows none.
+pub spec fn is_compared(sighting: Sighting, retina: Retina, in_mind: Memory?) -> Bool {
+  known = in_mind else return sighting.likeness == 0
+  sighting.likeness == known.pattern().likeness(retina, sighting.pose)
+}
+
 pub fn sighting_at(retina: Retina, pose: Pose) -> Sighting {
+  claim result.pose == pose and is_measured(result, retina) and result.likeness == 0
+
   seen = evidence.examine(retina, pose)
   Sighting { pose, outline: seen.outline(), contrast: seen.contrast(), texture: seen.texture() }
 }
 
 // Looks at every place afresh with this pattern in mind, in place of any other.
 pub fn appraise(places: [Sighting], retina: Retina, in_mind: Memory?) -> List<Sighting> {
-  known = in_mind else return places.list()
+  claim result.size == places.size
+  claim every at, place in result {
+    place == Sighting { ..places[at], likeness: place.likeness }
+      and is_compared(place, retina, in_mind)
+  }
+
+  known = in_mind else return places.map(place => Sighting { ..place, likeness: 0 })
   pattern = known.pattern()
   places.map(place => Sighting { ..place, likeness: pattern.likeness(retina, place.pose) })
 }

@@ -28,7 +28,8 @@ pub fn hunt(street: Picture, perches: [Perch], memory: Memory?, eagerness: Eager
   }
 
   // Where the bird goes, when it leaves and what it learns all follow from the pixels, what it knew
-  // and which pecks flushed something. The perches have no other say.
+  // and which pecks flushed something. The perches have no other say. bird/proofs/round.stet has
+  // what follows from this.
   claim round.is_whole(result.dawn.stops(), scene_of(street, perches), memory, eagerness)
   claim result.memory == round.memory_after(result.dawn.stops(), scene_of(street, perches), memory)
 
@@ -47,6 +48,7 @@ pub fn hunt(street: Picture, perches: [Perch], memory: Memory?, eagerness: Eager
       }
     }
 
+    prove dawn.visits[dawn.visits.size - 1].stop() == Stop { move, flew_up }
     bird.note(Stop { move, flew_up })
   }
 
