@@ -2,7 +2,8 @@
 import json { Json }
 import ../bird/round { Move, Stop }
 import ../bird/search { Sighting }
-import ./roost { Perch }
+import ../paint/silhouette { reach }
+import ./roost { Perch, are_apart }
 
 // A peck startles a moth whose middle is within this many pixels of it, each way.
 const beak_reach = 18
@@ -31,6 +32,15 @@ pub type Dawn { pub readonly perches: List<Perch>, pub readonly visits: List<Vis
       index < @perches.size and lands_on(visit.sighting, @perches[index])
     }
   }
+  // A peck is only wasted if any moth that it landed on had already gone.
+  // allow(slow-guard): A dawn has fewer than twenty visits, and a dozen moths at most.
+  claim every at, visit in @visits {
+    every index, perch in @perches {
+      if visit.outcome == :nothing_there and lands_on(visit.sighting, perch) {
+        any earlier in 0..at { @visits[earlier].outcome == :chased(index) }
+      }
+    }
+  }
   // No moth is chased twice.
   // allow(slow-guard): A dawn has fewer than twenty visits.
   claim every first in 0..@visits.size {
@@ -44,9 +54,22 @@ pub type Dawn { pub readonly perches: List<Perch>, pub readonly visits: List<Vis
 pub Dawn is Json
 
 pub fn lands_on(sighting: Sighting, perch: Perch) -> Bool {
+  spec across = sighting.pose.x - perch.spot.x
+  spec down = sighting.pose.y - perch.spot.y
+  claim result == (-18 <= across <= 18 and -18 <= down <= 18)
+
+  // A moth is never chased from further off than its own paint can reach.
+  claim if result { across * across + down * down < reach * reach }
+
   (x, y) = (sighting.pose.x, sighting.pose.y)
   perch.spot.x - beak_reach <= x <= perch.spot.x + beak_reach
     and perch.spot.y - beak_reach <= y <= perch.spot.y + beak_reach
+}
+
+// The order of the perches can't matter, since a peck never has two moths to choose from.
+pub proof fn a_peck_lands_on_one_moth(sighting: Sighting, first: Perch, second: Perch) {
+  require are_apart(first.spot, second.spot)
+  claim not (lands_on(sighting, first) and lands_on(sighting, second))
 }
 
 pub fn Dawn.new(take perches: List<Perch>) -> Dawn { Dawn { perches, visits: [] } }
@@ -54,6 +77,8 @@ pub fn Dawn.new(take perches: List<Perch>) -> Dawn { Dawn { perches, visits: [] 
 pub fn Dawn.stops(self) -> List<Stop> { @visits.map(visit => visit.stop()) }
 
 pub fn Dawn.is_chased(self, index: Size) -> Bool {
+  claim result == any visit in @visits { visit.outcome == :chased(index) }
+
   @visits.any(visit => visit.outcome == :chased(index))
 }
 
@@ -80,6 +105,9 @@ pub fn Dawn.peck(edit self, sighting: Sighting) -> Bool {
 
 // The bird stares at a place, and decides that it's only wall.
 pub fn Dawn.pass_over(edit self, sighting: Sighting) {
+  claim @perches == old @perches
+  claim @visits == old @visits + [Visit { sighting, outcome: :passed_over }]
+
   @visits.push(Visit { sighting, outcome: :passed_over })
 }
 

@@ -1,6 +1,7 @@
 // The evening's moths, and the spot that has been chosen for each.
 import json { Json }
 import random { Rng }
+import ../paint/silhouette { reach }
 import ./layout { Point, Surface }
 import ./moth { Moth }
 
@@ -33,7 +34,15 @@ pub fn is_on_a_surface(spot: Point) -> Bool {
   Surface.brick.holds(spot) or Surface.bark.holds(spot) or Surface.posters.holds(spot)
 }
 
+// There's room between them for all that the painter may put round each.
+pub spec fn are_apart(first: Point, second: Point) -> Bool {
+  (across, down) = (first.x - second.x, first.y - second.y)
+  across * across + down * down > (2 * reach) * (2 * reach)
+}
+
 fn are_touching(first: Point?, second: Point?) -> Bool {
+  claim result == (first is some(one) and second is some(other) and not are_apart(one, other))
+
   first is some(one) and second is some(other) and one.is_within(wingspan, other)
 }
 
@@ -45,7 +54,11 @@ pub fn Roost.new(moths: [Moth]) -> Roost {
 
 pub fn Roost.moths(self) -> List<Moth> { @guests.map(guest => guest.moth) }
 
-pub fn Roost.waiting_count(self) -> Int { @guests.count(guest => guest.spot is none) }
+pub fn Roost.waiting_count(self) -> Int {
+  claim (result == 0) == every guest in @guests { guest.spot is not none }
+
+  @guests.count(guest => guest.spot is none)
+}
 
 // Says why the moth at `index` can't rest at `spot`, if it can't.
 pub fn Roost.refusal(self, index: Int, spot: Point) -> Refusal? {
@@ -99,9 +112,17 @@ fn grid_of_spots() -> List<Point> {
   spots
 }
 
+// These are all of its moths, in order, each on the spot that was chosen for it.
+pub spec fn Roost.has_released(self, perches: [Perch]) -> Bool {
+  perches.size == @guests.size and every at, perch in perches {
+    perch.moth == @guests[at].moth and @guests[at].spot == perch.spot
+  }
+}
+
 // The moths that are out on the street.
 pub fn Roost.perches(self) -> List<Perch> {
   claim if @waiting_count() == 0 { result.map(perch => perch.moth) == @moths() }
+  claim if @waiting_count() == 0 { @has_released(result) }
 
   @guests.filter_map(guest => Perch { moth: guest.moth, spot: try guest.spot })
 }

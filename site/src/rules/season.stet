@@ -22,6 +22,9 @@ pub type Night = Int where 1 <= it <= last_night
 
 // The bird gets hungrier and sharper as the season goes on.
 pub fn eagerness_on(night: Night) -> Eagerness {
+  claim if night == 1 { result == Eagerness { threshold: 48, pecks: 5 } }
+  claim if night == 8 { result == Eagerness { threshold: 34, pecks: 12 } }
+
   Eagerness { threshold: 50 - 2 * night, pecks: 4 + night }
 }
 
@@ -55,6 +58,10 @@ pub type Season {
   // Every dawn so far is in the journal, just once.
   claim @journal.size == if @phase is :dusk(_) { @night - 1 } else { @night }
   claim if @phase is :pairing(_) | :nursery(_) { @night < last_night }
+  // Only a dawn changes the journal or what the bird knows, and only a new brood changes the night.
+  claim every method except [put_out_lamps] { @journal == old @journal and @memory == old @memory }
+  claim every method except [take_out_brood] { @night == old @night }
+  claim every method { @seed == old @seed }
 
 pub Season is Json
 
@@ -100,6 +107,15 @@ pub fn Season.put_out_lamps(edit self) {
     else => identical(self, old self)
   }
 
+  // The moths rest where they were put, and the bird makes its own round of tonight's street.
+  claim if old @phase is :dusk(roost) and @phase is :dawn(morning) {
+    scene = hunt.scene_of(street.paint(@seed, @night), morning.dawn.perches)
+    roost.has_released(morning.dawn.perches)
+      and morning.memory_before == old @memory
+      and round.is_whole(morning.dawn.stops(), scene, old @memory, eagerness_on(@night))
+      and @memory == round.memory_after(morning.dawn.stops(), scene, old @memory)
+  }
+
   :dusk(roost) = @phase else return
   if roost.waiting_count() > 0 { return }
   outcome = hunt.hunt(street.paint(@seed, @night), roost.perches(), @memory, eagerness_on(@night))
@@ -118,8 +134,6 @@ pub fn Season.put_out_lamps(edit self) {
 // Takes the moths that returned to the shed, where two wild ones join them. The season ends after
 // the last dawn, or sooner if none returned.
 pub fn Season.go_home(edit self) {
-  claim @journal == old @journal
-
   // Every moth that returned may breed, and besides those there are only the wild ones.
   claim if old @phase is :dawn(morning) {
     home = morning.dawn.fates().returned
@@ -185,8 +199,6 @@ pub fn Season.brood(self, box: Int, clutch: Clutch) -> List<Moth> {
 
 // Begins the next night, unless some caterpillars are still hungry.
 pub fn Season.take_out_brood(edit self) {
-  claim @journal == old @journal
-
   :nursery(clutches) = @phase else return
   if not clutches.all(clutch => clutch.is_grown()) { return }
   var moths = List<Moth>()
