@@ -45,21 +45,58 @@ pub fn wild(edit rng: Rng) -> Genes {
   }
 }
 
+// How chance falls for one gene: which parent it comes from, and how far it drifts.
+data Toss { is_mothers: Bool, drift: Int where -max_drift <= it <= max_drift }
+
+// How chance falls for one egg. It's drawn without a look at the parents.
+data Luck {
+  is_mothers_motif: Bool,
+  shade: Toss,
+  hue: Toss,
+  bands: Toss,
+  spacing: Toss,
+  speckles: Toss,
+  new_motif: Motif?,
+  is_mothers_angle: Bool,
+  turn: Int where -1 <= it <= 1,
+}
+
 // Each gene comes whole from one parent or the other, and is never an average. That lets a breeder
 // join one moth's color to another's bands.
 pub fn cross(mother: Genes, father: Genes, edit rng: Rng) -> Genes {
   claim takes_after(result, mother, father)
+  claim follows(result, mother, father, next_luck(old rng).0)
+  claim identical(rng, next_luck(old rng).1)
 
-  motif = either(mother.motif, father.motif, edit rng)
+  (luck, rest) = next_luck(rng)
+  rng = rest
+  angle = if luck.is_mothers_angle { mother.angle } else { father.angle }
   Genes {
-    shade: inherit(mother.shade, father.shade, edit rng),
-    hue: inherit(mother.hue, father.hue, edit rng),
-    bands: inherit(mother.bands, father.bands, edit rng),
-    spacing: inherit(mother.spacing, father.spacing, edit rng),
-    speckles: inherit(mother.speckles, father.speckles, edit rng),
-    motif: if rng.below(new_motif_odds) == 0 { any_motif(edit rng) } else { motif },
-    angle: turn_slightly(either(mother.angle, father.angle, edit rng), edit rng),
+    shade: inherit(mother.shade, father.shade, luck.shade),
+    hue: inherit(mother.hue, father.hue, luck.hue),
+    bands: inherit(mother.bands, father.bands, luck.bands),
+    spacing: inherit(mother.spacing, father.spacing, luck.spacing),
+    speckles: inherit(mother.speckles, father.speckles, luck.speckles),
+    motif: luck.new_motif else if luck.is_mothers_motif { mother.motif } else { father.motif },
+    angle: (angle + luck.turn).floor_mod(12),
   }
+}
+
+// Each gene is that of the parent whom its own toss picked, moved by just its own drift.
+spec fn follows(child: Genes, mother: Genes, father: Genes, luck: Luck) -> Bool {
+  motif = if luck.is_mothers_motif { mother.motif } else { father.motif }
+  angle = if luck.is_mothers_angle { mother.angle } else { father.angle }
+  is_tossed(child.shade, mother.shade, father.shade, luck.shade)
+    and is_tossed(child.hue, mother.hue, father.hue, luck.hue)
+    and is_tossed(child.bands, mother.bands, father.bands, luck.bands)
+    and is_tossed(child.spacing, mother.spacing, father.spacing, luck.spacing)
+    and is_tossed(child.speckles, mother.speckles, father.speckles, luck.speckles)
+    and child.motif == (luck.new_motif else motif)
+    and child.angle == (angle + 12 + luck.turn) % 12
+}
+
+spec fn is_tossed(level: Int, mothers: Int, fathers: Int, toss: Toss) -> Bool {
+  level == max(0, min(20, (if toss.is_mothers { mothers } else { fathers }) + toss.drift))
 }
 
 pub spec fn takes_after(child: Genes, mother: Genes, father: Genes) -> Bool {
@@ -83,22 +120,37 @@ spec fn is_within_an_hour(first: Int, second: Int) -> Bool {
 // Moves a level up or down, and stops at the end of the scale.
 pub fn shifted(level: Level, steps: Int) -> Level { (level + steps).clamp(0, top_level) }
 
-fn inherit(first: Level, second: Level, edit rng: Rng) -> Level {
-  level = either(first, second, edit rng)
-  shifted(level, rng.between(-max_drift, max_drift))
+fn inherit(mothers: Level, fathers: Level, toss: Toss) -> Level {
+  shifted(if toss.is_mothers { mothers } else { fathers }, toss.drift)
+}
+
+// Gives the next egg's luck, and the generator for the eggs after it.
+fn next_luck(before: Rng) -> (Luck, Rng) {
+  var rng = copy before
+  luck = Luck {
+    is_mothers_motif: rng.below(2) == 0,
+    shade: Toss(edit rng),
+    hue: Toss(edit rng),
+    bands: Toss(edit rng),
+    spacing: Toss(edit rng),
+    speckles: Toss(edit rng),
+    new_motif: if rng.below(new_motif_odds) == 0 { any_motif(edit rng) } else { none },
+    is_mothers_angle: rng.below(2) == 0,
+    turn: slight_turn(rng.below(6)),
+  }
+
+  (luck, rng)
+}
+
+fn Toss.new(edit rng: Rng) -> Toss {
+  Toss { is_mothers: rng.below(2) == 0, drift: rng.between(-max_drift, max_drift) }
 }
 
 // Four moths in six rest just as their parent did.
-fn turn_slightly(angle: Hour, edit rng: Rng) -> Hour {
-  match rng.below(6) {
-    0 => (angle + 11) % 12
-    1 => (angle + 1) % 12
-    else => angle
-  }
-}
-
-fn either<T: Copy>(first: T, second: T, edit rng: Rng) -> T {
-  if rng.below(2) == 0 { first } else { second }
+table slight_turn(roll: Int) -> Int {
+  0    => -1
+  1    => 1
+  else => 0
 }
 
 fn any_motif(edit rng: Rng) -> Motif { Motif.all[rng.below(Motif.all.size)] }

@@ -42,3 +42,19 @@ test "genes drift, so a family can reach what neither parent had" {
   expect eggs.any(egg => egg.angle == 11) and eggs.any(egg => egg.angle == 7)
   expect 10 < eggs.count(egg => egg.motif is not :wavy | :swept) < 60
 }
+
+test "no gene is tied to another, so any of the 128 mixes of two parents can hatch" {
+  mixes = brood(2000).map(
+    egg => [
+      egg.shade < 10,
+      egg.hue < 10,
+      egg.bands < 10,
+      egg.spacing < 10,
+      egg.speckles < 10,
+      egg.motif == :wavy,
+      egg.angle is 11 | 0 | 1,
+    ].list()
+  )
+
+  expect Set.of(mixes).size == 128
+}

@@ -21,6 +21,12 @@ pub Moth is Json
 
 // A diet tints the moth that ate it, and isn't passed on.
 pub fn Moth.looks(self) -> Genes {
+  spec paler = @diet.count(leaf => leaf == :willow) - @diet.count(leaf => leaf == :ivy)
+  spec rustier = @diet.count(leaf => leaf == :dock) - @diet.count(leaf => leaf == :nettle)
+  claim result.shade == max(0, min(20, @genes.shade + paler))
+  claim result.hue == max(0, min(20, @genes.hue + rustier))
+  claim Genes { ..result, shade: @genes.shade, hue: @genes.hue } == @genes
+
   Genes {
     ..@genes,
     shade: genes.shifted(@genes.shade, @diet.sum(leaf => leaf.shade)),

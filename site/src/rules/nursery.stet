@@ -30,21 +30,32 @@ fn Clutch.new(mother: Adult, father: Adult, edit rng: Rng) -> Clutch {
 
 pub fn Clutch.is_grown(self) -> Bool { @diet.size == meals_to_grow }
 
+// This is the same clutch as `before`, which has eaten as many of the leaves as it had room for.
+pub spec fn Clutch.has_eaten(self, before: Clutch, leaves: [Leaf]) -> Bool {
+  @mother == before.mother
+    and @father == before.father
+    and @eggs == before.eggs
+    and @diet == before.diet + leaves[..min(leaves.size, 3 - before.diet.size)]
+}
+
 // Caterpillars that have spun their cocoons eat nothing more.
 pub fn Clutch.feed(edit self, leaf: Leaf) {
-  claim @eggs == old @eggs
-  claim @diet == if old @is_grown() { old @diet } else { old @diet + [leaf] }
+  claim @has_eaten(old self, [leaf])
 
   if not @is_grown() { @diet.push(leaf) }
 }
 
-// Each pair lays one clutch.
-pub fn lay_eggs(shed: Shed, edit rng: Rng) -> List<Clutch> {
-  claim result.size == shed.pairs.size
-  claim every at, clutch in result {
+// Each pair has laid one clutch, which hasn't eaten yet.
+pub spec fn are_laid_in(clutches: [Clutch], shed: Shed) -> Bool {
+  clutches.size == shed.pairs.size and every at, clutch in clutches {
     clutch.mother == shed.adults[shed.pairs[at].mother]
       and clutch.father == shed.adults[shed.pairs[at].father]
+      and clutch.diet.is_empty()
   }
+}
+
+pub fn lay_eggs(shed: Shed, edit rng: Rng) -> List<Clutch> {
+  claim are_laid_in(result, shed)
 
   var clutches = List<Clutch>()
   for pair in shed.pairs {

@@ -16,3 +16,9 @@ test "a pair's caterpillars are grown after three leaves, and refuse a fourth" {
   clutch.feed(:willow)
   expect clutch.is_grown() and clutch.diet == [:ivy, :dock, :ivy]
 }
+
+test "each egg has its own luck, so even identical parents don't lay twins" {
+  var shed = Shed(plain_moths(6).map(moth => Adult { moth })), rng = random.new(1)
+  for first in [0, 2, 4] { expect shed.pair(first, first + 1) }
+  expect Set.of(lay_eggs(shed, edit rng).flat_map(clutch => clutch.eggs)).size == 12
+}

@@ -47,7 +47,7 @@ fn are_touching(first: Point?, second: Point?) -> Bool {
 }
 
 pub fn Roost.new(moths: [Moth]) -> Roost {
-  claim result.moths() == moths
+  claim result.moths() == moths and result.waiting_count() == moths.size
 
   Roost { guests: moths.map(moth => Guest { moth }) }
 }

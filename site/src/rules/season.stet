@@ -12,7 +12,7 @@ import ./moth { Leaf, Moth }
 import ./names { name_of }
 import ./nursery { Clutch, clutch_size }
 import ./roost { Perch, Refusal, Roost }
-import ./shed { Adult, Shed }
+import ./shed { Adult, Pair, Shed }
 
 pub const last_night = 8
 const founders = 12
@@ -66,6 +66,9 @@ pub type Season {
 pub Season is Json
 
 pub fn Season.new(seed: u32) -> Season {
+  claim result.seed == seed and result.night == 1 and result.memory is none
+  claim result.phase is :dusk(roost) and roost.guests.size == 12 and roost.waiting_count() == 12
+
   var rng = random.stream(seed, 0)
   moths = List.filled_by(founders, number => Moth {
     name: name_of(1, number),
@@ -143,7 +146,10 @@ pub fn Season.go_home(edit self) {
       @phase is :pairing(shed)
         and shed.adults.filter_map(adult => adult.perch()) == home
         and shed.adults.size == home.size + 2
+        and shed.pairs.is_empty()
     }
+  } else {
+    @phase == old @phase
   }
 
   :dawn(morning) = @phase else return
@@ -163,24 +169,60 @@ pub fn Season.go_home(edit self) {
 }
 
 pub fn Season.pair(edit self, mother: Int, father: Int) {
+  claim match old @phase {
+    :pairing(before) if before.can_pair(mother, father) => @phase is :pairing(after)
+      and after.adults == before.adults
+      and after.pairs == before.pairs + [Pair { mother, father }]
+    else => @phase == old @phase
+  }
+
   if edit @phase is :pairing(shed) { _ = shed.pair(mother, father) }
 }
 
 pub fn Season.part(edit self, adult: Int) {
+  claim match old @phase {
+    :pairing(before) => @phase is :pairing(after)
+      and after.adults == before.adults
+      and after.pairs == before.pairs_without(adult)
+    else => @phase == old @phase
+  }
+
   if edit @phase is :pairing(shed) { shed.part(adult) }
 }
 
 pub fn Season.lay_eggs(edit self) {
+  claim match old @phase {
+    :pairing(shed) if shed.pairs.size > 0 =>
+      @phase is :nursery(clutches) and nursery.are_laid_in(clutches, shed)
+    else => @phase == old @phase
+  }
+
   :pairing(shed) = @phase else return
   var rng = @rng(:eggs)
   if not shed.pairs.is_empty() { @phase = :nursery(nursery.lay_eggs(shed, edit rng)) }
 }
 
 pub fn Season.feed(edit self, box: Int, leaf: Leaf) {
+  claim match old @phase {
+    :nursery(before) => @phase is :nursery(after)
+      and after.size == before.size
+      and every at, clutch in after {
+        if at == box { clutch.has_eaten(before[at], [leaf]) } else { clutch == before[at] }
+      }
+    else => @phase == old @phase
+  }
+
   if edit @phase is :nursery(clutches) and 0 <= box < clutches.size { clutches[box].feed(leaf) }
 }
 
 pub fn Season.feed_the_rest(edit self, leaf: Leaf) {
+  claim match old @phase {
+    :nursery(before) => @phase is :nursery(after)
+      and after.size == before.size
+      and every at, clutch in after { clutch.has_eaten(before[at], [leaf, leaf, leaf]) }
+    else => @phase == old @phase
+  }
+
   if edit @phase is :nursery(clutches) {
     for edit clutch in clutches {
       while not clutch.is_grown() { clutch.feed(leaf) }
@@ -197,12 +239,32 @@ pub fn Season.brood(self, box: Int, clutch: Clutch) -> List<Moth> {
   })
 }
 
+spec fn are_hatched(moths: [Moth], clutches: [Clutch]) -> Bool {
+  moths.size == 4 * clutches.size and every at, moth in moths {
+    moth.genes == clutches[at / 4].eggs[at % 4] and moth.diet == clutches[at / 4].diet
+  }
+}
+
 // Begins the next night, unless some caterpillars are still hungry.
 pub fn Season.take_out_brood(edit self) {
+  // Each egg becomes one of the next night's moths, with its own genes and its clutch's diet.
+  claim match old @phase {
+    :nursery(clutches) if clutches.all(clutch => clutch.diet.size == 3) => @night == old @night + 1
+      and @phase is :dusk(roost)
+      and are_hatched(roost.moths(), clutches)
+      and roost.waiting_count() == roost.guests.size
+    else => identical(self, old self)
+  }
+
   :nursery(clutches) = @phase else return
   if not clutches.all(clutch => clutch.is_grown()) { return }
   var moths = List<Moth>()
-  for box, clutch in clutches { moths += @brood(box, clutch) }
+  for box, clutch in clutches {
+    invariant are_hatched(moths, clutches[..box])
+
+    moths += @brood(box, clutch)
+  }
+
   @phase = :dusk(Roost(moths))
   @night += 1
 }

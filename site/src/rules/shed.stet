@@ -16,7 +16,11 @@ pub fn Adult.perch(self) -> Perch? { Perch { moth: @moth, spot: try @rested_at }
 pub data Pair { mother: Size, father: Size } where mother != father
 pub Pair is Json
 
-pub fn Pair.has(self, adult: Int) -> Bool { @mother == adult or @father == adult }
+pub fn Pair.has(self, adult: Int) -> Bool {
+  claim result == [Int(@mother), Int(@father)].has(adult)
+
+  @mother == adult or @father == adult
+}
 
 pub type Shed { pub readonly adults: List<Adult>, pub readonly pairs: List<Pair> }
   claim @pairs.size <= max_pairs
@@ -41,15 +45,19 @@ pub fn Shed.is_single(self, adult: Int) -> Bool {
   0 <= adult < @adults.size and not @pairs.any(pair => pair.has(adult))
 }
 
-// Returns false, and changes nothing, unless these are two single moths and a box is free.
+// These are two single moths, and a box is free.
+pub spec fn Shed.can_pair(self, mother: Int, father: Int) -> Bool {
+  mother != father and @pairs.size < 3 and every adult in [mother, father] {
+    0 <= adult < @adults.size
+      and every pair in @pairs { pair.mother != adult and pair.father != adult }
+  }
+}
+
+// Returns false, and changes nothing, if they can't be paired.
 pub fn Shed.pair(edit self, mother: Int, father: Int) -> Bool {
-  claim result
-    == (mother != father
-      and old @is_single(mother)
-      and old @is_single(father)
-      and not old @is_full())
+  claim result == (old self).can_pair(mother, father)
   claim @adults == old @adults
-  claim @pairs.size == old @pairs.size + (if result { 1 } else { 0 })
+  claim @pairs == if result { old @pairs + [Pair { mother, father }] } else { old @pairs }
 
   if mother == father or @is_full() or not @is_single(mother) or not @is_single(father) {
     return false
@@ -59,9 +67,14 @@ pub fn Shed.pair(edit self, mother: Int, father: Int) -> Bool {
   true
 }
 
+pub spec fn Shed.pairs_without(self, adult: Int) -> [Pair] {
+  @pairs.filter(pair => pair.mother != adult and pair.father != adult)
+}
+
 // Parts a moth from its mate, if it has one.
 pub fn Shed.part(edit self, adult: Int) {
   claim @adults == old @adults
+  claim @pairs == (old self).pairs_without(adult)
 
   if @pairs.find_where(pair => pair.has(adult)) is some(at) { @pairs.remove(at) }
 }
