@@ -13,7 +13,15 @@ pub fn Color.lightness(self) -> F64 { 0.3 * @red + 0.59 * @green + 0.11 * @blue 
 
 // Rises smoothly from 0 to 1 as `value` goes from `from` to `to`, which may be the smaller.
 pub fn ramp(from: F64, to: F64, value: F64) -> F64 {
-  part = ((value - from) / (to - from)).clamp(0.0, 1.0)
+  ease(((value - from) / (to - from)).clamp(0.0, 1.0))
+}
+
+// These limits, like those on noise, leave a little room for rounding.
+fn ease(part: F64) -> F64 {
+  claim if 0.0 <= part <= 1.0 { 0.0 <= result <= 1.001 }
+  claim if 0.0 <= part <= 0.5 { result <= 0.501 }
+  claim if 0.0 <= part <= 0.03 { result <= 0.003 }
+
   part * part * (3.0 - 2.0 * part)
 }
 

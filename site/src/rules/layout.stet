@@ -25,6 +25,12 @@ pub fn Surface.holds(self, point: Point) -> Bool {
   @left <= point.x <= @right and @top <= point.y <= @bottom
 }
 
+// Whether a place is within 25 pixels each way of a spot on this surface. That takes in all of a
+// moth but the last three pixels of its wing tips.
+pub spec fn Surface.is_under_a_moth(self, x: F64, y: F64) -> Bool {
+  F64(@left - 25) <= x <= F64(@right + 25) and F64(@top - 25) <= y <= F64(@bottom + 25)
+}
+
 pub fn surface_at(point: Point) -> Surface? {
   Surface.all.first_where(surface => surface.holds(point))
 }

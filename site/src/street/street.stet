@@ -2,7 +2,8 @@
 import ../paint/color { Color, ramp }
 import ../paint/noise { Noise }
 import ../paint/picture { Picture }
-import ../rules/layout
+import ../rules/layout { Surface }
+import ./bark
 import ./brick
 import ./furniture
 import ./posters { Hoarding }
@@ -24,6 +25,20 @@ pub fn Street.new(seed: u32, night: Int) -> Street {
 
 // The place may be between pixels, which keeps a close-up sharp.
 pub fn Street.color_at(self, x: F64, y: F64) -> Color {
+  // On every street and night, each area that moths rest in is painted as what it's called.
+  claim if Surface.brick.is_under_a_moth(x, y) {
+    brick.color_at called and bark.color_at never called
+  }
+
+  claim if Surface.bark.is_under_a_moth(x, y) { bark.color_at called }
+  claim if Surface.posters.is_under_a_moth(x, y) {
+    Hoarding.color_at called and bark.color_at never called
+  }
+
+  claim every surface: Surface {
+    if surface.is_under_a_moth(x, y) { furniture.with_lamp never called }
+  }
+
   behind = backdrop_at(@noise, @hoarding, x, y)
   furniture.with_lamps(tree.with_tree(behind, @noise.layer(2), x, y), x, y)
 }
