@@ -2,6 +2,7 @@
 import json { Json }
 import random { Rng }
 import ../paint/silhouette { reach }
+import ../street/street { Street }
 import ./layout { Point, Surface }
 import ./moth { Moth }
 
@@ -60,9 +61,23 @@ pub fn Roost.waiting_count(self) -> Int {
   @guests.count(guest => guest.spot is none)
 }
 
+// The spot is on brick, on bark, or on a poster that's still there.
+pub spec fn can_hold(street: Street, spot: Point) -> Bool {
+  Surface.all.any(surface => surface.holds(spot)) and not street.is_bare_at(spot)
+}
+
+pub spec fn Roost.can_settle(self, index: Int, spot: Point, street: Street) -> Bool {
+  can_hold(street, spot) and every other, guest in @guests {
+    if other != index and guest.spot is some(taken) { are_apart(taken, spot) }
+  }
+}
+
 // Says why the moth at `index` can't rest at `spot`, if it can't.
-pub fn Roost.refusal(self, index: Int, spot: Point) -> Refusal? {
-  if not is_on_a_surface(spot) { return :nothing_to_rest_on }
+pub fn Roost.refusal(self, index: Int, spot: Point, street: Street) -> Refusal? {
+  claim (result is none) == @can_settle(index, spot, street)
+  claim (result == :nothing_to_rest_on) == not can_hold(street, spot)
+
+  if not is_on_a_surface(spot) or street.is_bare_at(spot) { return :nothing_to_rest_on }
   for other, guest in @guests {
     if other != index and are_touching(guest.spot, spot) { return :crowded }
   }
@@ -71,13 +86,14 @@ pub fn Roost.refusal(self, index: Int, spot: Point) -> Refusal? {
 }
 
 // Puts a moth on a spot, or moves it there. A refusal changes nothing.
-pub fn Roost.settle(edit self, index: Int, spot: Point) -> Refusal? {
+pub fn Roost.settle(edit self, index: Int, spot: Point, street: Street) -> Refusal? {
   require 0 <= index < @guests.size
+  claim (result is none) == (old self).can_settle(index, spot, street)
   claim @moths() == old @moths()
   claim if result is none { @guests[index].spot == spot } else { identical(self, old self) }
   claim every other in 0..@guests.size { other == index or @guests[other] == old @guests[other] }
 
-  if @refusal(index, spot) is some(refusal) { return refusal }
+  if @refusal(index, spot, street) is some(refusal) { return refusal }
   @guests[index].spot = spot
   none
 }
@@ -88,7 +104,7 @@ pub fn Roost.guest_at(self, point: Point) -> Int? {
 }
 
 // Lets each moth that's still waiting pick a free spot at random.
-pub fn Roost.scatter(edit self, edit rng: Rng) {
+pub fn Roost.scatter(edit self, street: Street, edit rng: Rng) {
   claim @moths() == old @moths()
 
   var spots = grid_of_spots()
@@ -96,7 +112,7 @@ pub fn Roost.scatter(edit self, edit rng: Rng) {
   for index in 0..@guests.size {
     if @guests[index].spot is not none { continue }
     for spot in spots {
-      if @settle(index, spot) is none { break }
+      if @settle(index, spot, street) is none { break }
     }
   }
 }

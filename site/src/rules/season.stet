@@ -3,7 +3,7 @@ import json { Json }
 import random { Rng }
 import ../bird/memory { Memory }
 import ../bird/round { Eagerness }
-import ../street/street
+import ../street/street { Street }
 import ./dawn { Dawn }
 import ./genes
 import ./hunt
@@ -84,8 +84,28 @@ type Chance = scattering | visitors | eggs
 fn Season.rng(self, chance: Chance) -> Rng { random.stream(@seed, @night * 3 + Int(chance)) }
 
 pub fn Season.settle(edit self, index: Int, spot: Point) -> Refusal? {
+  // A moth goes just where it's put, if tonight's street has room for it there. No other moves.
+  claim match old @phase {
+    :dusk(before) if 0 <= index < before.guests.size => if before.can_settle(
+      index,
+      spot,
+      Street(@seed, @night),
+    ) {
+      result is none
+        and @phase is :dusk(after)
+        and after.moths() == before.moths()
+        and every at, guest in after.guests {
+          guest.spot == if at == index { some(spot) } else { before.guests[at].spot }
+        }
+    } else {
+      result is not none and @phase == old @phase
+    }
+    else => @phase == old @phase
+  }
+
+  tonight = Street(@seed, @night)
   if edit @phase is :dusk(roost) and 0 <= index < roost.guests.size {
-    roost.settle(index, spot)
+    roost.settle(index, spot, tonight)
   } else {
     none
   }
@@ -93,7 +113,8 @@ pub fn Season.settle(edit self, index: Int, spot: Point) -> Refusal? {
 
 pub fn Season.scatter(edit self) {
   var rng = @rng(:scattering)
-  if edit @phase is :dusk(roost) { roost.scatter(edit rng) }
+  tonight = Street(@seed, @night)
+  if edit @phase is :dusk(roost) { roost.scatter(tonight, edit rng) }
 }
 
 // Holds the hunt, unless a moth has still to be given a spot.

@@ -115,16 +115,38 @@ fn planks(noise: Noise, x: F64, y: F64) -> Color {
   rgb(72.0, 82.0, 72.0) * (1.0 + grain - 0.45 * gap)
 }
 
-fn Poster.cover(self, under: Color, street_x: F64, street_y: F64) -> Color {
-  x = street_x - @x + @tilt * (street_y - @y)
-  y = street_y - @y - @tilt * (street_x - @x)
+// Whether the boards are hidden here, and not laid bare by a tear or a gap between posters.
+pub fn Hoarding.has_paper_at(self, street_x: F64, street_y: F64) -> Bool {
+  @posters.any(poster => {
+    (x, y) = poster.locate(street_x, street_y)
+    min(depth_in_sheet(x, y), poster.depth_in_untorn(x, y)) >= 0.5
+  })
+}
+
+// Where a place in the street is, measured from the middle of the poster.
+fn Poster.locate(self, street_x: F64, street_y: F64) -> (F64, F64) {
+  (street_x - @x + @tilt * (street_y - @y), street_y - @y - @tilt * (street_x - @x))
+}
+
+fn depth_in_sheet(x: F64, y: F64) -> F64 { min(half_width - x.abs(), half_height - y.abs()) }
+
+// Paper tears from the corners first.
+fn Poster.depth_in_untorn(self, x: F64, y: F64) -> F64 {
   (from_side, from_end) = (half_width - x.abs(), half_height - y.abs())
-  inside = min(from_side, from_end)
+  depth_in_sheet(x, y)
+    + 0.22 * (from_side + from_end)
+    + 30.0 * @noise.ragged(x / 38.0, y / 38.0)
+    - 1.0
+    - @wear
+}
+
+fn Poster.cover(self, under: Color, street_x: F64, street_y: F64) -> Color {
+  (x, y) = @locate(street_x, street_y)
+  inside = depth_in_sheet(x, y)
   if inside < -3.0 { return under }
 
-  // Paper tears from the corners first. A tear shows its white fibers, and casts a shadow.
-  untorn =
-    inside + 0.22 * (from_side + from_end) + 30.0 * @noise.ragged(x / 38.0, y / 38.0) - 1.0 - @wear
+  // A tear shows its white fibers, and casts a shadow.
+  untorn = @depth_in_untorn(x, y)
   face = @bill.color_at(@noise, x, y).mix(rgb(238.0, 232.0, 214.0), ramp(4.5, 2.5, untorn))
   depth = min(inside, untorn)
   (under * (1.0 - 0.3 * ramp(-3.0, 0.0, depth))).mix(face, coverage(depth))

@@ -2,7 +2,7 @@
 import ../paint/color { Color, ramp }
 import ../paint/noise { Noise }
 import ../paint/picture { Picture }
-import ../rules/layout { Surface }
+import ../rules/layout { Point, Surface }
 import ./bark
 import ./brick
 import ./furniture
@@ -41,6 +41,24 @@ pub fn Street.color_at(self, x: F64, y: F64) -> Color {
 
   behind = backdrop_at(@noise, @hoarding, x, y)
   furniture.with_lamps(tree.with_tree(behind, @noise.layer(2), x, y), x, y)
+}
+
+// Where a moth's feet are, from its middle. They can span the seam between two posters.
+const feet = [(-4, -4), (4, -4), (-4, 4), (4, 4)]
+
+// Whether the posters have peeled away from under all of a moth's feet.
+pub fn Street.is_bare_at(self, spot: Point) -> Bool {
+  claim result
+    == (Surface.posters.holds(spot) and every across in [-4, 4] {
+      every down in [-4, 4] {
+        not @hoarding.has_paper_at(F64(spot.x + across), F64(spot.y + down))
+      }
+    })
+
+  Surface.posters.holds(spot)
+    and not feet.any(
+      ((across, down)) => @hoarding.has_paper_at(F64(spot.x + across), F64(spot.y + down))
+    )
 }
 
 export fn paint(seed: u32, night: Int) -> Picture {

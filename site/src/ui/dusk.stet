@@ -35,7 +35,7 @@ pub view Dusk(roost: Roost) {
     roost.guests.find_where(guest => guest.spot is none)
   }
 
-  live aiming = Aim { roost, held: @held, pointer: @pointer }
+  live aiming = Aim { roost, street: game.tonight, held: @held, pointer: @pointer }
   live target = @aiming.target()
   live resting = @aiming.resting()
   live scene = hunt.scene_of(game.bare_street, @resting)
@@ -51,7 +51,7 @@ pub view Dusk(roost: Roost) {
     if roost.guest_at(point) is some(index) and index != @held { return choose(index) }
     index = @held else return
     spot = layout.resting_place_near(point) else point
-    if roost.refusal(index, spot) is some(refusal) {
+    if roost.refusal(index, spot, game.tonight) is some(refusal) {
       @notice = advice(refusal)
       return
     }

@@ -114,3 +114,16 @@ test "aiming shows the moth in hand on the street and in the loupe, and settles 
   expect tab.color_at(css(".overlay"), box.width / 4.0, box.height / 2.0).a < 128
   expect spot_of(tab, 2) is none
 }
+
+test "bare boards between the posters get no preview, and are refused" {
+  set_time_limit(120s)
+  tab = open_season(Season(10))
+  click_street(tab, 752, 330)
+  expect status(tab) == "A moth can rest only on brick, bark or posters."
+    and spot_of(tab, 0) is none
+  expect tab.count(css(".loupe .portrait")) == 1
+  point_at_street(tab, 700, 300)
+  expect tab.count(css(".loupe .portrait")) == 0
+  click_street(tab, 700, 300)
+  expect is_at(tab, 0, 700, 300)
+}

@@ -2,7 +2,7 @@
 import storage
 import worker
 import ../rules/season { Season }
-import ../street/street
+import ../street/street { Street }
 
 var first_seed = new_seed()
 live saved = storage.slot("season", Season(@first_seed))
@@ -11,6 +11,7 @@ live saved_best = storage.slot("best", 0)
 pub live season = @saved.value
 pub live seed = @season.seed
 pub live night = @season.night
+pub live tonight = Street(@seed, @night)
 pub live bare_street = street.paint(@seed, @night)
 
 // A hunt that's being shown is left out of these, so that they don't give away its end.
