@@ -6,8 +6,13 @@ import ../street/street { Street }
 import ./layout { Point, Surface }
 import ./moth { Moth }
 
+part proofs/roost
+
 // No moth is this close to another, so one can't be hidden under another's wings.
 pub const wingspan = 62
+
+// This many always fit on the street, wherever the others have been put.
+pub const most_guests = 12
 
 pub data Guest { moth: Moth, spot: Point? = none }
 pub Guest is Json
@@ -103,18 +108,57 @@ pub fn Roost.guest_at(self, point: Point) -> Int? {
   @guests.find_where(guest => guest.spot is some(spot) and spot.is_within(24, point))
 }
 
+// Moths that had a spot still have it, and any that have been given one are on something.
+pub spec fn Roost.only_adds_to(self, before: Roost, street: Street) -> Bool {
+  @guests.size == before.guests.size and every at, guest in @guests {
+    guest.moth == before.guests[at].moth and match before.guests[at].spot {
+      some(chosen) => guest.spot == chosen
+      none => if guest.spot is some(spot) { can_hold(street, spot) } else { true }
+    }
+  }
+}
+
 // Lets each moth that's still waiting pick a free spot at random.
 pub fn Roost.scatter(edit self, street: Street, edit rng: Rng) {
-  claim @moths() == old @moths()
+  claim @only_adds_to(old self, street)
+  claim if @guests.size <= most_guests { @waiting_count() == 0 }
 
   var spots = grid_of_spots()
   rng.shuffle(edit spots)
   for index in 0..@guests.size {
-    if @guests[index].spot is not none { continue }
-    for spot in spots {
-      if @settle(index, spot, street) is none { break }
+    invariant @only_adds_to(old self, street)
+    invariant if @guests.size <= most_guests {
+      every done in 0..index { @guests[done].spot is not none }
     }
+
+    if @guests[index].spot is not none { continue }
+    if @free_spot(index, spots, street) is some(spot) { _ = @settle(index, spot, street) }
   }
+}
+
+// Takes the first free one of these spots, or else a spare.
+fn Roost.free_spot(self, index: Size, spots: [Point], street: Street) -> Point? {
+  require index < @guests.size and @guests[index].spot is none
+  claim if result is some(spot) { @can_settle(index, spot, street) }
+  claim if @guests.size <= most_guests { result is not none }
+
+  for spot in spots {
+    if @refusal(index, spot, street) is none { return spot }
+  }
+
+  for number in 0..most_guests {
+    if @refusal(index, spare(number), street) is none { return spare(number) }
+  }
+
+  proof a_spare_is_free(self, index, street)
+  none
+}
+
+// There's one of these for each moth, on brick or bark, and no moth can block two of them.
+fn spare(number: Int) -> Point {
+  require 0 <= number < most_guests
+
+  Point { x: [84, 216, 348, 542][number % 4], y: [168, 300, 432][number / 4] }
 }
 
 fn grid_of_spots() -> List<Point> {

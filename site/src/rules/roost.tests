@@ -42,3 +42,13 @@ test "a moth can't rest where the posters have peeled down to the boards" {
   // The seam between two whole posters is narrower than a moth's stance.
   expect roost.settle(0, Point { x: 755, y: 250 }, Street(10, 1)) is none
 }
+
+test "the spares alone have room for a full jar" {
+  var roost = Roost(plain_moths(12))
+  expect roost.settle(0, Point { x: 150, y: 168 }, first_street) is none
+  expect roost.settle(1, Point { x: 216, y: 238 }, first_street) is none
+  for index in 2..12 {
+    spot = roost.free_spot(index, [], first_street) else panic("no spare is free")
+    expect roost.settle(index, spot, first_street) is none
+  }
+}

@@ -58,6 +58,9 @@ pub type Season {
   // Every dawn so far is in the journal, just once.
   claim @journal.size == if @phase is :dusk(_) { @night - 1 } else { @night }
   claim if @phase is :pairing(_) | :nursery(_) { @night < last_night }
+  // No night is without moths, or has more than there's room for.
+  claim if @phase is :dusk(roost) { 1 <= roost.guests.size <= 12 }
+  claim if @phase is :nursery(clutches) { 1 <= clutches.size <= 3 }
   // Only a dawn changes the journal or what the bird knows, and only a new brood changes the night.
   claim every method except [put_out_lamps] { @journal == old @journal and @memory == old @memory }
   claim every method except [take_out_brood] { @night == old @night }
@@ -112,6 +115,13 @@ pub fn Season.settle(edit self, index: Int, spot: Point) -> Refusal? {
 }
 
 pub fn Season.scatter(edit self) {
+  claim match old @phase {
+    :dusk(before) => @phase is :dusk(after)
+      and after.only_adds_to(before, Street(@seed, @night))
+      and after.waiting_count() == 0
+    else => @phase == old @phase
+  }
+
   var rng = @rng(:scattering)
   tonight = Street(@seed, @night)
   if edit @phase is :dusk(roost) { roost.scatter(tonight, edit rng) }

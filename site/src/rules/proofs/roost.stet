@@ -1,0 +1,53 @@
+// Why scattering always finds room: there are twelve spares, and eleven moths block one each at
+// most.
+part of roost
+
+proof fn a_spare_is_free(roost: Roost, index: Size, street: Street) {
+  require index < roost.guests.size and roost.guests[index].spot is none
+  claim if roost.guests.size <= most_guests {
+    any number in 0..most_guests { roost.can_settle(index, spare(number), street) }
+  }
+
+  if roost.guests.size <= most_guests
+      and every number in 0..most_guests { not roost.can_settle(index, spare(number), street) } {
+    blocked = roost.guests.map(guest => spare_near(guest.spot))
+    prove every number in 0..most_guests { blocked.has(number) } by {
+      is_blocked_by_a_guest(roost, index, street, number)
+    }
+
+    pigeonhole(range_list(0, most_guests), number => number, blocked)
+    prove blocked[index] == -1
+  }
+}
+
+proof fn is_blocked_by_a_guest(roost: Roost, index: Size, street: Street, number: Int) {
+  require 0 <= number < most_guests, not roost.can_settle(index, spare(number), street)
+  claim any guest in roost.guests { spare_near(guest.spot) == number }
+
+  prove can_hold(street, spare(number))
+  prove every guest in roost.guests {
+    if guest.spot is some(taken) and not are_apart(taken, spare(number)) {
+      spare_near(taken) == number
+    }
+  } by {
+    if guest.spot is some(taken) and not are_apart(taken, spare(number)) {
+      blocks_the_nearest(taken, number)
+    }
+  }
+}
+
+proof fn blocks_the_nearest(taken: Point, number: Int) {
+  require 0 <= number < most_guests, not are_apart(taken, spare(number))
+  claim spare_near(taken) == number
+
+  prove -62 <= taken.x - spare(number).x <= 62
+  prove -62 <= taken.y - spare(number).y <= 62
+}
+
+// The number of the only spare that a moth on this spot could block.
+spec fn spare_near(taken: Point?) -> Int {
+  spot = taken else return -1
+  column = if spot.x < 150 { 0 } else if spot.x < 282 { 1 } else if spot.x < 445 { 2 } else { 3 }
+  row = if spot.y < 234 { 0 } else if spot.y < 366 { 1 } else { 2 }
+  row * 4 + column
+}
