@@ -1,6 +1,6 @@
 import ../paint/color { rgb }
 import ../paint/wings
-import ../rules/genes { Genes }
+import ../rules/genes { Genes, Hour }
 import ../rules/samples { plain }
 
 const learned = Genes { ..plain, bands: 3, speckles: 12, motif: :wavy, angle: 1 }
@@ -31,4 +31,13 @@ test "another color, or other markings, look strange" {
   expect likeness_of(Genes { ..learned, hue: 19 }) == 0
   expect likeness_of(Genes { ..learned, bands: 10, motif: :arched }) == 0
   expect likeness_of(Genes { ..learned, spacing: 0, motif: :zigzag }) <= 4
+}
+
+test "whatever its genes, a twin is known on another wall and at another angle" (
+  looks: Genes,
+  angle: Hour,
+) {
+  memory = Memory(scene_of(looks, 30.0), Pose { x: 40, y: 40, hour: looks.angle })
+  twin = Retina(scene_of(Genes { ..looks, angle }, 220.0))
+  expect memory.pattern().likeness(twin, Pose { x: 40, y: 40, hour: angle }) >= 20
 }

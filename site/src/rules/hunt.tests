@@ -1,3 +1,4 @@
+import ../paint/color { rgb }
 import ../street/street
 import ./layout { Point }
 import ./moth { Moth }
@@ -92,4 +93,31 @@ test "the bird pecks at what reaches its threshold, and only stares at what fall
 test "the bird stops when it has used its pecks" {
   glaring = on_bark([Genes { ..plain, shade: 20 }; 4])
   expect chased_count(hunt(street.paint(1, 1), glaring, none, Eagerness { ..keen, pecks: 3 })) == 3
+}
+
+test "a moth that's only a painting draws the same peck as a real one, and teaches nothing" {
+  set_time_limit(120s)
+  (bare, perches) = (street.paint(2, 1), [perch_at(200, 360, plain)])
+  (real, painted) = (hunt(bare, perches, none, keen), hunt(scene_of(bare, perches), [], none, keen))
+  expect real.dawn.visits[0].outcome == :chased(0) and real.memory is not none
+  expect painted.dawn.visits[0].sighting == real.dawn.visits[0].sighting
+  expect painted.dawn.visits[0].outcome == :nothing_there and painted.memory is none
+}
+
+test "the scene has each moth whole on its own spot, even as close as two may be" (
+  first: Moth,
+  second: Moth,
+) {
+  wall = Picture.painted(140, 70, (x, y) => rgb(x, y, 90.0))
+  perches = [
+    Perch { moth: first, spot: Point { x: 35, y: 34 } },
+    Perch { moth: second, spot: Point { x: 98, y: 35 } },
+  ]
+
+  scene = scene_of(wall, perches)
+  for perch in perches {
+    var alone = wall.around(perch.spot.x, perch.spot.y, 63, 63)
+    wings.paint(edit alone, perch.moth.looks(), 31, 31)
+    expect scene.around(perch.spot.x, perch.spot.y, 63, 63) == alone
+  }
 }
