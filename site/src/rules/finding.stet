@@ -10,6 +10,17 @@ pub type Verdict = chased(name: Text) | false_alarm | doubted(name: Text?) | ove
 pub data Finding { verdict: Verdict, sighting: Sighting, visit: Int? }
 
 pub fn of_visit(dawn: Dawn, at: Int) -> Finding? {
+  claim (result is none) == not (0 <= at < dawn.visits.size)
+  claim if result is some(finding) {
+    finding.visit == at
+      and finding.sighting == dawn.visits[at].sighting
+      and match dawn.visits[at].outcome {
+        :chased(index) => finding.verdict == :chased(dawn.perches[index].moth.name)
+        :nothing_there => finding.verdict == :false_alarm
+        :passed_over => finding.verdict is :doubted(_)
+      }
+  }
+
   visit = try dawn.visits.get(at)
   verdict: Verdict = match visit.outcome {
     :chased(index) => :chased(dawn.perches[index].moth.name)
@@ -30,6 +41,18 @@ pub fn of_moth(dawn: Dawn, retina: Retina, index: Size) -> Finding? {
       and (finding.verdict is :chased(_)) == dawn.is_chased(index)
       and (not dawn.is_chased(index)
         or dawn.visits.has(Visit { sighting: finding.sighting, outcome: :chased(index) }))
+  }
+
+  // It has the moth's own name, and the right visit, by which the page finds what the bird had in
+  // mind.
+  claim every at, visit in dawn.visits {
+    if visit.outcome == :chased(index) {
+      result == Finding {
+        verdict: :chased(dawn.perches[index].moth.name),
+        sighting: visit.sighting,
+        visit: at,
+      }
+    }
   }
 
   perch = try dawn.perches.get(index)

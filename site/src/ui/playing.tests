@@ -1,6 +1,6 @@
 // Steps that the page tests share.
 import json
-import test_tabs { BrowserTab, css, open_blank_tab, wait }
+import test_tabs { BrowserTab, TestColor, css, open_blank_tab, wait }
 import ../paint/color { Color }
 import ../paint/silhouette { Offset }
 import ../paint/wings
@@ -59,6 +59,17 @@ pub fn click_street(tab: BrowserTab, x: Int, y: Int) {
   tab.pointer_down()
   tab.pointer_up()
   wait(600ms)
+}
+
+// Reads the canvas at a place that's measured from its middle, in the street's pixels.
+pub fn color_in(tab: BrowserTab, canvas: Str, columns: F64, x: F64, y: F64) -> TestColor {
+  box = tab.bounding_box(css(canvas))
+  scale = box.width / columns
+  tab.color_at(
+    css(canvas),
+    box.width / 2.0 + (x + 0.5) * scale,
+    box.height / 2.0 + (y + 0.5) * scale,
+  )
 }
 
 // Whether the pixel in the middle of a canvas is the color of this moth's back.

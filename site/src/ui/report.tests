@@ -1,22 +1,11 @@
 import test_tabs { BrowserTab, css, wait }
 import ../paint/silhouette
 import ../paint/wings
-import ./playing { click_street, dawn_of, first_dawn, open_season }
+import ./playing { click_street, color_in, dawn_of, first_dawn, open_season }
 
 with test_tabs
 
 fn verdict(tab: BrowserTab) -> Text { tab.texts(css(".verdict")).join("") }
-
-// Reads the canvas at a place that's measured from its middle, in the street's pixels.
-fn color_in(tab: BrowserTab, canvas: Str, columns: F64, x: F64, y: F64) -> test_tabs.TestColor {
-  box = tab.bounding_box(css(canvas))
-  scale = box.width / columns
-  tab.color_at(
-    css(canvas),
-    box.width / 2.0 + (x + 0.5) * scale,
-    box.height / 2.0 + (y + 0.5) * scale,
-  )
-}
 
 test "every discovery shows its own cues, and they add up to its suspicion" {
   set_time_limit(120s)

@@ -1,0 +1,213 @@
+// Reads back what the close-up draws, for each discovery of a dawn in the middle of a season.
+import json
+import test_tabs { BrowserTab, TestColor }
+import ../bird/memory { Memory }
+import ../bird/search { Sighting }
+import ../paint/color { Color, rgb }
+import ../rules/genes { Genes }
+import ../rules/hunt
+import ../rules/layout { Point }
+import ../rules/samples { plain }
+import ../rules/season { Season }
+import ../street/street
+import ./playing { color_in, dawn_of, open_season }
+
+with test_tabs
+
+const gold = rgb(255.0, 217.0, 138.0)
+const red = rgb(255.0, 127.0, 107.0)
+
+// By now a poster has been pasted over, and the bird arrives with a pattern in mind.
+fn fourth_dawn() -> Season {
+  var season = Season(3)
+  loop {
+    season.scatter()
+    season.put_out_lamps()
+    if season.night == 4 { return season }
+    season.go_home()
+    for first in [0, 2, 4] { season.pair(first, first + 1) }
+    season.lay_eggs()
+    season.feed_the_rest(:clover)
+    season.take_out_brood()
+  }
+}
+
+// Ash is given these genes and this spot, and the rest are scattered.
+fn first_dawn_with_ash(looks: Genes, spot: Point) -> Season {
+  :dusk(roost) = Season(1).phase else panic("a season starts at dusk")
+  own = json.encode(roost.guests[0].moth.genes)
+  var season = json.decode<Season>(json.encode(Season(1)).replace(own, json.encode(looks)))
+  expect season.settle(0, spot) is none
+  season.scatter()
+  season.put_out_lamps()
+  season
+}
+
+fn scene_in(season: Season) -> Picture {
+  hunt.scene_of(street.paint(season.seed, season.night), dawn_of(season).perches)
+}
+
+// The name of each moth that was chased, and the sighting that gave it away, in order.
+fn discoveries(season: Season) -> List<(Text, Sighting)> {
+  dawn = dawn_of(season)
+  dawn.visits.filter_map(visit => {
+    :chased(index) = visit.outcome else return none
+    (dawn.perches[index].moth.name, visit.sighting)
+  })
+}
+
+fn is_color(found: TestColor, wanted: Color) -> Bool {
+  gap = rgb(F64(found.r), F64(found.g), F64(found.b)) - wanted
+  found.a == 255 and max(gap.red.abs(), max(gap.green.abs(), gap.blue.abs())) <= 1.0
+}
+
+// The place is in the street's pixels, and the close-up is of `pose`.
+fn mark_at(tab: BrowserTab, pose: Pose, place: (F64, F64)) -> TestColor {
+  color_in(tab, ".cue-marks", 144.0, place.0 - F64(pose.x), place.1 - F64(pose.y))
+}
+
+// Whether a canvas has a picture's pixels, around a place that's in the canvas's middle.
+fn shows_around(
+  tab: BrowserTab,
+  canvas: Str,
+  columns: F64,
+  picture: Picture,
+  x: Int,
+  y: Int,
+) -> Bool {
+  [(0, 0), (12, -5), (-9, 8), (27, 19)].all(((across, down)) => {
+    is_color(
+      color_in(tab, canvas, columns, F64(across), F64(down)),
+      picture.at(x + across, y + down),
+    )
+  })
+}
+
+fn shows_scrap(tab: BrowserTab, canvas: Str, memory: Memory?) -> Bool {
+  memory is some(known) and shows_around(tab, canvas, 60.0, known.scrap, 30, 22)
+}
+
+// The pieces of an outline, from the faintest to the sharpest.
+fn by_sharpness(seen: Evidence) -> List<outline.Probe> {
+  var order = List.filled_by(48, at => at)
+  order.sort_with((first, second) => seen.edges[first] < seen.edges[second])
+  order.map(at => outline.probes[at])
+}
+
+fn is_marked(tab: BrowserTab, pose: Pose, probe: outline.Probe) -> Bool {
+  is_color(mark_at(tab, pose, pose.locate(probe.middle)), gold)
+}
+
+test "each discovery is shown on tonight's street, with its sharpest edges marked" {
+  set_time_limit(240s)
+  season = fourth_dawn()
+  (tab, scene) = (open_season(season), scene_in(season))
+  expect discoveries(season).size == 8
+  for (name, sighting) in discoveries(season) {
+    pose = sighting.pose
+    tab.click("{name}, chased away")
+    tab.click("Outline: {sighting.outline}")
+    expect shows_around(tab, ".close-up canvas:first-child", 144.0, scene, pose.x, pose.y)
+    for probe in by_sharpness(evidence.examine(Retina(scene), pose))[44..] {
+      expect is_marked(tab, pose, probe)
+    }
+  }
+}
+
+test "an edge that blends in isn't marked" {
+  set_time_limit(120s)
+  barky = Genes { shade: 7, hue: 6, bands: 4, spacing: 9, speckles: 5, motif: :straight, angle: 9 }
+  season = first_dawn_with_ash(barky, Point { x: 456, y: 400 })
+  (tab, pose) = (open_season(season), Pose { x: 456, y: 400, hour: 9 })
+  seen = evidence.examine(Retina(scene_in(season)), pose)
+  tab.click("Ash, returned")
+  tab.click("Outline: {seen.outline()}")
+  expect is_marked(tab, pose, by_sharpness(seen)[47])
+  for probe in by_sharpness(seen)[..8] { expect not is_marked(tab, pose, probe) }
+}
+
+test "each discovery's discs have the colors that the bird compared, where it found them" {
+  set_time_limit(240s)
+  season = fourth_dawn()
+  (tab, retina) = (open_season(season), Retina(scene_in(season)))
+  for (name, sighting) in discoveries(season) {
+    tab.click("{name}, chased away")
+    tab.click("Contrast: {sighting.contrast}")
+    seen = evidence.examine(retina, sighting.pose)
+    expect seen.beside.size == 3 and seen.contrast() == sighting.contrast
+    for patch in [seen.inside][..] + seen.beside {
+      expect is_color(mark_at(tab, sighting.pose, (patch.x, patch.y)), patch.tone.color())
+    }
+  }
+}
+
+// Whether the pixel is mostly a stroke's color, and not the dark disc that the strokes are on.
+fn is_stroke(found: TestColor, color: Color) -> Bool {
+  found.r > 170 and (F64(found.g) / F64(found.r) - color.green / color.red).abs() < 0.1
+}
+
+// Whether a patch has a stroke that runs this many degrees clockwise from level, and none across
+// it.
+fn has_stroke(tab: BrowserTab, pose: Pose, patch: Patch, color: Color, degrees: F64) -> Bool {
+  (across, down) = (1.8 * degrees.to_radians().cos(), 1.8 * degrees.to_radians().sin())
+  is_stroke(mark_at(tab, pose, (patch.x + across, patch.y + down)), color)
+    and is_stroke(mark_at(tab, pose, (patch.x - across, patch.y - down)), color)
+    and not is_stroke(mark_at(tab, pose, (patch.x - down, patch.y + across)), color)
+}
+
+test "each discovery's strokes lie along the grains that the bird compared" {
+  set_time_limit(240s)
+  season = fourth_dawn()
+  (tab, retina) = (open_season(season), Retina(scene_in(season)))
+  var grained_count = 0
+  for (name, sighting) in discoveries(season) {
+    tab.click("{name}, chased away")
+    tab.click("Broken texture: {sighting.texture}")
+    seen = evidence.examine(retina, sighting.pose)
+    for (patch, color) in [(seen.inside, red)][..] + seen.beside.map(patch => (patch, gold)) {
+      expect mark_at(tab, sighting.pose, (patch.x + 7.5, patch.y)).a > 128
+      if patch.grain.0.hypot(patch.grain.1) < 0.4 { continue }
+      grained_count += 1
+      degrees = patch.grain.1.atan2(patch.grain.0).to_degrees() / 2.0 + 90.0
+      expect has_stroke(tab, sighting.pose, patch, color, degrees)
+    }
+  }
+
+  expect grained_count >= 8
+}
+
+test "a moth with bands at a slant gets strokes at that slant, and the brick gets level ones" {
+  set_time_limit(120s)
+  slanting = Genes { ..plain, shade: 20, bands: 0, angle: 2 }
+  season = first_dawn_with_ash(slanting, Point { x: 200, y: 360 })
+  (_, sighting) =
+    discoveries(season).first_where(found => found.0 == "Ash") else panic("Ash is easy to see")
+  tab = open_season(season)
+  tab.click("Ash, chased away")
+  tab.click("Broken texture: {sighting.texture}")
+  seen = evidence.examine(Retina(scene_in(season)), sighting.pose)
+  expect has_stroke(tab, sighting.pose, seen.inside, red, 60.0)
+  for patch in seen.beside { expect has_stroke(tab, sighting.pose, patch, gold, 0.0) }
+}
+
+test "each discovery is set beside the find before it, and the first beside yesterday's" {
+  set_time_limit(240s)
+  season = fourth_dawn()
+  (tab, scene) = (open_season(season), scene_in(season))
+  :dawn(morning) = season.phase else panic("it's dawn")
+  var before = copy morning.memory_before
+  for (name, sighting) in discoveries(season) {
+    tab.click("{name}, chased away")
+    tab.click("Known pattern: {sighting.likeness}")
+    found = Memory(scene, sighting.pose)
+    expect shows_scrap(tab, ".twins canvas:first-child", before)
+    expect shows_scrap(tab, ".twins canvas:last-child", found)
+    expect not shows_scrap(tab, ".twins canvas:last-child", before)
+    before = found
+  }
+
+  // The bird's card has the last find, and still has it in the shed.
+  expect shows_scrap(tab, ".bird-card canvas", before)
+  tab.click("Back to the shed")
+  expect shows_scrap(tab, ".bird-card canvas", before)
+}
