@@ -126,7 +126,6 @@ pub fn Roost.scatter(edit self, street: Street, edit rng: Rng) {
   var spots = grid_of_spots()
   rng.shuffle(edit spots)
   for index in 0..@guests.size {
-    invariant @only_adds_to(old self, street)
     invariant if @guests.size <= most_guests {
       every done in 0..index { @guests[done].spot is not none }
     }

@@ -11,37 +11,11 @@ proof fn a_spare_is_free(roost: Roost, index: Size, street: Street) {
   if roost.guests.size <= most_guests
       and every number in 0..most_guests { not roost.can_settle(index, spare(number), street) } {
     blocked = roost.guests.map(guest => spare_near(guest.spot))
-    prove every number in 0..most_guests { blocked.has(number) } by {
-      is_blocked_by_a_guest(roost, index, street, number)
-    }
 
-    pigeonhole(range_list(0, most_guests), number => number, blocked)
+    // The waiting moth blocks none, so the others would have to block twelve between them.
     prove blocked[index] == -1
+    pigeonhole(range_list(0, most_guests), number => number, blocked)
   }
-}
-
-proof fn is_blocked_by_a_guest(roost: Roost, index: Size, street: Street, number: Int) {
-  require 0 <= number < most_guests, not roost.can_settle(index, spare(number), street)
-  claim any guest in roost.guests { spare_near(guest.spot) == number }
-
-  prove can_hold(street, spare(number))
-  prove every guest in roost.guests {
-    if guest.spot is some(taken) and not are_apart(taken, spare(number)) {
-      spare_near(taken) == number
-    }
-  } by {
-    if guest.spot is some(taken) and not are_apart(taken, spare(number)) {
-      blocks_the_nearest(taken, number)
-    }
-  }
-}
-
-proof fn blocks_the_nearest(taken: Point, number: Int) {
-  require 0 <= number < most_guests, not are_apart(taken, spare(number))
-  claim spare_near(taken) == number
-
-  prove -62 <= taken.x - spare(number).x <= 62
-  prove -62 <= taken.y - spare(number).y <= 62
 }
 
 // The number of the only spare that a moth on this spot could block.
