@@ -27,12 +27,12 @@ pub fn Noise.smooth(self, x: F64, y: F64) -> F64 {
 pub fn Noise.ragged(self, x: F64, y: F64) -> F64 {
   claim if x.abs() <= 1e5 and y.abs() <= 1e5 { result.abs() <= 1.02 }
 
-  (broad, fine) = (@smooth(x, y), @smooth(x * 2.7 + 31.0, y * 2.7))
-  finest = @smooth(x * 7.3, y * 7.3 + 17.0)
+  weigh(@smooth(x, y), @smooth(x * 2.7 + 31.0, y * 2.7), @smooth(x * 7.3, y * 7.3 + 17.0))
+}
 
-  // These keep the proof short.
-  prove if x.abs() <= 1e5 and y.abs() <= 1e5 {
-    broad.abs() <= 1.01 and fine.abs() <= 1.01 and finest.abs() <= 1.01
+fn weigh(broad: F64, fine: F64, finest: F64) -> F64 {
+  claim if broad.abs() <= 1.01 and fine.abs() <= 1.01 and finest.abs() <= 1.01 {
+    result.abs() <= 1.02
   }
 
   0.62 * broad + 0.26 * fine + 0.12 * finest

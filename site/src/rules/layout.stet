@@ -22,6 +22,15 @@ pub table Surface | label: Str | left: Int | right: Int | top: Int | bottom: Int
 pub Surface is Json
 
 pub fn Surface.holds(self, point: Point) -> Bool {
+  claim result
+    == (point.x.clamp(@left, @right) == point.x and point.y.clamp(@top, @bottom) == point.y)
+
+  // The street's claims about what's painted cover every spot that's allowed.
+  claim if result {
+    @is_under_a_moth(F64(point.x - 25), F64(point.y - 25))
+      and @is_under_a_moth(F64(point.x + 25), F64(point.y + 25))
+  }
+
   @left <= point.x <= @right and @top <= point.y <= @bottom
 }
 

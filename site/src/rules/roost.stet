@@ -37,6 +37,8 @@ pub type Roost { pub readonly guests: List<Guest> }
 pub Roost is Json
 
 pub fn is_on_a_surface(spot: Point) -> Bool {
+  claim result == any surface: Surface { surface.holds(spot) }
+
   Surface.brick.holds(spot) or Surface.bark.holds(spot) or Surface.posters.holds(spot)
 }
 
