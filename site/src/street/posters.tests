@@ -7,11 +7,10 @@ fn hides_boards(hoarding: Hoarding, x: F64, y: F64) -> Bool {
     (on_black, on_white) = (poster.cover(on_black, x, y), poster.cover(on_white, x, y))
   }
 
-  (on_white - on_black).lightness() < 0.01
+  (on_white - on_black).lightness() < 1e-9
 }
 
-test "there's said to be paper just where paper is painted" (seed: u32, night: Night) {
-  set_time_limit(120s)
+fn expect_paper_where_painted(seed: u32, night: Night) {
   hoarding = Hoarding(Noise { seed }, night)
   for y in 180..=502 by 7 {
     for x in 622..=886 by 3 {
@@ -20,3 +19,10 @@ test "there's said to be paper just where paper is painted" (seed: u32, night: N
     }
   }
 }
+
+test "there's said to be paper just where paper is painted" (seed: u32, night: Night) {
+  set_time_limit(120s)
+  expect_paper_where_painted(seed, night)
+}
+
+test "a pixel that a torn edge all but covers isn't paper" { expect_paper_where_painted(770, 5) }

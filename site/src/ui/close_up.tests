@@ -102,7 +102,7 @@ test "each discovery is shown on tonight's street, with its sharpest edges marke
   set_time_limit(240s)
   season = fourth_dawn()
   (tab, scene) = (open_season(season), scene_in(season))
-  expect discoveries(season).size == 8
+  expect discoveries(season).size == 8 and tab.is_visible("It pecks at 42")
   for (name, sighting) in discoveries(season) {
     pose = sighting.pose
     tab.click("{name}, chased away")
