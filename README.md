@@ -5,6 +5,7 @@ street, and every dawn a bird searches the picture for them. Bring home as many 
 
     stet run --watch    # serves it at http://127.0.0.1:8080
     stet test           # the page tests need Chromium
+    stet prove          # proves the claims
     stet release        # writes the site to site/dist
 
 It's written in Stet, whose pages are experimental. It has been tried only in Chromium.
@@ -20,43 +21,85 @@ It's written in Stet, whose pages are experimental. It has been tried only in Ch
 The bird looks for places whose two halves match, and scores each for its outline, its contrast, its broken
 texture and its likeness to the last moth that it found. It has 5 pecks on the first dawn, for anything that
 scores 48 or more, and 12 on the last, for 34 or more. Posters peel, and one is pasted over on night 4 and
-another on night 7. The season ends early if no moth returns. The browser saves it after every move.
+another on night 7. A moth needs a foot on paper, so it can straddle the seam between two posters, but can't
+rest on bare boards. The season ends early if no moth returns. The browser saves it after every move.
 
 ## The rules that it keeps
 
-**The bird has only the drawn scene.** Its code, in site/src/bird, is handed a picture and its own memory, and
-knows the shape that all moths share. After a peck it learns whether something flew up. The compiler refuses
-any call from that folder to the rules, the street, the wing painter or the page (package.stet). It's tested
-that other genes which paint the same pixels get the same hunt, and that the canvas has the bird's pixels at
-each moth. Rings, labels and the night are on a second canvas.
+A proof here is about the rules' values, for calls that finish without a panic. None says what the page draws,
+or that a button makes the right move, so all of that is only tested, in Chromium.
+
+**The bird has only the drawn scene.** It's proved that where the bird goes, whether it pecks, when it leaves
+and what it learns follow from four things: the scene's pixels, its memory, that night's eagerness, and whether
+each peck so far flushed something. The perches have no other say. The code that decides is in site/src/bird,
+and knows the shape that all moths share. The compiler refuses any call from that folder to the rules, the
+street, the wing painter or the page, and any use of storage or another port (package.stet). It's only tested
+that the scene has each moth painted on its spot, and that the canvas has those pixels. Rings, labels and the
+night are on a second canvas.
+
+**The hunt.** It's proved that:
+- the moths rest on the spots that were chosen, and the bird gets that night's street, its memory from the day
+  before and that night's eagerness, which on the first and last nights is as given above
+- of the places that it has noticed and hasn't yet been near, it always goes to the most suspicious
+- it pecks there if that reaches its threshold, and otherwise only stares
+- it never has more than its ration of pecks, and doesn't leave with one to spare while such a place reaches
+  its threshold
+- a moth is chased only by a peck within 18 pixels of its middle each way, and such a peck is never wasted on
+  a moth that's still there
+
+Which places it notices, and how many points each one earns, are only tested.
 
 **Each released moth is counted once.** It's proved that the moths that returned and those chased away are
-together exactly those released, that none is chased twice, and that each dawn adds one line to the journal
-with those counts. That the page shows them correctly is only tested.
+together exactly those released, that none is chased twice, that each dawn adds one line to the journal with
+those counts, and that no other move in a season changes the journal.
 
-**Every discovery can show what caught the bird's eye.** It's proved that a moth is chased only by a peck
-that landed on it, and that looking up a chased moth gives that peck's sighting. How the cues are measured, and
-the close-up that draws them, are only tested.
+**Every discovery can show what caught the bird's eye.** It's proved that looking up a chased moth gives its
+name and the sighting that gave it away. That sighting's points are proved to be those of the evidence at that
+place in the scene, which is what the close-up measures again. The drawing is only tested: its picture, edges,
+colors, grain and remembered pattern are read back for all eight discoveries of one dawn.
 
-**The bird learns the pattern that it found most recently.** It's proved that a dawn with no find leaves its
-memory alone. The rest is only tested: that a find replaces the memory, that the memory lasts overnight, and
-that twins fall together where varied relatives in the same spots survive.
+**The bird learns the pattern that it found most recently.** It's proved that each place is scored against the
+latest find before it, that the last find is what the bird has in mind at the next dawn, and that a dawn with no
+find leaves its memory alone. Cutting out a pattern and comparing two are only tested: a twin gets at least 20
+of the 24 points, or at least 9 if it's at a slant and plain but for a few flecks. Nor is it proved that
+one disguise is less safe than a varied family. That's tested on 24 walls, which cover each surface and each night:
+on each, a bird that knows one of the family takes more twins than varied relatives from the same spots.
+
+**Moths rest on brick, bark or posters.** It's proved that:
+- a moth can be settled on a spot exactly when that's in one of three areas, isn't on bare boards that night,
+  and is more than a wingspan (62 pixels) from every other moth
+- scattering gives every waiting moth such a spot, and moves no other
+- on every street and night, those areas and 25 pixels round them are painted by the code for brick, for bark
+  and for the hoarding, with the trunk's edge and the lamps clear of them. A wing tip can reach 3 pixels
+  further, as onto the pavement at the foot of the wall.
+
+It's only tested, on generated streets and nights, that nothing else is mixed into those pixels, and that the
+boards are called bare just where no paper is painted. That a moth's paint stays within half a wingspan is
+also only tested.
 
 **Breeding.** It's proved that:
-- a moth rests only inside the three areas marked out for brick, bark and posters, and no two are within a
-  wingspan of each other
-- the shed gets exactly the moths that returned and two others, and no moth has two mates
-- an egg's shade, hue, bands, spacing and speckles are each within two steps of one parent's genes, whatever
-  that parent ate, and its angle is within 30° of one parent's
+- the shed gets exactly the moths that returned and two others
+- two moths are paired exactly when both are single and one of the three boxes is free, and parting a moth
+  undoes its own pair alone
+- each pair lays four eggs, and each of an egg's genes comes from the parent that a toss picked, whatever that
+  parent ate. Shade, hue, bands, spacing and speckles drift by up to two steps, and the angle by up to 30°. The
+  shape of the bands is that parent's, unless the egg's luck gives it a new one.
+- a clutch eats just what it's fed, up to three leaves, and each leaf changes only the shade or the hue that
+  its label says, as far as the end of the scale
+- once all are grown, the eggs become the next night's moths, each with its own genes and its clutch's diet
 
-How the shape of the bands is inherited, and that the eggs become the next night's moths, are only tested.
+That the tosses are fair, and independent of each other, is only tested.
+
+**A saved season is checked as it's read,** and is set aside if its counts don't add up, or if a moth is outside
+the three areas, too close to another, chased twice or paired twice. It isn't hunted again, or checked for bare
+boards, so a moth that an earlier version put on those stays there for that night.
 
 ## The code
 
 | site/src | |
 |-|-|
 | rules | The season, with no vars or views. hunt.stet is where the bird and the moths meet. |
-| bird | The bird's eye and memory |
+| bird | The bird's eye and memory, and in round.stet its choice of where to go |
 | paint, street | The moths and the street, painted a pixel at a time |
 | ui | The state and the screens |
 
