@@ -1,8 +1,7 @@
 import json
 import test_tabs { BrowserTab, css, open_tab, wait }
-import ./rules/season { Season }
 import ./ui/playing {
-  click_street, first_dawn, first_morning, open_season, saved_season, scattered, status,
+  click_street, first_dawn, first_morning, last_dawn, open_season, saved_season, scattered, status,
 }
 
 with test_tabs
@@ -29,13 +28,6 @@ test "the totals and the journal don't give away a hunt that's still being shown
   expect totals(tab) == ["7", "5"]
   tab.click("Journal")
   expect tab.texts(css("tbody td")) == ["1", "12", "7", "5"]
-}
-
-// Seven nights on which 6 of 8 returned, and then a dawn on which 7 of 12 did.
-fn last_dawn() -> Season {
-  earlier = `{"released":8,"returned":6,"chased":2},`.repeat(7)
-  saved = json.encode(first_dawn()).replace(`"night":1,`, `"night":8,`)
-  json.decode<Season>(saved.replace(`"journal":[`, `"journal":[` + earlier))
 }
 
 test "a worse season leaves the best score alone" {

@@ -38,6 +38,13 @@ pub fn first_morning() -> Season {
   season
 }
 
+// Seven nights on which 6 of 8 returned, and then a dawn on which 7 of 12 did.
+pub fn last_dawn() -> Season {
+  earlier = `{"released":8,"returned":6,"chased":2},`.repeat(7)
+  saved = json.encode(first_dawn()).replace(`"night":1,`, `"night":8,`)
+  json.decode<Season>(saved.replace(`"journal":[`, `"journal":[` + earlier))
+}
+
 pub fn dawn_of(season: Season) -> Dawn {
   :dawn(morning) = season.phase else panic("it isn't dawn")
   morning.dawn
