@@ -1,6 +1,9 @@
 import json
-import test_tabs { BrowserTab }
-import ./playing { click_street, first_morning, last_dawn, open_season, saved_season }
+import test_tabs { BrowserTab, css, wait }
+import ./playing {
+  click_street, ended, first_brood, first_dawn, first_eggs, first_morning, first_pair, last_dawn,
+  open_season, saved_season, scattered,
+}
 
 with test_tabs
 
@@ -23,4 +26,45 @@ test "a tab that was asleep doesn't lower the best score" {
   save_unheard(tab, "best", "60")
   tab.click("End the season")
   expect tab.stored(:local, "best") == "60"
+}
+
+// Each kind of move that the page can save, with a season in which it's on offer.
+fn every_move() -> List<(Season, List<Text>)> {
+  [
+    (Season(1), [css(".overlay")]),
+    (Season(1), ["Scatter the rest"]),
+    (Season(1), ["New street"]),
+    (scattered(), ["Put out the lamps"]),
+    (first_dawn(), ["Back to the shed"]),
+    (first_morning(), ["Ash", "Brindle"]),
+    (first_morning(), ["New street", "Leave"]),
+    (first_pair(), ["Ash"]),
+    (first_pair(), ["Part Ash and Brindle"]),
+    (first_pair(), ["Lay 4 eggs"]),
+    (first_eggs(), ["Feed Ivy to clutch 1"]),
+    (first_eggs(), ["Give the rest clover"]),
+    (first_brood(), ["Take them to the street"]),
+    (last_dawn(), ["End the season"]),
+    (ended(), ["Try another street"]),
+  ]
+}
+
+test "no move changes a season that the player hasn't seen, and the tab catches up instead" {
+  set_time_limit(400s)
+  for at, (shown, clicks) in every_move() {
+    // The same move would be allowed in the newer season, which is on another street.
+    newer = json.encode(shown).replace(`"seed":1,`, `"seed":2,`)
+    tab = open_season(shown, browser: "browser {at}")
+    tab.set_reduced_motion(true)
+    save_unheard(tab, "season", newer)
+    for target in clicks { tab.click(target) }
+    wait(1.5s)
+    expect tab.stored(:local, "season") == newer
+
+    // Now that the player has seen it, the move goes through.
+    for target in clicks { tab.click(target) }
+    wait(1.5s)
+    expect tab.stored(:local, "season") != newer
+    tab.close()
+  }
 }

@@ -38,11 +38,35 @@ pub fn first_morning() -> Season {
   season
 }
 
+pub fn first_pair() -> Season {
+  var season = first_morning()
+  season.pair(0, 1)
+  season
+}
+
+pub fn first_eggs() -> Season {
+  var season = first_pair()
+  season.lay_eggs()
+  season
+}
+
+pub fn first_brood() -> Season {
+  var season = first_eggs()
+  season.feed_the_rest(:clover)
+  season
+}
+
 // Seven nights on which 6 of 8 returned, and then a dawn on which 7 of 12 did.
 pub fn last_dawn() -> Season {
   earlier = `{"released":8,"returned":6,"chased":2},`.repeat(7)
   saved = json.encode(first_dawn()).replace(`"night":1,`, `"night":8,`)
   json.decode<Season>(saved.replace(`"journal":[`, `"journal":[` + earlier))
+}
+
+pub fn ended() -> Season {
+  var season = last_dawn()
+  season.go_home()
+  season
 }
 
 pub fn dawn_of(season: Season) -> Dawn {
