@@ -12,11 +12,13 @@ const config = site.Config { base: "./", wasm: ["site/src/street/street", "site/
 view Page() {
   <div class="app dark">
     <Masthead/>
+
+    // The key makes a screen forget the moth that's chosen, when it's given another night's moths.
+    key = "{game.seed}, night {game.night}"
     match game.season.phase {
-      // The key makes the screen forget the moth in hand when the street changes.
-      :dusk(roost) => <Dusk key={game.seed} roost={roost}/>
-      :dawn(morning) => <MorningScreen morning={morning}/>
-      :pairing(shed) => <Pairing shed={shed}/>
+      :dusk(roost) => <Dusk key={key} roost={roost}/>
+      :dawn(morning) => <MorningScreen key={key} morning={morning}/>
+      :pairing(shed) => <Pairing key={key} shed={shed}/>
       :nursery(clutches) => <Raising clutches={clutches}/>
       :over(survivors) => <Ending survivors={survivors}/>
     }

@@ -28,18 +28,29 @@ pub live best = @saved_best.value
 pub fn start_over() {
   put_out_lamps.stop()
   @is_watching = false
-  @saved.set(Season(new_seed()))
+  _ = save(copy @season, Season(new_seed()))
 }
 
 pub fn go_home() {
   play(season => season.go_home())
-  if @season.phase is :over(_) { @saved_best.set(max(@best, @returned)) }
+  score = @returned
+  if @season.phase is :over(_) { @saved_best.change(it => it = max(it, score)) }
 }
 
 pub fn play(move: fn(edit Season)) {
   var next = copy @season
   move(edit next)
-  @saved.set(next)
+  _ = save(copy @season, next)
+}
+
+// Another tab may have moved on, and a tab that was asleep won't have heard. Then this saves
+// nothing and returns false, and the page shows the newer season.
+fn save(before: Season, after: Season) -> Bool {
+  @saved.change(it => {
+    if it != before { return false }
+    it = copy after
+    true
+  })
 }
 
 // A dawn's outcome is saved at once. This is true while it's being shown for the player to watch.
@@ -56,11 +67,7 @@ pub action put_out_lamps() {
   faded_at = Clock.now() + 1.2s
   after = await worker.run(() => after_hunt(before)) else after_hunt(before)
   await sleep(max(faded_at - Clock.now(), 0s))
-
-  // Another tab may have moved on in the meantime.
-  if @season != before { return }
-  @is_watching = not prefers_stillness()
-  @saved.set(after)
+  if save(before, after) { @is_watching = not prefers_stillness() }
 }
 
 fn after_hunt(before: Season) -> Season {

@@ -2,7 +2,7 @@ import json
 import test_tabs { BrowserTab, css, wait }
 import ./playing {
   click_street, ended, first_brood, first_dawn, first_eggs, first_morning, first_pair, last_dawn,
-  open_season, saved_season, scattered,
+  open_season, saved_season, scattered, status,
 }
 
 with test_tabs
@@ -67,4 +67,26 @@ test "no move changes a season that the player hasn't seen, and the tab catches 
     expect tab.stored(:local, "season") != newer
     tab.close()
   }
+}
+
+test "a moth that was waiting for a mate is forgotten when another tab brings a later shed" {
+  set_time_limit(120s)
+  tab = open_season(first_morning())
+  tab.click("Ash")
+  var later = first_brood()
+  later.take_out_brood()
+  later.scatter()
+  later.put_out_lamps()
+  later.go_home()
+  tab.store(:local, "season", json.encode(later))
+  expect status(tab) == "Choose two moths. Each pair lays 4 eggs."
+}
+
+test "when nothing can be saved, each move still builds on the last" {
+  set_time_limit(120s)
+  tab = open_season(Season(1))
+  tab.set_storage_full(true)
+  click_street(tab, 200, 300)
+  click_street(tab, 490, 400)
+  expect tab.is_visible("Ash, on the brick") and tab.is_visible("Brindle, on the bark")
 }
