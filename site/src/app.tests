@@ -63,6 +63,16 @@ test "leaving a street in the middle of a season asks first" {
   expect saved_season(tab).seed != 1 and status(tab) == "Find a wall that looks like Ash. 12 to go."
 }
 
+test "spots that were chosen on the first night aren't thrown away without asking" {
+  set_time_limit(120s)
+  tab = open_tab("/")
+  click_street(tab, 200, 300)
+  tab.click("New street")
+  expect tab.is_visible("Leave this street?")
+  tab.click("Stay")
+  expect tab.is_visible("Ash, on the brick")
+}
+
 test "a new street that's begun while the lamps fade isn't replaced by the old one's dawn" {
   set_time_limit(120s)
   tab = open_season(scattered())
