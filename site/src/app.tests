@@ -1,7 +1,9 @@
 import json
 import test_tabs { BrowserTab, css, open_tab, wait }
+import ./rules/season { Season }
 import ./ui/playing {
-  click_street, first_dawn, first_morning, last_dawn, open_season, saved_season, scattered, status,
+  click_street, ended, first_brood, first_dawn, first_eggs, first_morning, last_dawn, open_season,
+  saved_season, scattered, status,
 }
 
 with test_tabs
@@ -71,6 +73,29 @@ test "spots that were chosen on the first night aren't thrown away without askin
   expect tab.is_visible("Leave this street?")
   tab.click("Stay")
   expect tab.is_visible("Ash, on the brick")
+}
+
+test "New street asks first at every stage, unless the season is untouched or over" {
+  set_time_limit(300s)
+  var second_dusk = first_brood()
+  second_dusk.take_out_brood()
+  stages = [
+    Season(1),
+    scattered(),
+    first_dawn(),
+    first_morning(),
+    first_eggs(),
+    second_dusk,
+    ended(),
+  ]
+  for at, season in stages {
+    tab = open_season(season, browser: "browser {at}")
+    tab.click("New street")
+    has_play_to_lose = 0 < at < stages.size - 1
+    expect tab.is_visible("Leave this street?") == has_play_to_lose
+    expect (saved_season(tab).seed == 1) == has_play_to_lose
+    tab.close()
+  }
 }
 
 test "a new street that's begun while the lamps fade isn't replaced by the old one's dawn" {
