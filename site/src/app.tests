@@ -103,6 +103,7 @@ test "a new street that's begun while the lamps fade isn't replaced by the old o
   tab = open_season(scattered())
   tab.click("Put out the lamps")
   tab.click("New street")
+  tab.click("Leave")
   wait(3s)
   expect status(tab) == "Find a wall that looks like Ash. 12 to go." and totals(tab) == ["0", "0"]
 }

@@ -1,7 +1,7 @@
 // The top of the page, which has the night, the running totals and the game's own buttons.
 import icons { Icon }
 import widgets/dialog
-import ../rules/season { last_night }
+import ../rules/season { Season, last_night }
 import ./game
 import ./journal { Journal }
 
@@ -11,7 +11,7 @@ pub view Masthead() {
   var open: Sheet? = none
 
   fn ask_to_start_over() {
-    has_progress = not game.season.journal.is_empty() and game.season.phase is not :over(_)
+    has_progress = game.season != Season(game.seed) and game.season.phase is not :over(_)
     if not has_progress
         or await dialog.confirm(
           "Leave this street?",
