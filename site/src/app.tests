@@ -53,6 +53,14 @@ test "the last dawn leads to the score, which is kept as the best" {
   expect totals(tab) == ["0", "0"] and tab.stored(:local, "best") == "49"
 }
 
+test "a score isn't lost by going to a new street straight from the last dawn" {
+  set_time_limit(120s)
+  tab = open_season(last_dawn())
+  tab.click("New street")
+  tab.click("Leave")
+  expect tab.stored(:local, "best") == "49"
+}
+
 test "leaving a street in the middle of a season asks first" {
   set_time_limit(120s)
   season = first_morning()
