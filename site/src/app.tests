@@ -2,8 +2,8 @@ import json
 import test_tabs { BrowserTab, css, open_tab, wait }
 import ./rules/season { Season }
 import ./ui/playing {
-  click_street, ended, first_brood, first_dawn, first_eggs, first_morning, last_dawn, open_season,
-  saved_season, scattered, status,
+  click_street, ended, fatal_dawn, first_brood, first_dawn, first_eggs, first_morning, last_dawn,
+  open_season, saved_season, scattered, status,
 }
 
 with test_tabs
@@ -59,6 +59,27 @@ test "a score isn't lost by going to a new street straight from the last dawn" {
   tab.click("New street")
   tab.click("Leave")
   expect tab.stored(:local, "best") == "49"
+}
+
+test "a season counts toward the best just when its score is final, however it's left" {
+  set_time_limit(300s)
+  ways_out: List<List<Text>> = [
+    ["End the season"],
+    ["New street", "Leave"],
+    ["Watch again", "New street", "Leave"],
+  ]
+  for (season, score) in [(last_dawn(), "49"), (fatal_dawn(), "7")] {
+    for at, clicks in ways_out {
+      tab = open_season(season, browser: "score {score}, way {at}")
+      for target in clicks { tab.click(target) }
+      expect tab.stored(:local, "best") == score
+      tab.close()
+    }
+  }
+
+  unfinished = open_season(first_dawn())
+  for target in ways_out[1] { unfinished.click(target) }
+  expect unfinished.stored(:local, "best") is none
 }
 
 test "leaving a street in the middle of a season asks first" {

@@ -56,6 +56,16 @@ pub fn first_brood() -> Season {
   season
 }
 
+// Seven came home from the first dawn. On the second, four pale ones are all found on sooty brick.
+pub fn fatal_dawn() -> Season {
+  var season = first_eggs()
+  season.feed_the_rest(:willow)
+  season.take_out_brood()
+  for at in 0..4 { _ = season.settle(at, layout.Point { x: 100 + 70 * at, y: 200 }) }
+  season.put_out_lamps()
+  season
+}
+
 // Seven nights on which 6 of 8 returned, and then a dawn on which 7 of 12 did.
 pub fn last_dawn() -> Season {
   earlier = `{"released":8,"returned":6,"chased":2},`.repeat(7)
