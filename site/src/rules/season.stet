@@ -165,6 +165,17 @@ pub fn Season.put_out_lamps(edit self) {
   @memory = outcome.memory
 }
 
+// How many moths came home in all, once there's no night left to play.
+pub fn Season.final_score(self) -> Int? {
+  is_decided = match @phase {
+    :dawn(morning) => @night == last_night or morning.dawn.fates().returned.is_empty()
+    :over(_) => true
+    else => false
+  }
+
+  if is_decided { @journal.sum(entry => entry.returned) } else { none }
+}
+
 // Takes the moths that returned to the shed, where two wild ones join them. The season ends after
 // the last dawn, or sooner if none returned.
 pub fn Season.go_home(edit self) {
@@ -182,6 +193,10 @@ pub fn Season.go_home(edit self) {
   } else {
     @phase == old @phase
   }
+
+  // A score is final just when going home would end the season.
+  claim (old self).final_score()
+    == if @phase is :over(_) { some(@journal.sum(entry => entry.returned)) } else { none }
 
   :dawn(morning) = @phase else return
   returned = morning.dawn.fates().returned

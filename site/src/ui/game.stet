@@ -28,13 +28,18 @@ pub live best = @saved_best.value
 pub fn start_over() {
   put_out_lamps.stop()
   @is_watching = false
+  keep_best()
   _ = save(copy @season, Season(new_seed()))
 }
 
 pub fn go_home() {
+  keep_best()
   play(season => season.go_home())
-  score = @returned
-  if @season.phase is :over(_) { @saved_best.change(it => it = max(it, score)) }
+}
+
+fn keep_best() {
+  score = @season.final_score() else return
+  @saved_best.change(it => it = max(it, score))
 }
 
 pub fn play(move: fn(edit Season)) {

@@ -8,7 +8,7 @@ import ../rules/finding
 import ../rules/hunt
 import ../rules/layout { Point }
 import ../rules/roost { Perch }
-import ../rules/season { Morning, eagerness_on, last_night }
+import ../rules/season { Morning, eagerness_on }
 import ./bird_card { BirdCard }
 import ./chase
 import ./game
@@ -152,7 +152,7 @@ pub view MorningScreen(morning: Morning) {
             "Watch again"
           </button>
           <button class="primary" on.click={game.go_home()}>
-            if game.night == last_night or not @fates.has(:returned) {
+            if game.season.final_score() is not none {
               "End the season"
             } else {
               "Back to the shed"
