@@ -2,7 +2,7 @@ import test_tabs { BrowserTab, TestColor, css, wait }
 import ../paint/picture { Picture }
 import ../rules/season { Season }
 import ../street/street
-import ./playing { dawn_of, first_dawn, open_season, saved_season, scattered, status }
+import ./playing { dawn_of, fatal_dawn, first_dawn, open_season, saved_season, scattered, status }
 
 with test_tabs
 
@@ -73,4 +73,20 @@ test "the canvas has the pixels that the bird was given, and a chased moth leave
   first = dawn.visits[0].sighting.pose
   expect shows_pixel_of(tab, bare, first.x, first.y)
     and not shows_pixel_of(tab, scene, first.x, first.y)
+}
+
+fn mark_at(tab: BrowserTab, x: Int, y: Int) -> TestColor {
+  scale = tab.bounding_box(css(".overlay")).width / F64(layout.width)
+  tab.color_at(css(".overlay"), (F64(x) + 0.5) * scale, (F64(y) + 0.5) * scale)
+}
+
+test "skipping after the last moth has been chased takes the bird away, and rings the moths" {
+  set_time_limit(120s)
+  tab = open_season(fatal_dawn())
+  tab.click("Watch again")
+  wait(8.3s)
+  expect status(tab) == "0 returned, and 4 chased away."
+  tab.click("Skip to the end")
+  wait(1s)
+  expect mark_at(tab, 100, 236) == TestColor { r: 255, g: 127, b: 107, a: 255 }
 }
