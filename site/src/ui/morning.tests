@@ -90,3 +90,34 @@ test "skipping after the last moth has been chased takes the bird away, and ring
   wait(1s)
   expect mark_at(tab, 100, 236) == TestColor { r: 255, g: 127, b: 107, a: 255 }
 }
+
+// What's drawn round each moth, and wherever the bird stood or peered.
+fn marks_of(tab: BrowserTab, dawn: Dawn) -> List<TestColor> {
+  var found = dawn.perches.map(perch => mark_at(tab, perch.spot.x, perch.spot.y + 36))
+  for visit in dawn.visits {
+    pose = visit.sighting.pose
+    for across in [-70, 70] {
+      found.push(mark_at(tab, (pose.x + across).clamp(0, 959), pose.y))
+    }
+  }
+
+  found
+}
+
+test "wherever a hunt is skipped, or if it isn't, the street ends up marked as after a reload" {
+  set_time_limit(400s)
+  for at, season in [first_dawn(), fatal_dawn()] {
+    (tab, dawn) = (open_season(season, browser: "browser {at}"), dawn_of(season))
+    fresh = marks_of(tab, dawn)
+    for visit in 0..=dawn.visits.size + 1 {
+      tab.click("Watch again")
+      wait(1.8s * visit + 700ms)
+      expect (marks_of(tab, dawn) == fresh) == (visit > dawn.visits.size)
+      if visit <= dawn.visits.size { tab.click("Skip to the end") }
+      wait(700ms)
+      expect marks_of(tab, dawn) == fresh
+    }
+
+    tab.close()
+  }
+}
