@@ -86,7 +86,7 @@ pub view MorningScreen(morning: Morning) {
   }
 
   task draw {
-    restart on @pen, @seconds, @fates, @selected
+    restart on @pen, game.is_watching, @dawn, @seconds, @selected
 
     if @pen is some(pen) {
       pen.clear_rect(0, 0, layout.width, layout.height)
