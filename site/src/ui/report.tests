@@ -1,7 +1,9 @@
+import json
 import test_tabs { BrowserTab, css, wait }
 import ../paint/silhouette
 import ../paint/wings
-import ./playing { click_street, color_in, dawn_of, first_dawn, open_season }
+import ../rules/season { Season }
+import ./playing { click_street, color_in, dawn_of, first_dawn, open_season, scattered }
 
 with test_tabs
 
@@ -68,4 +70,22 @@ test "the report keeps the outcome back until the bird pecks, and then the bird 
   wait(700ms)
   expect verdict(tab).contains("was chased away")
     and tab.is_visible("The bird is watching for this pattern.")
+}
+
+test "a twin that the bird had no peck left for is shown its points for a known pattern" {
+  set_time_limit(120s)
+
+  // Every moth is given the genes of Ash, who scores 40 when it looks like no other.
+  moths = dawn_of(first_dawn()).perches.map(perch => json.encode(perch.moth.genes))
+  var saved = json.encode(scattered())
+  for other in moths { saved = saved.replace(other, moths[0]) }
+  var twins = json.decode<Season>(saved)
+  twins.put_out_lamps()
+
+  tab = open_season(twins)
+  tab.click("Ash, returned")
+  expect verdict(tab) == "Ash was lucky. It shows, but the bird never came."
+  expect tab.is_visible("Known pattern: 24") and tab.texts(css(".total .points")) == ["64"]
+  tab.click("Known pattern: 24")
+  expect tab.is_visible("The bird's last find")
 }
