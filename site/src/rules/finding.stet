@@ -1,6 +1,7 @@
 // What the bird made of one place or one moth, for the player to go over afterward.
+import ../bird/memory { Memory }
 import ../bird/retina { Retina }
-import ../bird/search { Sighting }
+import ../bird/search { Sighting, is_compared, is_measured }
 import ../paint/silhouette { Pose }
 import ./dawn { Dawn, Visit, lands_on }
 
@@ -33,7 +34,8 @@ pub fn of_visit(dawn: Dawn, at: Int) -> Finding? {
 }
 
 // A moth that the bird never came to is measured where it really was, to help with breeding.
-pub fn of_moth(dawn: Dawn, retina: Retina, index: Size) -> Finding? {
+// `left_with` is what the bird had in mind as it left.
+pub fn of_moth(dawn: Dawn, retina: Retina, left_with: Memory?, index: Size) -> Finding? {
   // Each moth that was chased away can show the sighting that gave it away, and no other is said
   // to have been chased.
   claim if index < dawn.perches.size {
@@ -52,6 +54,19 @@ pub fn of_moth(dawn: Dawn, retina: Retina, index: Size) -> Finding? {
         sighting: visit.sighting,
         visit: at,
       }
+    }
+  }
+
+  // Every moth is shown the points that the bird gave it, or else all that it would have given.
+  claim if result is some(finding) {
+    own = dawn.perches[index]
+    match finding.visit {
+      some(at) => finding.sighting == dawn.visits[at].sighting and lands_on(finding.sighting, own)
+      none => finding.verdict == :overlooked(own.moth.name)
+        and finding.sighting.pose
+          == Pose { x: own.spot.x, y: own.spot.y, hour: own.moth.genes.angle }
+        and is_measured(finding.sighting, retina)
+        and is_compared(finding.sighting, retina, left_with)
     }
   }
 

@@ -23,8 +23,8 @@ test "each moth and each visit gets the verdict that it earned" {
     == [Verdict.false_alarm, :chased("Moth 2"), :doubted("Moth 0"), :doubted(none), none]
 
   retina = Retina(hunt.scene_of(Picture.painted(300, 100, (_, _) => rgb(0.0, 0.0, 0.0)), perches))
-  expect of_moth(dawn, retina, 0)?.visit == 2
-    and of_moth(dawn, retina, 2)?.sighting == sighting_at(252)
-  unseen = of_moth(dawn, retina, 1) else panic("there's a second moth")
+  expect of_moth(dawn, retina, none, 0)?.visit == 2
+    and of_moth(dawn, retina, none, 2)?.sighting == sighting_at(252)
+  unseen = of_moth(dawn, retina, none, 1) else panic("there's a second moth")
   expect unseen.verdict == :overlooked("Moth 1") and unseen.sighting.suspicion() > 60
 }

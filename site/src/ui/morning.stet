@@ -52,7 +52,7 @@ pub view MorningScreen(morning: Morning) {
   live shown = if game.is_watching {
     finding.of_visit(@dawn, @visit)
   } else {
-    finding.of_moth(@dawn, @retina, @selected)
+    finding.of_moth(@dawn, @retina, @memory_now, @selected)
   }
 
   live memory_now = memory_at(@decided)
