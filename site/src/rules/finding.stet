@@ -82,7 +82,7 @@ pub fn of_moth(dawn: Dawn, retina: Retina, left_with: Memory?, index: Size) -> F
   pose = Pose { x: perch.spot.x, y: perch.spot.y, hour: perch.moth.genes.angle }
   Finding {
     verdict: :overlooked(perch.moth.name),
-    sighting: search.sighting_at(retina, pose),
+    sighting: search.appraise([search.sighting_at(retina, pose)], retina, left_with)[0],
     visit: none,
   }
 }

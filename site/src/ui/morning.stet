@@ -56,7 +56,7 @@ pub view MorningScreen(morning: Morning) {
   }
 
   live memory_now = memory_at(@decided)
-  live memory_then = if @shown?.visit is some(at) { memory_at(at) } else { none }
+  live memory_then = if @shown?.visit is some(at) { memory_at(at) } else { @memory_now }
 
   fn memory_at(visit_count: Int) -> Memory? {
     round.memory_after(@dawn.stops()[..visit_count], @whole_scene, morning.memory_before)

@@ -1,5 +1,5 @@
 import json
-import test_tabs { BrowserTab, css, wait }
+import test_tabs { BrowserTab, css, role, wait }
 import ../paint/silhouette
 import ../paint/wings
 import ../rules/season { Season }
@@ -87,5 +87,5 @@ test "a twin that the bird had no peck left for is shown its points for a known 
   expect verdict(tab) == "Ash was lucky. It shows, but the bird never came."
   expect tab.is_visible("Known pattern: 24") and tab.texts(css(".total .points")) == ["64"]
   tab.click("Known pattern: 24")
-  expect tab.is_visible("The bird's last find")
+  expect tab.is_visible(role(:img, "The bird's last find"))
 }
