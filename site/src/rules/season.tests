@@ -107,3 +107,18 @@ test "the pattern that the bird learned yesterday counts from its first peck tod
   season.put_out_lamps()
   expect season.phase is :dawn(next) and next.dawn.visits[0].sighting.likeness >= 22
 }
+
+test "a saved dawn is refused if its journal is wrong, or a moth is in the sky or on another" {
+  set_time_limit(120s)
+  season = after_first_dawn()
+  saved = json.encode(season)
+  :dawn(morning) = season.phase else panic("the lamps are out")
+  home = morning.dawn.fates().returned.map(perch => json.encode(perch.spot))
+  damaged = [
+    saved.replace(`"returned":7,"chased":5`, `"returned":12,"chased":0`),
+    saved.replace(home[0], `{"x":700,"y":20}`),
+    saved.replace(home[0], home[1]),
+  ]
+
+  expect damaged.map(text => json.try_decode<Season>(text) is none) == [true, true, true]
+}
