@@ -54,6 +54,14 @@ fn are_touching(first: Point?, second: Point?) -> Bool {
   first is some(one) and second is some(other) and one.is_within(wingspan, other)
 }
 
+// Each is in one of the three areas, and clear of the others.
+pub spec fn are_well_placed(perches: [Perch]) -> Bool {
+  every at, perch in perches {
+    is_on_a_surface(perch.spot)
+      and every earlier in 0..at { are_apart(perches[earlier].spot, perch.spot) }
+  }
+}
+
 pub fn Roost.new(moths: [Moth]) -> Roost {
   claim result.moths() == moths and result.waiting_count() == moths.size
 

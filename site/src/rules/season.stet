@@ -11,7 +11,7 @@ import ./layout { Point }
 import ./moth { Leaf, Moth }
 import ./names { name_of }
 import ./nursery { Clutch, clutch_size }
-import ./roost { Perch, Refusal, Roost }
+import ./roost { Perch, Refusal, Roost, are_well_placed }
 import ./shed { Adult, Pair, Shed }
 
 pub const last_night = 8
@@ -61,6 +61,18 @@ pub type Season {
   // No night is without moths, or has more than there's room for.
   claim if @phase is :dusk(roost) { 1 <= roost.guests.size <= 12 }
   claim if @phase is :nursery(clutches) { 1 <= clutches.size <= 3 }
+  // The journal's last line counts the very moths that are on the street, or that came home from
+  // it.
+  claim match @phase {
+    :dawn(morning) => @journal[@night - 1].released == morning.dawn.perches.size
+      and @journal[@night - 1].returned == morning.dawn.fates().returned.size
+    :pairing(shed) =>
+      @journal[@night - 1].returned == shed.adults.filter_map(adult => adult.perch()).size
+    :over(home) => @journal[@night - 1].returned == home.size
+    else => true
+  }
+  // At dawn the moths are still where a roost would allow them.
+  claim if @phase is :dawn(morning) { are_well_placed(morning.dawn.perches) }
   // Only a dawn changes the journal or what the bird knows, and only a new brood changes the night.
   claim every method except [put_out_lamps] { @journal == old @journal and @memory == old @memory }
   claim every method except [take_out_brood] { @night == old @night }

@@ -122,3 +122,17 @@ test "a saved dawn is refused if its journal is wrong, or a moth is in the sky o
 
   expect damaged.map(text => json.try_decode<Season>(text) is none) == [true, true, true]
 }
+
+test "after the dawn too, a save is refused if its journal differs from the moths that came home" {
+  set_time_limit(120s)
+  first = after_first_dawn()
+  for night in [1, 8] {
+    var season = Season { ..first, night, journal: List.filled(night, first.journal[0]) }
+    season.go_home()
+    saved = json.encode(season)
+    expect json.try_decode<Season>(saved) == season
+    expect json.try_decode<Season>(
+      saved.replace(`"returned":7,"chased":5`, `"returned":8,"chased":4`)
+    ) is none
+  }
+}
