@@ -65,7 +65,7 @@ data Luck {
 // join one moth's color to another's bands.
 pub fn cross(mother: Genes, father: Genes, edit rng: Rng) -> Genes {
   claim takes_after(result, mother, father)
-  claim follows(result, mother, father, next_luck(old rng).0)
+  claim is_next_egg(result, mother, father, old rng)
   claim identical(rng, next_luck(old rng).1)
 
   (luck, rest) = next_luck(rng)
@@ -80,6 +80,16 @@ pub fn cross(mother: Genes, father: Genes, edit rng: Rng) -> Genes {
     motif: luck.new_motif else if luck.is_mothers_motif { mother.motif } else { father.motif },
     angle: (angle + luck.turn).floor_mod(12),
   }
+}
+
+// The generator after it has given this many eggs their luck.
+pub spec fn after_eggs(rng: Rng, count: Int) -> Rng {
+  if count <= 0 { rng } else { next_luck(after_eggs(rng, count - 1)).1 }
+}
+
+// This is the egg that these two lay with the generator's next luck.
+pub spec fn is_next_egg(egg: Genes, mother: Genes, father: Genes, rng: Rng) -> Bool {
+  follows(egg, mother, father, next_luck(rng).0)
 }
 
 // Each gene is that of the parent whom its own toss picked, moved by just its own drift.

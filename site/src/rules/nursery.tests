@@ -1,5 +1,6 @@
 import random
-import ./samples { plain_moths }
+import ./moth { Moth }
+import ./samples { plain, plain_moths }
 
 test "a pair's caterpillars are grown after three leaves, and refuse a fourth" {
   var shed = Shed(plain_moths(3).map(moth => Adult { moth })), rng = random.new(1)
@@ -21,4 +22,14 @@ test "each egg has its own luck, so even identical parents don't lay twins" {
   var shed = Shed(plain_moths(6).map(moth => Adult { moth })), rng = random.new(1)
   for first in [0, 2, 4] { expect shed.pair(first, first + 1) }
   expect Set.of(lay_eggs(shed, edit rng).flat_map(clutch => clutch.eggs)).size == 12
+}
+
+test "a clutch has genes from both of its parents" {
+  (dark, pale) = (Genes { ..plain, shade: 0 }, Genes { ..plain, shade: 20 })
+  adults = [dark, pale].map(looks => Adult { moth: Moth { name: "Parent", genes: looks } })
+  var shed = Shed(adults), rng = random.new(1)
+  expect shed.pair(0, 1)
+  var eggs = List<Genes>()
+  for _ in 0..25 { eggs += lay_eggs(shed, edit rng)[0].eggs }
+  expect 35 < eggs.count(egg => egg.shade < 10) < 65
 }

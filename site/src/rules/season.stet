@@ -251,7 +251,7 @@ pub fn Season.part(edit self, adult: Int) {
 pub fn Season.lay_eggs(edit self) {
   claim match old @phase {
     :pairing(shed) if shed.pairs.size > 0 =>
-      @phase is :nursery(clutches) and nursery.are_laid_in(clutches, shed)
+      @phase is :nursery(clutches) and nursery.are_laid_in(clutches, shed, @rng(:eggs))
     else => @phase == old @phase
   }
 
