@@ -28,6 +28,12 @@ pub fn eagerness_on(night: Night) -> Eagerness {
   Eagerness { threshold: 50 - 2 * night, pecks: 4 + night }
 }
 
+pub proof fn the_bird_gets_keener(earlier: Night, later: Night) {
+  require earlier < later
+  claim eagerness_on(later).threshold < eagerness_on(earlier).threshold
+  claim eagerness_on(later).pecks > eagerness_on(earlier).pecks
+}
+
 // `over` holds the moths that came home from the last dawn.
 pub type Phase =
   | dusk(Roost)
