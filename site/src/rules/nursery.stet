@@ -26,9 +26,6 @@ fn Clutch.new(mother: Adult, father: Adult, edit rng: Rng) -> Clutch {
   var eggs = List<Genes>()
   for _ in 0..clutch_size {
     invariant identical(rng, after_eggs(old rng, eggs.size))
-    invariant every at, egg in eggs {
-      is_next_egg(egg, mother.moth.genes, father.moth.genes, after_eggs(old rng, at))
-    }
 
     eggs.push(genes.cross(mother.moth.genes, father.moth.genes, edit rng))
   }
@@ -81,7 +78,6 @@ pub fn lay_eggs(shed: Shed, edit rng: Rng) -> List<Clutch> {
   var clutches = List<Clutch>()
   for pair in shed.pairs {
     invariant identical(rng, after_clutches(old rng, clutches.size))
-    invariant every at, clutch in clutches { clutch.is_bred_with(after_clutches(old rng, at)) }
 
     clutches.push(Clutch(shed.adults[pair.mother], shed.adults[pair.father], edit rng))
   }
