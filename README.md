@@ -10,6 +10,25 @@ street, and every dawn a bird searches the picture for them. Bring home as many 
 
 It's written in Stet, whose pages are experimental. It has been tried only in Chromium.
 
+## Open questions for the owner
+
+The spec doesn't settle these, so each stays as it's described here until you choose.
+
+1. **Should the bird always learn the moth that it chased?** It remembers the patch that it aimed at. In 6 of
+   3,570 simulated finds its aim was off, once by a single pixel, and a twin then got no points for a known
+   pattern. Wings that are plain but for a few flecks also get as few as half the points at a slant. A more
+   forgiving memory would mend both, and make the game harder.
+2. **Is one foot on paper enough to rest on a poster?** Late in a season, about 2% of the spots allowed there
+   put most of the wings over bare boards, and the worst leaves 8% on paper. It could need half, or the whole
+   hoarding could count as posters.
+3. **Are the three resting areas the right size?** Some plain brick and bark is outside them: by the left lamp,
+   beside the trunk and near its top. A click there is told that a moth can rest only on brick, bark or posters.
+   At the foot of the brick, up to 14 pixels of a wing tip can hang over the pavement. Shrinking an area would
+   set aside any saved season that has a moth there.
+4. **Should aiming and zooming work together?** A double click zooms, and also settles the moth in hand. When
+   zoomed, the arrow keys can aim out of view, though the loupe still shows the spot. The view could follow
+   the aim.
+
 ## How to play
 
 1. **Dusk.** Click a spot for each moth. It rests at the angle that it inherited, so look for a grain that
@@ -22,7 +41,11 @@ The bird looks for places whose two halves match, and scores each for its outlin
 texture and its likeness to the last moth that it found. It has 5 pecks on the first dawn, for anything that
 scores 48 or more, and 12 on the last, for 34 or more. Posters peel, and one is pasted over on night 4 and
 another on night 7. A moth needs a foot on paper, so it can straddle the seam between two posters, but can't
-rest on bare boards. The season ends early if no moth returns. The browser saves it after every move.
+rest on bare boards. The season ends early if no moth returns.
+
+The browser saves the season after every move. If another tab has moved on, a move is dropped and the page
+catches up. New street asks first, unless the season is untouched or over. A season counts toward your best
+once its last dawn has come, however you leave it.
 
 ## The rules that it keeps
 
@@ -39,7 +62,7 @@ night are on a second canvas.
 
 **The hunt.** It's proved that:
 - the moths rest on the spots that were chosen, and the bird gets that night's street, its memory from the day
-  before and that night's eagerness, which on the first and last nights is as given above
+  before and that night's eagerness, which is as given above on the first and last nights, and always grows
 - of the places that it has noticed and hasn't yet been near, it always goes to the most suspicious
 - it pecks there if that reaches its threshold, and otherwise only stares
 - it never has more than its ration of pecks, and doesn't leave with one to spare while such a place reaches
@@ -51,19 +74,23 @@ Which places it notices, and how many points each one earns, are only tested.
 
 **Each released moth is counted once.** It's proved that the moths that returned and those chased away are
 together exactly those released, that none is chased twice, that each dawn adds one line to the journal with
-those counts, and that no other move in a season changes the journal.
+those counts, and that no other move in a season changes the journal. The totals on the page and the best score
+are only tested.
 
 **Every discovery can show what caught the bird's eye.** It's proved that looking up a chased moth gives its
 name and the sighting that gave it away. That sighting's points are proved to be those of the evidence at that
-place in the scene, which is what the close-up measures again. The drawing is only tested: its picture, edges,
-colors, grain and remembered pattern are read back for all eight discoveries of one dawn.
+place in the scene, which is what the close-up measures again. A moth that the bird never came to is proved to
+be scored the same way, on its own spot. It's only tested that the page compares that moth with the bird's last
+find. So is the drawing: its picture, edges, colors, grain and remembered pattern are read back for all eight
+discoveries of one dawn.
 
 **The bird learns the pattern that it found most recently.** It's proved that each place is scored against the
 latest find before it, that the last find is what the bird has in mind at the next dawn, and that a dawn with no
-find leaves its memory alone. Cutting out a pattern and comparing two are only tested: a twin gets at least 20
-of the 24 points, or at least 9 if it's at a slant and plain but for a few flecks. Nor is it proved that
-one disguise is less safe than a varied family. That's tested on 24 walls, which cover each surface and each night:
-on each, a bird that knows one of the family takes more twins than varied relatives from the same spots.
+find leaves its memory alone. Cutting out a pattern and comparing two are only tested: if the bird's aim was
+true, a twin gets at least 20 of the 24 points, or at least 9 if it's at a slant and plain but for a few flecks.
+Nor is it proved that one disguise is less safe than a varied family. That's tested on 24 walls, which cover each
+surface and each night: on each, a bird that knows one of the family takes more twins than varied relatives from
+the same spots.
 
 **Moths rest on brick, bark or posters.** It's proved that:
 - a moth can be settled on a spot exactly when that's in one of three areas, isn't on bare boards that night,
@@ -90,9 +117,11 @@ also only tested.
 
 That the tosses are fair, and independent of each other, is only tested.
 
-**A saved season is checked as it's read,** and is set aside if its counts don't add up, or if a moth is outside
-the three areas, too close to another, chased twice or paired twice. It isn't hunted again, or checked for bare
-boards, so a moth that an earlier version put on those stays there for that night.
+**A saved season is checked as it's read.** It's set aside if a line of its journal doesn't add up, or the last
+line differs from the moths at dawn, in the shed or at the end. So is one in which a moth on the street is outside
+the three areas or too close to another, or a moth is chased twice or paired twice. It isn't hunted again, so a
+save that's edited to send the bird outside the picture will break the replay. Nor is it checked for bare boards,
+so a moth that an earlier version put on those stays there for that night.
 
 ## The code
 
