@@ -53,7 +53,12 @@ test "no move changes a season that the player hasn't seen, and the tab catches 
   set_time_limit(400s)
   for at, (shown, clicks) in every_move() {
     // The same move would be allowed in the newer season, which is on another street.
-    newer = json.encode(shown).replace(`"seed":1,`, `"seed":2,`)
+    newer = if shown == Season(1) {
+      json.encode(Season(2))
+    } else {
+      json.encode(shown).replace(`"seed":1,`, `"seed":2,`)
+    }
+
     tab = open_season(shown, browser: "browser {at}")
     tab.set_reduced_motion(true)
     save_unheard(tab, "season", newer)
