@@ -10,25 +10,6 @@ street, and every dawn a bird searches the picture for them. Bring home as many 
 
 It's written in Stet, whose pages are experimental. It has been tried only in Chromium.
 
-## Open questions for the owner
-
-The spec doesn't settle these, so each stays as it's described here until you choose.
-
-1. **Should the bird always learn the moth that it chased?** It remembers the patch that it aimed at. In 6 of
-   3,570 simulated finds its aim was off, once by a single pixel, and a twin then got no points for a known
-   pattern. Wings that are plain but for a few flecks also get as few as half the points at a slant. A more
-   forgiving memory would mend both, and make the game harder.
-2. **Is one foot on paper enough to rest on a poster?** Late in a season, about 2% of the spots allowed there
-   put most of the wings over bare boards, and the worst leaves 8% on paper. It could need half, or the whole
-   hoarding could count as posters.
-3. **Are the three resting areas the right size?** Some plain brick and bark is outside them: by the left lamp,
-   beside the trunk and near its top. A click there is told that a moth can rest only on brick, bark or posters.
-   At the foot of the brick, up to 14 pixels of a wing tip can hang over the pavement. Shrinking an area would
-   set aside any saved season that has a moth there.
-4. **Should aiming and zooming work together?** A double click zooms, and also settles the moth in hand. When
-   zoomed, the arrow keys can aim out of view, though the loupe still shows the spot. The view could follow
-   the aim.
-
 ## How to play
 
 1. **Dusk.** Click a spot for each moth. It rests at the angle that it inherited, so look for a grain that
@@ -92,6 +73,10 @@ Nor is it proved that one disguise is less safe than a varied family. That's tes
 surface and each night: on each, a bird that knows one of the family takes more twins than varied relatives from
 the same spots.
 
+The bird has only its eyes, so it remembers the patch that it aimed at, even when its aim was off. That happened
+in 6 of 3,570 simulated finds, and a twin then got no points for a known pattern. Nor is any allowance made for
+flecked twins, which can get as few as half the points at a slant.
+
 **Moths rest on brick, bark or posters.** It's proved that:
 - a moth can be settled on a spot exactly when that's in one of three areas, isn't on bare boards that night,
   and is more than a wingspan (62 pixels) from every other moth
@@ -103,6 +88,12 @@ the same spots.
 It's only tested, on generated streets and nights, that nothing else is mixed into those pixels, and that the
 boards are called bare just where no paper is painted. That a moth's paint stays within half a wingspan is
 also only tested.
+
+One foot on paper is enough, and bare boards aren't posters. So late in a season, about 2% of the spots allowed
+there put most of the wings over boards, and the worst leaves 8% on paper.
+
+The three areas don't take in all the brick and bark: some is left out by the left lamp, beside the trunk and near
+its top. At the foot of the brick, up to 14 pixels of a wing tip may overhang the pavement.
 
 **Breeding.** It's proved that:
 - the shed gets exactly the moths that returned and two others
