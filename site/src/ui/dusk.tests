@@ -1,18 +1,8 @@
 import test_tabs { BrowserTab, css, wait }
 import ../rules/season { Season }
-import ./playing { click_street, open_season, point_at_street, saved_season, shows_moth, status }
+import ./playing { click_street, is_at, open_season, point_at_street, shows_moth, spot_of, status }
 
 with test_tabs
-
-fn spot_of(tab: BrowserTab, index: Int) -> Point? {
-  :dusk(roost) = saved_season(tab).phase else panic("it isn't dusk")
-  roost.guests[index].spot
-}
-
-// A screen's pixels aren't the street's, so a click may be one off.
-fn is_at(tab: BrowserTab, index: Int, x: Int, y: Int) -> Bool {
-  spot_of(tab, index) is some(spot) and spot.is_within(2, Point { x, y })
-}
 
 test "each click settles the next moth, and a reload keeps them" {
   set_time_limit(120s)

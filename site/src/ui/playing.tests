@@ -6,7 +6,7 @@ import ../paint/silhouette { Offset }
 import ../paint/wings
 import ../rules/dawn { Dawn }
 import ../rules/genes { Genes }
-import ../rules/layout
+import ../rules/layout { Point }
 import ../rules/season { Season }
 
 // Opens the page as if this season had been saved on an earlier visit.
@@ -62,7 +62,7 @@ pub fn fatal_dawn() -> Season {
   season.feed_the_rest(:willow)
   season.take_out_brood()
   for at in 0..4 {
-    _ = season.settle(at, layout.Point { x: 100 + 70 * at, y: 200 })
+    _ = season.settle(at, Point { x: 100 + 70 * at, y: 200 })
   }
 
   season.put_out_lamps()
@@ -89,6 +89,16 @@ pub fn dawn_of(season: Season) -> Dawn {
 
 pub fn saved_season(tab: BrowserTab) -> Season {
   json.try_decode<Season>(tab.stored(:local, "season") else "") else panic("no season is saved")
+}
+
+pub fn spot_of(tab: BrowserTab, index: Int) -> Point? {
+  :dusk(roost) = saved_season(tab).phase else panic("it isn't dusk")
+  roost.guests[index].spot
+}
+
+// A screen's pixels aren't the street's, so a click may be one off.
+pub fn is_at(tab: BrowserTab, index: Int, x: Int, y: Int) -> Bool {
+  spot_of(tab, index) is some(spot) and spot.is_within(2, Point { x, y })
 }
 
 // The place is in the street's own pixels, whatever size it's drawn at.
