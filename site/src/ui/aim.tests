@@ -1,3 +1,4 @@
+import random { Rng }
 import test_tabs { BoundingBox, BrowserTab, css, wait }
 import ../rules/season { Season }
 import ./playing { is_at, open_season, spot_of }
@@ -79,4 +80,63 @@ test "an aim that begins while zoomed begins in the middle of the view" {
   tab_to_street(tab)
   tab.press("enter")
   expect is_at(tab, 0, 200, 300)
+}
+
+// Does one of the things that can part the aim from the view, and leaves the focus on the street.
+fn wander(tab: BrowserTab, edit rng: Rng) {
+  (frame, before) = (css(".stage"), view_of(tab))
+  (x, y) = (10.0 + 780.0 * rng.float(), 10.0 + 540.0 * rng.float())
+  match rng.below(5) {
+    0 => tab.point_at(frame, x, y)
+    1 => {
+      tab.finger_down(frame, x, y)
+      tab.finger_move(frame, if x < 400.0 { 880.0 } else { 10.0 }, 280.0)
+      wait(500ms)
+      tab.finger_up()
+    }
+    2 => tab.click(if before.width < 300.0 { "Zoom out" } else { "Zoom in" })
+    else => {
+      key = ["left", "right", "up", "down"][rng.below(4)]
+      for _ in 0..=rng.below(14) { tab.press(key) }
+      expect view_of(tab).width.is_near(before.width, 0.01)
+    }
+  }
+
+  tab.focus(css(".overlay"))
+}
+
+test "however the aim and the view have been moved, Enter settles a moth only in view" {
+  set_time_limit(400s)
+  var rng = random.new(1), settled = 0
+  tab = zoomed_in_twice()
+  for _ in 0..100 {
+    wander(tab, edit rng)
+    tab.press("enter")
+    if spot_of(tab, settled) is some(spot) {
+      expect has_ring(view_of(tab), spot)
+      settled += 1
+      if settled == 12 { break }
+    }
+
+    // Enter may have picked a moth up instead.
+    tab.press("escape")
+  }
+
+  expect settled == 12
+}
+
+test "a moth settles in view even if a pinch has left the aim behind" {
+  set_time_limit(120s)
+  tab = open_season(Season(3))
+  tab_to_street(tab)
+  for _ in 0..30 { tab.press("left") }
+  for finger in 1..=2 {
+    tab.finger_down(css(".stage"), 600.0 + 40.0 * F64(finger), 280.0, finger)
+  }
+
+  tab.finger_move(css(".stage"), 780.0, 280.0, 2)
+  for finger in 1..=2 { tab.finger_up(finger) }
+  expect view_of(tab).x > 200.0
+  tab.press("enter")
+  expect spot_of(tab, 0) is some(spot) and has_ring(view_of(tab), spot)
 }
