@@ -95,6 +95,10 @@ there put most of the wings over boards, and the worst leaves 8% on paper.
 The three areas don't take in all the brick and bark: some is left out by the left lamp, beside the trunk and near
 its top. At the foot of the brick, up to 14 pixels of a wing tip may overhang the pavement.
 
+**The keyboard never settles a moth outside the view.** At each arrow or Enter, the view moves just far enough to
+show the aim's whole ring, at the same zoom, and stops at the street's edges. An aim that begins while zoomed
+begins in the middle of the view. This is only tested.
+
 **Breeding.** It's proved that:
 - the shed gets exactly the moths that returned and two others
 - two moths are paired exactly when both are single and one of the three boxes is free, and parting a moth

@@ -24,6 +24,9 @@ pub fn Aim.target(self) -> Perch? {
   Perch { moth: @roost.guests[index].moth, spot }
 }
 
+// What's marked as aimed at: the target, or else the moth under the pointer, or else the pointer.
+pub fn Aim.marked(self) -> Point? { @target()?.spot else @spot_of(@hovered()) else @pointer }
+
 // A moth that's being moved is left out while it shows somewhere else.
 pub fn Aim.resting(self) -> List<Perch> {
   old_spot = if @target() is none { none } else { @spot_of(@held) }

@@ -1,7 +1,7 @@
 import random { Rng }
 import test_tabs { BoundingBox, BrowserTab, css, wait }
 import ../rules/season { Season }
-import ./playing { is_at, open_season, spot_of }
+import ./playing { is_at, open_season, point_at_street, spot_of }
 
 with test_tabs
 
@@ -139,4 +139,28 @@ test "a moth settles in view even if a pinch has left the aim behind" {
   expect view_of(tab).x > 200.0
   tab.press("enter")
   expect spot_of(tab, 0) is some(spot) and has_ring(view_of(tab), spot)
+}
+
+test "a near miss is followed where its ring is drawn, before and after the moth settles" {
+  set_time_limit(120s)
+  tab = zoomed_in_twice()
+  tab_to_street(tab)
+  for _ in 0..15 { tab.press("up") }
+  expect view_of(tab).y.is_near(150.0 - 39.0, 0.1)
+  tab.press("enter")
+  spot = Point { x: 480, y: 150 }
+  expect spot_of(tab, 0) == spot and has_ring(view_of(tab), spot)
+  expect has_ring(view_of(tab), Point { x: 480, y: 120 })
+}
+
+test "an aim that has been zoomed away from is brought back in view as its moth settles" {
+  set_time_limit(120s)
+  (tab, spot) = (open_season(Season(3)), Point { x: 120, y: 300 })
+  point_at_street(tab, spot.x, spot.y)
+  tab.press_in("Zoom in", "enter")
+  tab_to_street(tab)
+  expect not has_ring(view_of(tab), spot)
+  tab.press("enter")
+  expect is_at(tab, 0, 120, 300)
+  expect spot_of(tab, 0) is some(settled) and has_ring(view_of(tab), settled)
 }

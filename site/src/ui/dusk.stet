@@ -1,5 +1,6 @@
 // The evening, when each moth is given a spot.
 import browser
+import extra/zoomable { Zoom }
 import ../rules/hunt
 import ../rules/layout { Point }
 import ../rules/roost { Guest, Perch, Refusal, Roost }
@@ -7,14 +8,13 @@ import ../rules/season { eagerness_on }
 import ./aim { Aim, preview, steered }
 import ./bird_card { BirdCard }
 import ./familiar { FamiliarBadge }
+import ./framing
 import ./game
 import ./marks
 import ./picture_view { PictureView }
 import ./portrait { Portrait }
 import ./stage { Stage }
 import ./words
-
-const middle_of_street = Point { x: 488, y: 330 }
 
 table advice(refusal: Refusal) -> Str {
   :nothing_to_rest_on => "A moth can rest only on brick, bark or posters."
@@ -25,6 +25,8 @@ pub view Dusk(roost: Roost) {
   var pen: CanvasRenderingContext2D? = none
   var chosen: Int? = none
   var pointer: Point? = none
+  var zoom = Zoom()
+  var key_presses = 0
   var notice = ""
   var seconds = 0.0
 
@@ -66,15 +68,29 @@ pub view Dusk(roost: Roost) {
   }
 
   fn steer(event: KeyEvent) {
-    from = @pointer else middle_of_street
+    from = @pointer else framing.first_aim(@zoom)
     if event.key is "Enter" | " " {
+      // The view may have been moved since the aim was.
+      show_aim()
       press(from)
     } else {
       @pointer = steered(from, event) else return
     }
 
+    @key_presses += 1
     event.prevent_default()
     event.stop_propagation()
+  }
+
+  fn show_aim() {
+    if @aiming.marked() is some(ring) { @zoom = framing.showing_ring(@zoom, ring) }
+  }
+
+  // Settling a moth can move the ring too, and `steer` sees only the roost from before that.
+  task follow_keyboard {
+    restart on @key_presses
+
+    show_aim()
   }
 
   fn scatter() {
@@ -108,6 +124,7 @@ pub view Dusk(roost: Roost) {
       <Stage
         scene={@scene}
         pen={edit @pen}
+        zoom={edit @zoom}
         tabindex="0"
         role="button"
         aria-label="The street. Aim with the arrow keys, and press Enter to settle a moth."

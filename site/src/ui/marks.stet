@@ -8,6 +8,12 @@ pub const gold = "#ffd98a"
 pub const green = "#9fe6a8"
 pub const red = "#ff7f6b"
 
+const ring_radius = 37
+const ring_shadow_width = 4
+
+// How far a ring's paint goes from its middle.
+pub const ring_reach = ring_radius + ring_shadow_width / 2
+
 pub fn css(color: Color) -> Text {
   "rgb({color.red.round()} {color.green.round()} {color.blue.round()})"
 }
@@ -16,9 +22,9 @@ pub fn ring(pen: CanvasRenderingContext2D, point: Point, color: Str, is_dashed: 
   pen.save()
   if is_dashed { pen.set_line_dash([5.0, 6.0]) }
   pen.begin_path()
-  pen.arc(point.x, point.y, 37, 0, tau)
+  pen.arc(point.x, point.y, ring_radius, 0, tau)
   pen.stroke_style = "rgb(10 12 24 / 0.45)"
-  pen.line_width = 4
+  pen.line_width = ring_shadow_width
   pen.stroke()
   pen.stroke_style = color
   pen.line_width = 2
