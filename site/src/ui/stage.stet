@@ -6,7 +6,12 @@ import ./picture_view { PictureView }
 
 // The street is two canvases. The lower has just the scene, and `pen` draws on the upper, which has
 // everything that's only for the player.
-pub view Stage(scene: Picture, edit pen: CanvasRenderingContext2D?, edit zoom: Zoom = Zoom(), ...canvas) {
+pub view Stage(
+  scene: Picture,
+  edit pen: CanvasRenderingContext2D?,
+  edit zoom: Zoom = Zoom(),
+  ...canvas,
+) {
   <Zoomable label="Zoom in on the street" zoom={edit @zoom} most={4.0} class="stage">
     <div class="layers">
       <PictureView picture={scene} class="scene" aria-hidden="true"/>
