@@ -99,6 +99,9 @@ its top. At the foot of the brick, up to 14 pixels of a wing tip may overhang th
 show the aim's whole ring, at the same zoom, and stops at the street's edges. An aim that begins while zoomed
 begins in the middle of the view. This is only tested.
 
+**At dusk a double click or double tap does just what a single one does,** and never zooms. At dawn it zooms. The
+buttons, the keys, a pinch and Ctrl with the wheel zoom at both. This is only tested, and the wheel isn't tested.
+
 **Breeding.** It's proved that:
 - the shed gets exactly the moths that returned and two others
 - two moths are paired exactly when both are single and one of the three boxes is free, and parting a moth

@@ -1,5 +1,6 @@
 // The evening, when each moth is given a spot.
 import browser
+import extra/gestures { Taps }
 import extra/zoomable { Zoom }
 import ../rules/hunt
 import ../rules/layout { Point }
@@ -27,6 +28,7 @@ pub view Dusk(roost: Roost) {
   var pointer: Point? = none
   var zoom = Zoom()
   var key_presses = 0
+  var taps = Taps()
   var notice = ""
   var seconds = 0.0
 
@@ -60,6 +62,11 @@ pub view Dusk(roost: Roost) {
 
     game.play(season => _ = season.settle(index, spot))
     @chosen = none
+  }
+
+  // The second half of a double press is dropped. Browsers count clicks, but not always taps.
+  fn click(event: PointerEvent) {
+    if not @taps.is_double(event) and event.click_count <= 1 { press(marks.point_of(event)) }
   }
 
   fn choose(index: Int) {
@@ -125,12 +132,13 @@ pub view Dusk(roost: Roost) {
         scene={@scene}
         pen={edit @pen}
         zoom={edit @zoom}
+        double_press_zooms={false}
         tabindex="0"
         role="button"
         aria-label="The street. Aim with the arrow keys, and press Enter to settle a moth."
         on.pointermove={if not event.touch { @pointer = marks.point_of(event) }}
         on.pointerleave={@pointer = none}
-        on.click={if event.click_count <= 1 { press(marks.point_of(event)) }}
+        on.click={click(event)}
         on.keydown={steer(event)}
         on.blur={@pointer = none}
       />

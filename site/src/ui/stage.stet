@@ -10,9 +10,21 @@ pub view Stage(
   scene: Picture,
   edit pen: CanvasRenderingContext2D?,
   edit zoom: Zoom = Zoom(),
+  double_press_zooms: Bool = true,
   ...canvas,
 ) {
-  <Zoomable label="Zoom in on the street" zoom={edit @zoom} most={4.0} class="stage">
+  // Zoomable's double press can't be turned off. It zooms as the pointer lifts, so the zoom is
+  // noted just before it hears a lift, and put back just after, before anything is painted.
+  var zoom_before_lift = Zoom()
+
+  <Zoomable
+    label="Zoom in on the street"
+    zoom={edit @zoom}
+    most={4.0}
+    class="stage"
+    on.mount={element.on_pointerup(_ => @zoom_before_lift = @zoom, capture: true)}
+    on.pointerup={if not double_press_zooms { @zoom = @zoom_before_lift }}
+  >
     <div class="layers">
       <PictureView picture={scene} class="scene" aria-hidden="true"/>
       <canvas
