@@ -1,8 +1,16 @@
 import test_tabs { BrowserTab, css, wait }
 import ../rules/season { Season }
-import ./playing { click_street, is_at, open_season, point_at_street, shows_moth, spot_of, status }
+import ../street/street { Street }
+import ./playing {
+  click_street, dusk_on, is_at, open_season, point_at_street, shows_moth, spot_of, status,
+}
 
 with test_tabs
+
+const too_far =
+  "A moth can't settle there. Try nearer the middle of the wall, the trunk or the posters."
+
+const no_paper = "There's no paper there. A moth needs a foot on a poster."
 
 test "each click settles the next moth, and a reload keeps them" {
   set_time_limit(120s)
@@ -116,4 +124,42 @@ test "bare boards between the posters get no preview, and are refused" {
   expect tab.count(css(".loupe .portrait")) == 0
   click_street(tab, 700, 300)
   expect is_at(tab, 0, 700, 300)
+}
+
+test "brick, bark and sky outside the areas get the same advice, and a near miss still settles" {
+  set_time_limit(120s)
+  tab = open_season(Season(3))
+  for (x, y) in [(391, 300), (488, 105), (700, 40)] {
+    tab.click("Ash, waiting")
+    click_street(tab, x, y)
+    expect status(tab) == too_far and spot_of(tab, 0) is none
+  }
+
+  click_street(tab, 410, 300)
+  expect is_at(tab, 0, 432, 300)
+  click_street(tab, 480, 300)
+  expect status(tab) == "That's too close to another moth."
+}
+
+test "a torn poster is refused for having no paper" {
+  set_time_limit(120s)
+  tab = open_season(dusk_on(3, 8))
+  click_street(tab, 752, 340)
+  expect status(tab) == no_paper and spot_of(tab, 0) is none
+}
+
+test "so is a near miss that's drawn onto bare boards" {
+  set_time_limit(120s)
+  for seed in 0..100 {
+    torn = Street(u32(seed), 8)
+    for x in 630..878 {
+      if not [-1, 0, 1].all(off => torn.is_bare_at(Point { x: x + off, y: 496 })) { continue }
+      tab = open_season(dusk_on(u32(seed), 8))
+      click_street(tab, x, 520)
+      expect status(tab) == no_paper and spot_of(tab, 0) is none
+      return
+    }
+  }
+
+  panic("no street is bare at the foot of the posters' area")
 }

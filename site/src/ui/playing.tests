@@ -82,6 +82,13 @@ pub fn ended() -> Season {
   season
 }
 
+// The founders, all waiting, as if the earlier nights had been played.
+pub fn dusk_on(seed: u32, night: Int) -> Season {
+  earlier = List.filled(night - 1, Text(`{"released":8,"returned":6,"chased":2}`)).join(",")
+  saved = json.encode(Season(seed)).replace(`"night":1,`, "\"night\":{night},")
+  json.decode<Season>(saved.replace(`"journal":[`, `"journal":[` + earlier))
+}
+
 pub fn dawn_of(season: Season) -> Dawn {
   :dawn(morning) = season.phase else panic("it isn't dawn")
   morning.dawn
