@@ -20,7 +20,7 @@ pub Guest is Json
 pub data Perch { moth: Moth, spot: Point }
 pub Perch is Json
 
-pub type Refusal = nothing_to_rest_on | crowded
+pub type Refusal = outside_the_areas | bare_boards | crowded
 
 pub type Roost { pub readonly guests: List<Guest> }
   // Moths rest only on brick, bark or posters.
@@ -90,9 +90,12 @@ pub spec fn Roost.can_settle(self, index: Int, spot: Point, street: Street) -> B
 // Says why the moth at `index` can't rest at `spot`, if it can't.
 pub fn Roost.refusal(self, index: Int, spot: Point, street: Street) -> Refusal? {
   claim (result is none) == @can_settle(index, spot, street)
-  claim (result == :nothing_to_rest_on) == not can_hold(street, spot)
 
-  if not is_on_a_surface(spot) or street.is_bare_at(spot) { return :nothing_to_rest_on }
+  // The reason that's given is the true one.
+  claim (result == :outside_the_areas) == every surface: Surface { not surface.holds(spot) }
+  claim (result == :bare_boards) == (Surface.posters.holds(spot) and street.is_bare_at(spot))
+
+  if not is_on_a_surface(spot) or street.is_bare_at(spot) { return :outside_the_areas }
   for other, guest in @guests {
     if other != index and are_touching(guest.spot, spot) { return :crowded }
   }

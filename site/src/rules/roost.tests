@@ -9,8 +9,8 @@ test "a moth rests on each surface, but not on the sky or the pavement" {
     expect roost.settle(0, Point { x, y: 300 }, first_street) is none
   }
 
-  expect roost.settle(0, Point { x: 200, y: 40 }, first_street) == :nothing_to_rest_on
-  expect roost.settle(0, Point { x: 200, y: 570 }, first_street) == :nothing_to_rest_on
+  expect roost.settle(0, Point { x: 200, y: 40 }, first_street) == :outside_the_areas
+  expect roost.settle(0, Point { x: 200, y: 570 }, first_street) == :outside_the_areas
   expect roost.guests[0].spot == Point { x: 750, y: 300 }
 }
 
@@ -36,7 +36,7 @@ test "scattering finds room for a full jar, and moves no moth that has a spot" (
 test "a moth can't rest where the posters have peeled down to the boards" {
   var roost = Roost(plain_moths(1))
   corner = Point { x: 784, y: 326 }
-  expect roost.settle(0, corner, Street(10, 8)) == :nothing_to_rest_on
+  expect roost.settle(0, corner, Street(10, 8)) == :bare_boards
   expect roost.settle(0, corner, Street(10, 1)) is none
 
   // The seam between two whole posters is narrower than a moth's stance.

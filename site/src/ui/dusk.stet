@@ -18,8 +18,8 @@ import ./stage { Stage }
 import ./words
 
 table advice(refusal: Refusal) -> Str {
-  :nothing_to_rest_on => "A moth can rest only on brick, bark or posters."
-  :crowded            => "That's too close to another moth."
+  :outside_the_areas or :bare_boards => "A moth can rest only on brick, bark or posters."
+  :crowded                           => "That's too close to another moth."
 }
 
 pub view Dusk(roost: Roost) {

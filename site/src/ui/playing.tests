@@ -61,9 +61,7 @@ pub fn fatal_dawn() -> Season {
   var season = first_eggs()
   season.feed_the_rest(:willow)
   season.take_out_brood()
-  for at in 0..4 {
-    _ = season.settle(at, Point { x: 100 + 70 * at, y: 200 })
-  }
+  for at in 0..4 { _ = season.settle(at, Point { x: 100 + 70 * at, y: 200 }) }
 
   season.put_out_lamps()
   season
