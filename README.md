@@ -80,6 +80,7 @@ flecked twins, which can get as few as half the points at a slant.
 **Moths rest on brick, bark or posters.** It's proved that:
 - a moth can be settled on a spot exactly when that's in one of three areas, isn't on bare boards that night,
   and is more than a wingspan (62 pixels) from every other moth
+- a spot is refused as outside the areas, or as bare boards, exactly when it is
 - scattering gives every waiting moth such a spot, and moves no other
 - on every street and night, those areas and 25 pixels round them are painted by the code for brick, for bark
   and for the hoarding, with the trunk's edge and the lamps clear of them. A wing tip can reach 3 pixels
@@ -93,7 +94,8 @@ One foot on paper is enough, and bare boards aren't posters. So late in a season
 there put most of the wings over boards, and the worst leaves 8% on paper.
 
 The three areas don't take in all the brick and bark: some is left out by the left lamp, beside the trunk and near
-its top. At the foot of the brick, up to 14 pixels of a wing tip may overhang the pavement.
+its top. A click within 36 pixels of an area is drawn into it, and one further off is told to try nearer the
+middle. At the foot of the brick, up to 14 pixels of a wing tip may overhang the pavement.
 
 **The keyboard never settles a moth outside the view.** At each arrow or Enter, the view moves just far enough to
 show the aim's whole ring, at the same zoom, and stops at the street's edges. An aim that begins while zoomed

@@ -95,7 +95,8 @@ pub fn Roost.refusal(self, index: Int, spot: Point, street: Street) -> Refusal? 
   claim (result == :outside_the_areas) == every surface: Surface { not surface.holds(spot) }
   claim (result == :bare_boards) == (Surface.posters.holds(spot) and street.is_bare_at(spot))
 
-  if not is_on_a_surface(spot) or street.is_bare_at(spot) { return :outside_the_areas }
+  if not is_on_a_surface(spot) { return :outside_the_areas }
+  if street.is_bare_at(spot) { return :bare_boards }
   for other, guest in @guests {
     if other != index and are_touching(guest.spot, spot) { return :crowded }
   }

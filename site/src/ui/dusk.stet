@@ -18,8 +18,9 @@ import ./stage { Stage }
 import ./words
 
 table advice(refusal: Refusal) -> Str {
-  :outside_the_areas or :bare_boards => "A moth can rest only on brick, bark or posters."
-  :crowded                           => "That's too close to another moth."
+  :outside_the_areas => "A moth can't settle there. Try nearer the middle of the wall, the trunk or the posters."
+  :bare_boards       => "There's no paper there. A moth needs a foot on a poster."
+  :crowded           => "That's too close to another moth."
 }
 
 pub view Dusk(roost: Roost) {

@@ -34,7 +34,7 @@ test "the sky and a crowded spot are refused, with the reason" {
   set_time_limit(120s)
   tab = open_season(Season(1))
   click_street(tab, 750, 40)
-  expect status(tab) == "A moth can rest only on brick, bark or posters."
+  expect status(tab) == too_far
   click_street(tab, 200, 300)
   click_street(tab, 245, 300)
   expect status(tab) == "That's too close to another moth."
@@ -117,8 +117,7 @@ test "bare boards between the posters get no preview, and are refused" {
   set_time_limit(120s)
   tab = open_season(Season(10))
   click_street(tab, 752, 330)
-  expect status(tab) == "A moth can rest only on brick, bark or posters."
-    and spot_of(tab, 0) is none
+  expect status(tab) == no_paper and spot_of(tab, 0) is none
   expect tab.count(css(".loupe .portrait")) == 1
   point_at_street(tab, 700, 300)
   expect tab.count(css(".loupe .portrait")) == 0
