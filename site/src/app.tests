@@ -3,7 +3,7 @@ import test_tabs { BrowserTab, css, open_tab, wait }
 import ./rules/season { Season }
 import ./ui/playing {
   click_street, ended, fatal_dawn, first_brood, first_dawn, first_eggs, first_morning, last_dawn,
-  open_season, saved_season, scattered, status,
+  open_season, save_with_stare, saved_season, scattered, status,
 }
 
 with test_tabs
@@ -164,6 +164,33 @@ test "a save whose counts don't add up is set aside, and the game goes on when n
   tab.set_storage_full(true)
   click_street(tab, 200, 300)
   expect tab.is_visible("Ash, on the brick")
+}
+
+test "a save that sends the bird outside the picture is set aside, and any other replays" {
+  set_time_limit(300s)
+  season = first_dawn(seed: 3)
+  tab = open_season(season)
+  for saved in [
+    json.encode(season),
+    save_with_stare(season, 0, 0),
+    save_with_stare(season, 959, 599),
+  ] {
+    tab.store(:local, "season", saved)
+    tab.reload()
+    tab.click("Watch again")
+    expect tab.is_visible("The bird is here")
+    wait(18s)
+    expect tab.is_visible("The bird has gone")
+  }
+
+  for (x, y) in [(5000, 300), (960, 300), (300, -1)] {
+    damaged = save_with_stare(season, x, y)
+    tab.store(:local, "season", damaged)
+    tab.reload()
+    expect status(tab) == "Find a wall that looks like Ash. 12 to go."
+    click_street(tab, 200, 300)
+    expect tab.stored(:local, "season.unread") == damaged
+  }
 }
 
 test "random clicks and reloads break nothing, whichever screen they start on" {

@@ -1,10 +1,11 @@
 // Steps that the page tests share.
 import json
 import test_tabs { BrowserTab, TestColor, css, open_blank_tab, wait }
+import ../bird/search { Sighting }
 import ../paint/color { Color }
-import ../paint/silhouette { Offset }
+import ../paint/silhouette { Offset, Pose }
 import ../paint/wings
-import ../rules/dawn { Dawn }
+import ../rules/dawn { Dawn, Visit }
 import ../rules/genes { Genes }
 import ../rules/layout { Point }
 import ../rules/season { Season }
@@ -20,14 +21,14 @@ pub fn open_season(season: Season, browser: Str = "tab") -> BrowserTab {
 }
 
 // On street 1, the bird finds five of the twelve moths when they're scattered.
-pub fn scattered() -> Season {
-  var season = Season(1)
+pub fn scattered(seed: u32 = 1) -> Season {
+  var season = Season(seed)
   season.scatter()
   season
 }
 
-pub fn first_dawn() -> Season {
-  var season = scattered()
+pub fn first_dawn(seed: u32 = 1) -> Season {
+  var season = scattered(seed)
   season.put_out_lamps()
   season
 }
@@ -90,6 +91,14 @@ pub fn dusk_on(seed: u32, night: Int) -> Season {
 pub fn dawn_of(season: Season) -> Dawn {
   :dawn(morning) = season.phase else panic("it isn't dawn")
   morning.dawn
+}
+
+// A dawn's save, edited so that the bird also stares at one more place.
+pub fn save_with_stare(season: Season, x: Int, y: Int) -> Text {
+  visits = dawn_of(season).visits
+  sighting = Sighting { pose: Pose { x, y, hour: 0 }, outline: 5, contrast: 5, texture: 5 }
+  stare = Visit { sighting, outcome: :passed_over }
+  json.encode(season).replace(json.encode(visits), json.encode(visits + [stare]))
 }
 
 pub fn saved_season(tab: BrowserTab) -> Season {
