@@ -119,9 +119,9 @@ That the tosses are fair, and independent of each other, is only tested.
 
 **A saved season is checked as it's read.** It's set aside if a line of its journal doesn't add up, or the last
 line differs from the moths at dawn, in the shed or at the end. So is one in which a moth on the street is outside
-the three areas or too close to another, or a moth is chased twice or paired twice. It isn't hunted again, so a
-save that's edited to send the bird outside the picture will break the replay. Nor is it checked for bare boards,
-so a moth that an earlier version put on those stays there for that night.
+the three areas or too close to another, a moth is chased twice or paired twice, or the bird visits a place outside
+the picture. It's proved that no move leads to such a season. A save isn't hunted again. Nor is it checked for bare
+boards, so a moth that an earlier version put on those stays there for that night.
 
 ## The code
 

@@ -190,6 +190,7 @@ test "a save that sends the bird outside the picture is set aside, and any other
     expect status(tab) == "Find a wall that looks like Ash. 12 to go."
     click_street(tab, 200, 300)
     expect tab.stored(:local, "season.unread") == damaged
+    tab.store(:local, "season.unread", none)
   }
 }
 

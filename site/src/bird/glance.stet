@@ -20,6 +20,8 @@ type Stencil { firsts: List<i32> = [], seconds: List<i32> = [] }
 type Template { wings: Stencil, outline: Stencil }
 
 pub fn places_to_look(retina: Retina) -> List<Pose> {
+  claim every place in result { place.is_inside(retina.width, retina.height) }
+
   templates = List.filled_by(12, hour => Template {
     wings: mirror_stencil(retina, Pose { x: 0, y: 0, hour }),
     outline: outline_stencil(retina, Pose { x: 0, y: 0, hour }),
@@ -35,7 +37,9 @@ pub fn places_to_look(retina: Retina) -> List<Pose> {
   places
 }
 
-fn best_in_tile(retina: Retina, templates: [Template], left: Int, top: Int) -> Pose? {
+fn best_in_tile(retina: Retina, templates: [Template], left: Size, top: Size) -> Pose? {
+  claim if result is some(place) { place.is_inside(retina.width, retina.height) }
+
   var best: Pose? = none, best_score = 0.0
   for hour, template in templates {
     for y in top..min(top + tile_size, retina.height - reach) {

@@ -42,6 +42,8 @@ pub type Retina {
 }
 
 pub fn Retina.new(scene: Picture) -> Retina {
+  claim result.width == scene.width and result.height == scene.height
+
   blank = List.filled(scene.width * scene.height, F32(0.0))
   var retina = Retina {
     width: scene.width,

@@ -28,6 +28,7 @@ pub data Stop { move: Move, flew_up: Bool }
 pub fn move_after(scene: Picture, known: Memory?, eagerness: Eagerness, stops: [Stop]) -> Move? {
   claim if result is some(move) {
     is_explained(move.sighting, scene, memory_after(stops, scene, known))
+      and move.sighting.pose.is_inside(scene.width, scene.height)
   }
 
   choose(places_after(scene, known, stops), eagerness, stops)

@@ -46,6 +46,10 @@ pub Pose is Json
 const turns =
   List.filled_by(12, hour => ((F64(hour) * tau / 12.0).cos(), (F64(hour) * tau / 12.0).sin()))
 
+pub spec fn Pose.is_inside(self, width: Int, height: Int) -> Bool {
+  0 <= @x < width and 0 <= @y < height
+}
+
 pub fn Pose.radians(self) -> F64 { F64(@hour) * tau / 12.0 }
 
 // Where a place on the moth is in the picture.

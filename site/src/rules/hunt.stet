@@ -13,6 +13,8 @@ import ./roost { Perch }
 pub data Hunt { dawn: Dawn, memory: Memory? }
 
 pub fn scene_of(street: Picture, perches: [Perch]) -> Picture {
+  claim result.width == street.width and result.height == street.height
+
   var scene = copy street
   for perch in perches {
     wings.paint(edit scene, perch.moth.looks(), perch.spot.x, perch.spot.y)
@@ -23,6 +25,10 @@ pub fn scene_of(street: Picture, perches: [Perch]) -> Picture {
 
 pub fn hunt(street: Picture, perches: [Perch], memory: Memory?, eagerness: Eagerness) -> Hunt {
   claim result.dawn.perches == perches
+  claim every visit in result.dawn.visits {
+    visit.sighting.pose.is_inside(street.width, street.height)
+  }
+
   claim if result.dawn.visits.all(visit => visit.outcome is not :chased(_)) {
     identical(result.memory, memory)
   }

@@ -79,6 +79,12 @@ pub type Season {
   }
   // At dawn the moths are still where a roost would allow them.
   claim if @phase is :dawn(morning) { are_well_placed(morning.dawn.perches) }
+  // The bird goes nowhere outside the picture, so its hunt can be shown.
+  claim if @phase is :dawn(morning) {
+    every visit in morning.dawn.visits {
+      visit.sighting.pose.is_inside(layout.width, layout.height)
+    }
+  }
   // Only a dawn changes the journal or what the bird knows, and only a new brood changes the night.
   claim every method except [put_out_lamps] { @journal == old @journal and @memory == old @memory }
   claim every method except [take_out_brood] { @night == old @night }

@@ -62,6 +62,8 @@ pub fn Street.is_bare_at(self, spot: Point) -> Bool {
 }
 
 export fn paint(seed: u32, night: Int) -> Picture {
+  claim result.width == layout.width and result.height == layout.height
+
   street = Street(seed, night)
   Picture.painted(layout.width, layout.height, (x, y) => street.color_at(x, y))
 }
