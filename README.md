@@ -104,6 +104,11 @@ begins in the middle of the view. This is only tested.
 **At dusk a double click or double tap does just what a single one does,** and never zooms. At dawn it zooms. The
 buttons, the keys, a pinch and Ctrl with the wheel zoom at both. This is only tested, and the wheel isn't tested.
 
+**The way forward is in sight.** At dusk, during the hunt and after it, the whole street and the panel's buttons
+show together without scrolling. At dusk so do the instruction or refusal and the loupe's picture. The rest of the
+panel scrolls out from under the buttons. This is only tested, on every night at 390 by 800, 1024 by 640 and 1366
+by 650. A smaller window may have to be scrolled.
+
 **Breeding.** It's proved that:
 - the shed gets exactly the moths that returned and two others
 - two moths are paired exactly when both are single and one of the three boxes is free, and parting a moth

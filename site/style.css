@@ -119,6 +119,21 @@ h2 {
   flex: auto;
 }
 
+/* These buttons stay in sight however tall the panel is, and the rest scrolls out from under them. */
+.panel > .way-forward {
+  position: sticky;
+  bottom: 0;
+  margin: auto -16px -10px;
+  padding: 10px 16px;
+  border-radius: 0 0 var(--radius) var(--radius);
+  background: var(--slate);
+}
+
+/* Their padding takes the place of the gap above them. */
+.panel > :has(+ .way-forward) {
+  margin-bottom: -10px;
+}
+
 .app :is(table, thead, tbody, tr, th, td) {
   background: var(--slate);
 }
@@ -302,6 +317,7 @@ h2 {
   width: 100%;
   min-height: 25px;
   padding: 0 6px;
+  scroll-margin-bottom: 70px; /* A cue that takes the focus is scrolled clear of the panel's buttons. */
   font-size: 0.85rem;
   text-align: start;
 }
@@ -346,6 +362,7 @@ h2 {
 
   .play {
     grid-template-columns: minmax(0, 1fr);
+    gap: 10px;
   }
 
   /* On a small screen the zoom buttons would cover a poster, so they go up in the tree. */
@@ -356,5 +373,19 @@ h2 {
 
   .tray {
     grid-template-columns: repeat(6, minmax(0, 1fr));
+  }
+
+  /* At dusk, these have to fit between the tray and the buttons. */
+  h2:has(+ .instruction) {
+    font-size: 1.2rem;
+  }
+
+  .instruction {
+    font-size: 0.875rem;
+  }
+
+  .loupe {
+    grid-template-columns: 132px 1fr;
+    gap: 12px;
   }
 }

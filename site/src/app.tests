@@ -1,9 +1,9 @@
 import json
-import test_tabs { BrowserTab, css, open_tab, wait }
-import ./rules/season { Season }
+import test_tabs { BoundingBox, BrowserTab, css, open_tab, wait }
+import ./rules/season { Season, last_night }
 import ./ui/playing {
   click_street, ended, fatal_dawn, first_brood, first_dawn, first_eggs, first_morning, last_dawn,
-  open_season, save_with_stare, saved_season, scattered, status,
+  moved_to_night, open_season, save_with_stare, saved_season, scattered, status,
 }
 
 with test_tabs
@@ -201,5 +201,119 @@ test "random clicks and reloads break nothing, whichever screen they start on" {
     tab.run_random_steps(25)
     expect tab.texts(css("h1")) == ["Moths at First Light"]
     tab.close()
+  }
+}
+
+data Screen { width: Int, height: Int }
+
+const small_screens = [
+  Screen { width: 390, height: 800 },
+  Screen { width: 1024, height: 640 },
+  Screen { width: 1366, height: 650 },
+]
+
+fn Screen.open(self, season: Season) -> BrowserTab {
+  tab = open_season(season, browser: "{@width} wide", has_touch: @width < 500)
+  tab.resize(@width, @height)
+  tab
+}
+
+fn Screen.holds(self, box: BoundingBox) -> Bool {
+  0.0 <= box.x <= F64(@width) - box.width and 0.0 <= box.y <= F64(@height) - box.height
+}
+
+// The street, the panel's buttons and these parts are wholly on the screen, and none is on another.
+fn Screen.expect_in_sight(self, tab: BrowserTab, parts: [Str]) {
+  var boxes = tab.bounding_boxes(css(".panel > footer > button"))
+  footer = tab.bounding_box(css(".panel > footer"))
+  for part in [".overlay"] + parts {
+    box = tab.bounding_box(css(part))
+    expect not box.overlaps(footer) and not boxes.any(other => other.overlaps(box))
+    boxes.push(box)
+  }
+
+  for box in boxes { expect @holds(box) }
+  expect tab.bounding_box(css(".overlay")) == tab.bounding_box(css(".stage"))
+  expect not tab.overflows_horizontally(css("html"))
+}
+
+const dusk_parts = [".instruction", ".loupe canvas"]
+
+// A full jar that's ready to go out on each of nights 2 to 8, when the bird knows a pattern.
+fn every_brood() -> List<Season> {
+  var season = first_dawn(seed: 3)
+  season.go_home()
+  for first in [0, 2, 4] { season.pair(first, first + 1) }
+  season.lay_eggs()
+  season.feed_the_rest(:clover)
+  expect season.memory is not none
+  List.filled_by(last_night - 1, at => moved_to_night(season, at + 1))
+}
+
+test "on a small screen, every night shows the whole street and the way forward together" {
+  set_time_limit(900s)
+  seasons = [Season(3)] + every_brood()
+  for screen in small_screens {
+    for season in seasons {
+      tab = screen.open(season)
+
+      // This button may have to be scrolled to, which mustn't leave the street out of sight.
+      if season.phase is :nursery(_) { tab.click("Take them to the street") }
+      for button in ["Scatter the rest", "Put out the lamps"] {
+        screen.expect_in_sight(tab, dusk_parts)
+        tab.click(button)
+      }
+
+      wait(2.5s)
+      screen.expect_in_sight(tab, [])
+      tab.click("Skip to the end")
+      screen.expect_in_sight(tab, [])
+      tab.click(
+        if saved_season(tab).night == last_night { "End the season" } else { "Back to the shed" }
+      )
+      tab.close()
+    }
+  }
+}
+
+test "on a small screen, no refusal pushes the loupe or the buttons out of sight" {
+  set_time_limit(180s)
+  for screen in small_screens {
+    tab = screen.open(moved_to_night(Season(3), 8))
+    click_street(tab, 200, 300)
+    for (x, y) in [(391, 300), (752, 340), (245, 300)] {
+      tab.click("Brindle, waiting")
+      click_street(tab, x, y)
+      screen.expect_in_sight(tab, [".instruction.warning", ".loupe canvas"])
+    }
+
+    tab.close()
+  }
+}
+
+test "on a small screen, the focus and the wheel bring the rest out from under the buttons" {
+  set_time_limit(180s)
+  seasons = [Season(3), first_dawn(seed: 3)]
+  for screen in small_screens {
+    for season in seasons {
+      (tab, footer) = (screen.open(season), css(".panel > footer"))
+      if season.phase is :dawn(_) {
+        for row in 1..=3 {
+          cue = css("button.cue:nth-child({row})")
+          tab.focus(cue)
+          box = tab.bounding_box(cue)
+          expect screen.holds(box) and not box.overlaps(tab.bounding_box(footer))
+        }
+      }
+
+      tab.scroll_by(footer, 0.0, 2000.0)
+      expect screen.holds(tab.bounding_box(css(".bird-card")))
+      for box in tab.bounding_boxes(css(".tray, .panel > :not(footer)")) {
+        expect box.y + box.height <= F64(screen.height)
+          and not box.overlaps(tab.bounding_box(footer))
+      }
+
+      tab.close()
+    }
   }
 }

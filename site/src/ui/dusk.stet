@@ -170,7 +170,7 @@ pub view Dusk(roost: Roost) {
         </p>
       }
       <BirdCard memory={game.season.memory} eagerness={eagerness_on(game.night)}/>
-      <footer>
+      <footer class="way-forward">
         <button disabled={roost.waiting_count() == 0} on.click={scatter()}>
           "Scatter the rest"
         </button>

@@ -2,7 +2,7 @@ import test_tabs { BrowserTab, css, wait }
 import ../rules/season { Season }
 import ../street/street { Street }
 import ./playing {
-  click_street, dusk_on, is_at, open_season, point_at_street, shows_moth, spot_of, status,
+  click_street, is_at, moved_to_night, open_season, point_at_street, shows_moth, spot_of, status,
 }
 
 with test_tabs
@@ -142,7 +142,7 @@ test "brick, bark and sky outside the areas get the same advice, and a near miss
 
 test "a torn poster is refused for having no paper" {
   set_time_limit(120s)
-  tab = open_season(dusk_on(3, 8))
+  tab = open_season(moved_to_night(Season(3), 8))
   click_street(tab, 752, 340)
   expect status(tab) == no_paper and spot_of(tab, 0) is none
 }
@@ -153,7 +153,7 @@ test "so is a near miss that's drawn onto bare boards" {
     torn = Street(u32(seed), 8)
     for x in 630..878 {
       if not [-1, 0, 1].all(off => torn.is_bare_at(Point { x: x + off, y: 496 })) { continue }
-      tab = open_season(dusk_on(u32(seed), 8))
+      tab = open_season(moved_to_night(Season(u32(seed)), 8))
       click_street(tab, x, 520)
       expect status(tab) == no_paper and spot_of(tab, 0) is none
       return

@@ -139,7 +139,7 @@ pub view MorningScreen(morning: Morning) {
         />
       }
       <BirdCard memory={@memory_now}/>
-      <footer>
+      <footer class="way-forward">
         if game.is_watching {
           <button on.click={game.stop_watching()}>"Skip to the end"</button>
         } else {

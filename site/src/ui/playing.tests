@@ -8,11 +8,12 @@ import ../paint/wings
 import ../rules/dawn { Dawn, Visit }
 import ../rules/genes { Genes }
 import ../rules/layout { Point }
-import ../rules/season { Season }
+import ../rules/season { Entry, Season }
 
 // Opens the page as if this season had been saved on an earlier visit.
-pub fn open_season(season: Season, browser: Str = "tab") -> BrowserTab {
+pub fn open_season(season: Season, browser: Str = "tab", has_touch: Bool = false) -> BrowserTab {
   tab = open_blank_tab(browser)
+  if has_touch { tab.add_touch_screen() }
   tab.set_frame_rate(4)
   tab.store(:local, "season", json.encode(season))
   tab.visit("/")
@@ -68,24 +69,21 @@ pub fn fatal_dawn() -> Season {
   season
 }
 
-// Seven nights on which 6 of 8 returned, and then a dawn on which 7 of 12 did.
-pub fn last_dawn() -> Season {
-  earlier = `{"released":8,"returned":6,"chased":2},`.repeat(7)
-  saved = json.encode(first_dawn()).replace(`"night":1,`, `"night":8,`)
-  json.decode<Season>(saved.replace(`"journal":[`, `"journal":[` + earlier))
+// Puts a first night later in the season, after nights on which 6 of 8 returned.
+pub fn moved_to_night(season: Season, night: Int) -> Season {
+  earlier = List.filled(night - 1, Entry { released: 8, returned: 6, chased: 2, example: none })
+  (before, after) = (json.encode(season.journal), json.encode(earlier + season.journal))
+  saved = json.encode(season).replace(`"night":1,`, `"night":` + "{night},")
+  json.decode<Season>(saved.replace(`"journal":` + before, `"journal":` + after))
 }
+
+// Seven nights on which 6 of 8 returned, and then a dawn on which 7 of 12 did.
+pub fn last_dawn() -> Season { moved_to_night(first_dawn(), 8) }
 
 pub fn ended() -> Season {
   var season = last_dawn()
   season.go_home()
   season
-}
-
-// The founders, all waiting, as if the earlier nights had been played.
-pub fn dusk_on(seed: u32, night: Int) -> Season {
-  earlier = List.filled(night - 1, Text(`{"released":8,"returned":6,"chased":2}`)).join(",")
-  saved = json.encode(Season(seed)).replace(`"night":1,`, "\"night\":{night},")
-  json.decode<Season>(saved.replace(`"journal":[`, `"journal":[` + earlier))
 }
 
 pub fn dawn_of(season: Season) -> Dawn {
