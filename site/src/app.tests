@@ -267,10 +267,13 @@ test "on a small screen, every night shows the whole street and the way forward 
       wait(2.5s)
       screen.expect_in_sight(tab, [])
       tab.click("Skip to the end")
+
+      // Without a pause, the next press would be dropped as the rest of a double one.
+      wait(600ms)
       screen.expect_in_sight(tab, [])
-      tab.click(
-        if saved_season(tab).night == last_night { "End the season" } else { "Back to the shed" }
-      )
+      is_last = saved_season(tab).night == last_night
+      tab.click(if is_last { "End the season" } else { "Back to the shed" })
+      expect saved_season(tab).phase is :pairing(_) | :over(_)
       tab.close()
     }
   }
