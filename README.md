@@ -15,8 +15,13 @@ It's written in Stet, whose pages are experimental. It has been tried only in Ch
 1. **Dusk.** Click a spot for each moth. It rests at the angle that it inherited, so look for a grain that
    runs the same way as its bands. On a keyboard, Tab to the street, aim with the arrows and press Enter.
 2. **Dawn.** Put out the lamps and watch. Afterward, pick any moth to see what there was to notice.
-3. **The shed.** Make up to three pairs from the moths that returned and two wild ones. Each lays four eggs.
-4. **The nursery.** Feed each clutch three leaves, which tint those moths but not their young.
+3. **The shed.** Make up to three pairs from the moths that returned and two wild ones. Each lays eight eggs.
+4. **The nursery.** Feed each clutch three leaves, which tint those moths but not their young. A leaf can be
+   taken back. Keep four young for each pair, from any of the clutches, and leave the rest behind.
+
+In the shed and the nursery, pick a spot on the coming night's street to see every moth there. Looking is free.
+Six spots a day can be chalked, and on a mark each moth shows the points that the bird would give it alone. The
+marks still show at dusk, and go when the lamps are put out.
 
 The bird looks for places whose two halves match, and scores each for its outline, its contrast, its broken
 texture and its likeness to the last moth that it found. It has 5 pecks on the first dawn, for anything that
@@ -27,6 +32,17 @@ rest on bare boards. The season ends early if no moth returns.
 The browser saves the season after every move. If another tab has moved on, a move is dropped and the page
 catches up. New street asks first, unless the season is untouched or over. A season counts toward your best
 once its last dawn has come, however you leave it.
+
+## Questions for the owner
+
+The ticket on chalk and young leaves these open. This is what the page does.
+
+- **Does a near miss go to a mark?** Yes, if the spot that it's drawn to is within 12 pixels of one, by day and
+  at dusk. So no two marks are ever that close.
+- **What does a click do on a mark that has a moth on it?** It picks that moth up, as on any settled moth.
+- **What becomes of the spot being tried when a pick is refused?** It's dropped, so that it isn't chalked in
+  place of the one that was meant.
+- **Are the parents of a hungry clutch tried too?** Yes, with that clutch's diet so far in place of their own.
 
 ## The rules that it keeps
 
@@ -109,11 +125,19 @@ show together without scrolling. At dusk so do the instruction or refusal and th
 panel scrolls out from under the buttons. This is only tested, on every night at 390 by 800, 1024 by 640 and 1366
 by 650. A smaller window may have to be scrolled.
 
+**Chalk.** A day gives six marks, which stay put until the lamps are put out. A pick within 12 pixels of a mark
+goes to the nearest, or on a tie the earliest. A mark's points are the bird's own. Trying and chalking never
+change the eggs, the bird's memory or the hunt.
+
+**Choosing the young.** The brood goes out when all are grown and four are kept for each pair. Exactly those kept
+are released, with the looks that were shown, and are named in order of clutch and then egg. A clutch of four in
+an older save keeps those four.
+
 **Breeding.** It's proved that:
 - the shed gets exactly the moths that returned and two others
 - two moths are paired exactly when both are single and one of the three boxes is free, and parting a moth
   undoes its own pair alone
-- each pair lays four eggs, and each of an egg's genes comes from the parent that a toss picked, whatever that
+- each pair lays eight eggs, and each of an egg's genes comes from the parent that a toss picked, whatever that
   parent ate. Shade, hue, bands, spacing and speckles drift by up to two steps, and the angle by up to 30°. The
   shape of the bands is that parent's, unless the egg's luck gives it a new one.
 - a clutch eats just what it's fed, up to three leaves, and each leaf changes only the shade or the hue that
