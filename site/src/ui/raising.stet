@@ -6,6 +6,7 @@ import ../rules/shed { Adult }
 import ./game
 import ./portrait { Portrait }
 import ./twig { Twig }
+import ./words
 
 pub view Raising(clutches: [Clutch]) {
   live hungry = clutches.count(clutch => not clutch.is_grown())
@@ -82,7 +83,7 @@ fn on_diet(parent: Adult, clutch: Clutch) -> Genes {
 }
 
 fn diet_so_far(diet: [Leaf]) -> Text {
-  eaten = diet.map(leaf => leaf.name).join(", ")
+  eaten = words.leaves(diet)
   left = (meals_to_grow - diet.size).with_noun("leaf", "leaves")
   if diet.is_empty() {
     "{left} to go."

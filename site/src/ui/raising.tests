@@ -13,7 +13,8 @@ test "each clutch has its own diet, and the moths that come out are the next nig
   expect tab.texts(css("h3")) == ["Ash and Brindle", "Carpet and Nutmeg"]
   for leaf in ["Ivy", "Dock", "Ivy"] { tab.click("Feed {leaf} to clutch 2") }
   tab.click("Feed Willow to clutch 1")
-  expect tab.texts(css(".diet")) == ["Fed on willow. 2 leaves to go.", "Raised on ivy, dock, ivy."]
+  expect tab.texts(css(".diet"))
+    == ["Fed on willow. 2 leaves to go.", "Raised on ivy (2) and dock."]
   expect tab.texts(css(".brood li")) == ["Sallow", "Tussock", "Umber", "Vestal"]
   :nursery(clutches) = saved_season(tab).phase else panic("the eggs have been laid")
   (egg, mother) = (clutches[1].eggs[0], clutches[0].mother.moth.genes)
@@ -29,7 +30,7 @@ test "each clutch has its own diet, and the moths that come out are the next nig
 
   tab.click("Give the rest clover")
   expect tab.texts(css(".diet"))
-    == ["Raised on willow, clover, clover.", "Raised on ivy, dock, ivy."]
+    == ["Raised on willow and clover (2).", "Raised on ivy (2) and dock."]
   came_out = tab.texts(css(".brood li"))
   tab.click("Take them to the street")
   expect tab.texts(css(".tray li")) == came_out and saved_season(tab).night == 2

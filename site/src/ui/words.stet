@@ -1,5 +1,6 @@
 // How the page puts a moth into words.
 import ../rules/genes { Genes, Level }
+import ../rules/moth { Leaf }
 
 pub fn describe(looks: Genes) -> Text {
   "{shade(looks.shade)} {hue(looks.hue)}, {markings(looks)}. Rests {angle(looks.angle)}."
@@ -41,4 +42,15 @@ table angle(hour: Int) -> Str {
   6      => "head down"
   3 or 9 => "sideways"
   else   => "at a slant"
+}
+
+// Names each kind of leaf once, in the order that they were first eaten.
+pub fn leaves(diet: [Leaf]) -> Text {
+  kinds = Set.of(diet).map(kind => {
+    count = diet.count(leaf => leaf == kind)
+    if 1 < count < diet.size { "{kind.name} ({count})" } else { Text(kind.name) }
+  })
+
+  if kinds.size <= 1 { return kinds.join("") }
+  "{kinds[..kinds.size - 1].join(", ")} and {kinds[kinds.size - 1]}"
 }
