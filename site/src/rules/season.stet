@@ -10,7 +10,7 @@ import ./hunt
 import ./layout { Point }
 import ./moth { Leaf, Moth }
 import ./names { name_of }
-import ./nursery { Clutch, clutch_size }
+import ./nursery { Clutch, chosen_from }
 import ./roost { Perch, Refusal, Roost, are_well_placed }
 import ./shed { Adult, Pair, Shed }
 
@@ -300,41 +300,47 @@ pub fn Season.feed_the_rest(edit self, leaf: Leaf) {
   }
 }
 
-// The moths that one box of caterpillars will become, on what they have eaten so far.
-pub fn Season.brood(self, box: Int, clutch: Clutch) -> List<Moth> {
-  List.filled_by(clutch_size, at => Moth {
-    name: name_of(@night + 1, box * clutch_size + at),
-    genes: clutch.eggs[at],
-    diet: clutch.diet,
-  })
-}
+pub fn Season.keep_or_leave(edit self, box: Int, egg: Int) {
+  claim match old @phase {
+    :nursery(before) => @phase is :nursery(after)
+      and after.size == before.size
+      and every at, clutch in after {
+        if at == box { clutch.has_switched(before[at], egg) } else { clutch == before[at] }
+      }
+    else => @phase == old @phase
+  }
 
-spec fn are_hatched(moths: [Moth], clutches: [Clutch]) -> Bool {
-  moths.size == 4 * clutches.size and every at, moth in moths {
-    moth.genes == clutches[at / 4].eggs[at % 4] and moth.diet == clutches[at / 4].diet
+  if edit @phase is :nursery(clutches) and 0 <= box < clutches.size {
+    clutches[box].keep_or_leave(egg)
   }
 }
 
-// Begins the next night, unless some caterpillars are still hungry.
+// These are the same young, with the names of that night's moths.
+spec fn are_named(moths: [Moth], young: [Moth], night: Int) -> Bool {
+  moths.size == young.size and every at, moth in moths {
+    moth.genes == young[at].genes
+      and moth.diet == young[at].diet
+      and moth.name == name_of(night, at)
+  }
+}
+
+// Begins the next night, unless some caterpillars are still hungry or the wrong number are kept.
 pub fn Season.take_out_brood(edit self) {
-  // Each egg becomes one of the next night's moths, with its own genes and its clutch's diet.
+  // The next night's moths are just the young that were kept, and there are four for each pair.
   claim match old @phase {
-    :nursery(clutches) if clutches.all(clutch => clutch.diet.size == 3) => @night == old @night + 1
-      and @phase is :dusk(roost)
-      and are_hatched(roost.moths(), clutches)
-      and roost.waiting_count() == roost.guests.size
+    :nursery(clutches)
+      if clutches.all(clutch => clutch.diet.size == 3)
+        and chosen_from(clutches).size == 4 * clutches.size => @night == old @night + 1
+          and @phase is :dusk(roost)
+          and are_named(roost.moths(), chosen_from(clutches), @night)
+          and roost.waiting_count() == roost.guests.size
     else => identical(self, old self)
   }
 
   :nursery(clutches) = @phase else return
-  if not clutches.all(clutch => clutch.is_grown()) { return }
-  var moths = List<Moth>()
-  for box, clutch in clutches {
-    invariant are_hatched(moths, clutches[..box])
-
-    moths += @brood(box, clutch)
-  }
-
+  if not nursery.are_ready(clutches) { return }
+  young = nursery.kept_young(clutches)
+  moths = List.filled_by(young.size, at => Moth { ..young[at], name: name_of(@night + 1, at) })
   @phase = :dusk(Roost(moths))
   @night += 1
 }

@@ -40,9 +40,10 @@ fn every_move() -> List<(Season, List<Text>)> {
     (first_morning(), ["New street", "Leave"]),
     (first_pair(), ["Ash"]),
     (first_pair(), ["Part Ash and Brindle"]),
-    (first_pair(), ["Lay 4 eggs"]),
+    (first_pair(), ["Lay 8 eggs"]),
     (first_eggs(), ["Feed Ivy to clutch 1"]),
     (first_eggs(), ["Give the rest clover"]),
+    (first_brood(), ["Keep egg 5 of clutch 1"]),
     (first_brood(), ["Take them to the street"]),
     (last_dawn(), ["End the season"]),
     (ended(), ["Try another street"]),
@@ -84,7 +85,7 @@ test "a moth that was waiting for a mate is forgotten when another tab brings a 
   later.put_out_lamps()
   later.go_home()
   tab.store(:local, "season", json.encode(later))
-  expect status(tab) == "Choose two moths. Each pair lays 4 eggs."
+  expect status(tab) == "Choose two moths. Each pair lays 8 eggs."
 }
 
 test "when nothing can be saved, each move still builds on the last" {

@@ -23,9 +23,9 @@ test "moths are paired two clicks at a time, and can be parted" {
   tab.click("Ash")
   expect status(tab) == "Choose a mate for Ash."
   tab.click("Ash")
-  expect pairs(tab) == [] and status(tab) == "Choose two moths. Each pair lays 4 eggs."
+  expect pairs(tab) == [] and status(tab) == "Choose two moths. Each pair lays 8 eggs."
   for name in ["Ash", "Nutmeg", "Magpie"] { tab.click(name) }
-  expect pairs(tab) == ["Ash and Nutmeg"] and tab.is_enabled("Lay 4 eggs")
+  expect pairs(tab) == ["Ash and Nutmeg"] and tab.is_enabled("Lay 8 eggs")
 
   // A moth that has a mate is parted from it, and is then free for the one that's waiting.
   tab.click("Nutmeg")
@@ -41,7 +41,7 @@ test "there's no fourth pair" {
   for first in [0, 2, 4] { season.pair(first, first + 1) }
   tab = open_season(season)
   expect status(tab) == "Every box has a pair."
-  expect tab.is_disabled("Magpie") and tab.is_enabled("Lay 12 eggs")
+  expect tab.is_disabled("Magpie") and tab.is_enabled("Lay 24 eggs")
 }
 
 test "a moth that looks like the bird's last find is marked, and no other is" {

@@ -8,6 +8,8 @@ import ../paint/wings
 import ../rules/dawn { Dawn, Visit }
 import ../rules/genes { Genes }
 import ../rules/layout { Point }
+import ../rules/nursery { Clutch }
+import ../rules/roost { Roost }
 import ../rules/season { Entry, Season }
 
 // Opens the page as if this season had been saved on an earlier visit.
@@ -58,6 +60,13 @@ pub fn first_brood() -> Season {
   season
 }
 
+// The shed on street 3 has Ash, Brindle, Carpet, Footman, Gothic, Heath, Lackey, Magpie and Nutmeg.
+pub fn third_street_shed() -> Season {
+  var season = first_dawn(seed: 3)
+  season.go_home()
+  season
+}
+
 // Seven came home from the first dawn. On the second, four pale ones are all found on sooty brick.
 pub fn fatal_dawn() -> Season {
   var season = first_eggs()
@@ -89,6 +98,16 @@ pub fn ended() -> Season {
 pub fn dawn_of(season: Season) -> Dawn {
   :dawn(morning) = season.phase else panic("it isn't dawn")
   morning.dawn
+}
+
+pub fn clutches_of(season: Season) -> List<Clutch> {
+  :nursery(clutches) = season.phase else panic("there are no eggs")
+  clutches
+}
+
+pub fn roost_of(season: Season) -> Roost {
+  :dusk(roost) = season.phase else panic("it isn't dusk")
+  roost
 }
 
 // A dawn's save, edited so that the bird also stares at one more place.

@@ -71,7 +71,7 @@
 }
 
 .brood {
-  padding-inline: 12%;
+  grid-template-columns: repeat(4, minmax(0, 1fr));
 }
 
 .brood li {
@@ -83,9 +83,9 @@
     animation: emerge 0.7s ease-out backwards;
   }
 
-  .brood li:nth-child(2) { animation-delay: 0.15s; }
-  .brood li:nth-child(3) { animation-delay: 0.3s; }
-  .brood li:nth-child(4) { animation-delay: 0.45s; }
+  .brood li:nth-child(4n + 2) { animation-delay: 0.15s; }
+  .brood li:nth-child(4n + 3) { animation-delay: 0.3s; }
+  .brood li:nth-child(4n) { animation-delay: 0.45s; }
 }
 
 @keyframes emerge {

@@ -1,8 +1,10 @@
-// The nursery, where each clutch is fed until its moths come out.
+// The nursery, where each clutch is fed until its moths come out, and the best are kept.
+import icons { Icon }
 import ../rules/genes { Genes }
 import ../rules/moth { Leaf, Moth, meals_to_grow }
-import ../rules/nursery { Clutch }
+import ../rules/nursery { Clutch, kept_per_pair }
 import ../rules/shed { Adult }
+import ./familiar { FamiliarBadge }
 import ./game
 import ./portrait { Portrait }
 import ./twig { Twig }
@@ -17,18 +19,21 @@ pub view Raising(clutches: [Clutch]) {
         <h2>"Raise the caterpillars"</h2>
         <p role="status">
           if @hungry == 0 {
-            "They have all come out."
+            "They have all come out. Press one to keep it or leave it behind."
           } else {
             "Each clutch eats three leaves. A diet tints these moths, but not their young."
           }
         </p>
       </hgroup>
+      <p role="status" class="quota" class.warning={nursery.shortfall(clutches) != 0}>
+        {quota(clutches)}
+      </p>
       <button disabled={@hungry == 0} on.click={game.play(season => season.feed_the_rest(:clover))}>
         "Give the rest clover"
       </button>
       <button
         class="primary"
-        disabled={@hungry > 0}
+        disabled={not nursery.are_ready(clutches)}
         on.click={game.play(season => season.take_out_brood())}
       >
         "Take them to the street"
@@ -41,17 +46,25 @@ pub view Raising(clutches: [Clutch]) {
 }
 
 view ClutchCard(box: Int, clutch: Clutch) {
-  live brood = game.season.brood(box, clutch)
+  live brood = clutch.young().map(moth => moth.looks())
   live parents = "{clutch.mother.moth.name} and {clutch.father.moth.name}"
 
   <section class="panel clutch" aria-label={@parents}>
     <h3>{@parents}</h3>
-    <Twig brood={@brood.map(moth => moth.looks())} diet={clutch.diet}/>
+    <Twig brood={@brood} diet={clutch.diet}/>
     <p class="diet">{diet_so_far(clutch.diet)}</p>
     if clutch.is_grown() {
       <ul class="brood">
-        for moth in @brood key moth.name {
-          <li class="tile"><Portrait looks={moth.looks()} zoom={3}/><span>{moth.name}</span></li>
+        for egg, looks in @brood key egg {
+          <li>
+            <YoungCard
+              looks={looks}
+              number={egg + 1}
+              is_kept={clutch.kept.has(egg)}
+              aria-label="Keep egg {egg + 1} of clutch {box + 1}"
+              on.click={game.play(season => season.keep_or_leave(box, egg))}
+            />
+          </li>
         }
       </ul>
     } else {
@@ -76,6 +89,28 @@ view ClutchCard(box: Int, clutch: Clutch) {
       </figure>
     }
   </section>
+}
+
+view YoungCard(looks: Genes, number: Int, is_kept: Bool, ...button) {
+  <button
+    class="plain tile young"
+    aria-pressed={is_kept}
+    aria-description={words.describe(looks)}
+    ...
+  >
+    <Portrait looks={looks}/>
+    <FamiliarBadge looks={looks}/>
+    <span>
+      if is_kept { <Icon name={icons.check}/>"{number} · kept" } else { "{number} · left" }
+    </span>
+  </button>
+}
+
+fn quota(clutches: [Clutch]) -> Text {
+  (wanted, short) = (kept_per_pair * clutches.size, nursery.shortfall(clutches))
+  kept = "{wanted - short} of {wanted} kept."
+  if short == 0 { return kept }
+  if short > 0 { "{kept} Keep {short} more." } else { "{kept} Keep {-short} fewer." }
 }
 
 fn on_diet(parent: Adult, clutch: Clutch) -> Genes {

@@ -8,8 +8,12 @@ import ../rules/moth { Leaf, meals_to_grow }
 import ./game
 import ./marks
 
-const width = 640
 const height = 300
+
+// Each caterpillar has this much of the twig.
+const spacing = 155
+
+fn width_for(count: Int) -> Int { 20 + spacing * count }
 
 table leaf_color(leaf: Leaf) -> Str {
   :ivy    => "#2f5a3c"
@@ -34,7 +38,7 @@ pub view Twig(brood: [Genes], diet: [Leaf]) {
 
   <canvas
     class="twig"
-    width={width}
+    width={width_for(brood.size)}
     height={height}
     role="img"
     aria-label={describe(brood.size, diet.size)}
@@ -47,15 +51,19 @@ fn describe(count: Int, meals: Int) -> Text {
 }
 
 fn draw(pen: CanvasRenderingContext2D, brood: [Genes], diet: [Leaf], seconds: F64) {
+  width = width_for(brood.size)
   pen.clear_rect(0, 0, width, height)
-  for at, leaf in diet { draw_leaf(pen, leaf, 146.0 + 155.0 * F64(at)) }
+  for at, leaf in diet {
+    draw_leaf(pen, leaf, F64(spacing * (at + 1) * brood.size / 4 - 9))
+  }
+
   pen.stroke_style = "#6b5238"
   pen.line_width = 13
   pen.begin_path()
   for x in -20..=width + 20 by 20 { pen.line_to(x, twig_y(F64(x))) }
   pen.stroke()
   for at, looks in brood {
-    x = 85.0 + 155.0 * F64(at)
+    x = F64(85 + spacing * at)
     if diet.size == meals_to_grow {
       draw_cocoon(pen, wings.ground_color(looks), x)
     } else {
