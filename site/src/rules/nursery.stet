@@ -72,6 +72,21 @@ pub fn Clutch.feed(edit self, leaf: Leaf) {
   if not @is_grown() { @diet.push(leaf) }
 }
 
+// This is the same clutch as `before`, without the last leaf that it ate.
+pub spec fn Clutch.has_given_back(self, before: Clutch) -> Bool {
+  @mother == before.mother
+    and @father == before.father
+    and @eggs == before.eggs
+    and @kept == before.kept
+    and @diet == before.diet[..max(0, before.diet.size - 1)]
+}
+
+pub fn Clutch.take_back_leaf(edit self) {
+  claim @has_given_back(old self)
+
+  _ = @diet.pop()
+}
+
 // This is the same clutch as `before`, but for the choice about one of its young, if that shows.
 pub spec fn Clutch.has_switched(self, before: Clutch, egg: Int) -> Bool {
   is_showing = before.diet.size == 3 and 0 <= egg < before.eggs.size

@@ -300,6 +300,21 @@ pub fn Season.feed_the_rest(edit self, leaf: Leaf) {
   }
 }
 
+pub fn Season.take_back_leaf(edit self, box: Int) {
+  claim match old @phase {
+    :nursery(before) => @phase is :nursery(after)
+      and after.size == before.size
+      and every at, clutch in after {
+        if at == box { clutch.has_given_back(before[at]) } else { clutch == before[at] }
+      }
+    else => @phase == old @phase
+  }
+
+  if edit @phase is :nursery(clutches) and 0 <= box < clutches.size {
+    clutches[box].take_back_leaf()
+  }
+}
+
 pub fn Season.keep_or_leave(edit self, box: Int, egg: Int) {
   claim match old @phase {
     :nursery(before) => @phase is :nursery(after)

@@ -43,6 +43,7 @@ fn every_move() -> List<(Season, List<Text>)> {
     (first_pair(), ["Lay 8 eggs"]),
     (first_eggs(), ["Feed Ivy to clutch 1"]),
     (first_eggs(), ["Give the rest clover"]),
+    (first_brood(), ["Take back a leaf from clutch 1"]),
     (first_brood(), ["Keep egg 5 of clutch 1"]),
     (first_brood(), ["Take them to the street"]),
     (last_dawn(), ["End the season"]),

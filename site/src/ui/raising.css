@@ -37,6 +37,13 @@
   background: radial-gradient(90% 120% at 50% 20%, #e6e4c8, #b4bc98);
 }
 
+.meals {
+  display: grid;
+  grid-template-columns: 1fr auto;
+  gap: 8px;
+  align-items: center;
+}
+
 .leaves {
   display: grid;
   grid-template-columns: repeat(5, minmax(0, 1fr));

@@ -52,7 +52,17 @@ view ClutchCard(box: Int, clutch: Clutch) {
   <section class="panel clutch" aria-label={@parents}>
     <h3>{@parents}</h3>
     <Twig brood={@brood} diet={clutch.diet}/>
-    <p class="diet">{diet_so_far(clutch.diet)}</p>
+    <div class="meals">
+      <p class="diet">{diet_so_far(clutch.diet)}</p>
+      <button
+        class="ghost small"
+        aria-label="Take back a leaf from clutch {box + 1}"
+        disabled={clutch.diet.is_empty()}
+        on.click={game.play(season => season.take_back_leaf(box))}
+      >
+        <Icon name={icons.undo_2}/>"Take back a leaf"
+      </button>
+    </div>
     if clutch.is_grown() {
       <ul class="brood">
         for egg, looks in @brood key egg {

@@ -107,6 +107,31 @@ test "with one pair, eight hatch and four go out, with the looks that were shown
   expect roost_of(saved_season(tab)).moths().map(moth => moth.looks()) == shown
 }
 
+test "leaves can be taken back one at a time, and the eggs and the choices stay as they were" {
+  set_time_limit(180s)
+  (tab, take_back) = (open_season(first_eggs()), "Take back a leaf from clutch 1")
+  eggs = clutches_of(saved_season(tab))[0].eggs
+  expect tab.is_disabled(take_back)
+  for leaf in ["Ivy", "Dock", "Ivy"] { tab.click("Feed {leaf} to clutch 1") }
+  expect tab.texts(css(".diet")) == ["Raised on ivy (2) and dock."]
+  for egg in [8, 1] { tab.click("Keep egg {egg} of clutch 1") }
+  tab.click(take_back)
+  expect tab.texts(css(".diet")) == ["Fed on ivy and dock. 1 leaf to go."]
+  expect tab.count(css(".young")) == 0 and tab.is_disabled("Take them to the street")
+
+  tab.click("Feed Willow to clutch 1")
+  wait(2s)
+  expect kept_in(tab, 1) == ["2", "3", "4", "8"] and tab.is_enabled("Take them to the street")
+  for at, egg in eggs {
+    rustier = Genes { ..egg, hue: genes.shifted(egg.hue, 1) }
+    expect shows_moth(tab, ".brood li:nth-child({at + 1}) canvas", rustier)
+  }
+
+  for _ in 0..3 { tab.click(take_back) }
+  expect tab.texts(css(".diet")) == ["3 leaves to go."] and tab.is_disabled(take_back)
+  expect clutches_of(saved_season(tab))[0].eggs == eggs
+}
+
 test "young that look like the bird's last find are marked, by the looks that their diet gave them" {
   set_time_limit(180s)
   dawn = dawn_of(first_dawn())
