@@ -12,6 +12,11 @@ pub fn Point.is_within(self, distance: Int, other: Point) -> Bool {
   across * across + down * down <= distance * distance
 }
 
+pub fn Point.squared_gap(self, other: Point) -> Int {
+  (across, down) = (@x - other.x, @y - other.y)
+  across * across + down * down
+}
+
 // The limits are for a moth's middle, and leave room for its wings.
 pub table Surface | label: Str | left: Int | right: Int | top: Int | bottom: Int {
   brick           | "brick"    | 84        | 352        | 168      | 504

@@ -87,6 +87,16 @@ pub spec fn Roost.can_settle(self, index: Int, spot: Point, street: Street) -> B
   }
 }
 
+// Says why not even a moth on its own can rest at `spot`, if it can't.
+pub fn refusal_by(street: Street, spot: Point) -> Refusal? {
+  claim (result is none) == can_hold(street, spot)
+  claim (result == :outside_the_areas) == every surface: Surface { not surface.holds(spot) }
+  claim (result == :bare_boards) == (Surface.posters.holds(spot) and street.is_bare_at(spot))
+
+  if not is_on_a_surface(spot) { return :outside_the_areas }
+  if street.is_bare_at(spot) { :bare_boards } else { none }
+}
+
 // Says why the moth at `index` can't rest at `spot`, if it can't.
 pub fn Roost.refusal(self, index: Int, spot: Point, street: Street) -> Refusal? {
   claim (result is none) == @can_settle(index, spot, street)
@@ -95,8 +105,7 @@ pub fn Roost.refusal(self, index: Int, spot: Point, street: Street) -> Refusal? 
   claim (result == :outside_the_areas) == every surface: Surface { not surface.holds(spot) }
   claim (result == :bare_boards) == (Surface.posters.holds(spot) and street.is_bare_at(spot))
 
-  if not is_on_a_surface(spot) { return :outside_the_areas }
-  if street.is_bare_at(spot) { return :bare_boards }
+  if refusal_by(street, spot) is some(refusal) { return refusal }
   for other, guest in @guests {
     if other != index and are_touching(guest.spot, spot) { return :crowded }
   }

@@ -4,6 +4,7 @@ import random { Rng }
 import ../bird/memory { Memory }
 import ../bird/round { Eagerness }
 import ../street/street { Street }
+import ./chalk { Chalk }
 import ./dawn { Dawn }
 import ./genes
 import ./hunt
@@ -60,6 +61,7 @@ pub type Season {
   pub readonly phase: Phase,
   pub readonly memory: Memory?,
   pub readonly journal: List<Entry>,
+  pub readonly chalk: Chalk = Chalk(),
 }
   // Every dawn so far is in the journal, just once.
   claim @journal.size == if @phase is :dusk(_) { @night - 1 } else { @night }
@@ -85,6 +87,10 @@ pub type Season {
       visit.sighting.pose.is_inside(layout.width, layout.height)
     }
   }
+  // No chalk is left at dawn, so each day starts with all its marks.
+  claim if @phase is :dawn(_) | :over(_) { @chalk.marks.is_empty() }
+  // Until then, no mark is moved or rubbed out, so a day can't give more than a `Chalk` holds.
+  claim every method except [chalk_spot, put_out_lamps] { @chalk == old @chalk }
   // Only a dawn changes the journal or what the bird knows, and only a new brood changes the night.
   claim every method except [put_out_lamps] { @journal == old @journal and @memory == old @memory }
   claim every method except [take_out_brood] { @night == old @night }
@@ -109,6 +115,30 @@ pub fn Season.new(seed: u32) -> Season {
 type Chance = scattering | visitors | eggs
 
 fn Season.rng(self, chance: Chance) -> Rng { random.stream(@seed, @night * 3 + Int(chance)) }
+
+// The night whose street the player is looking at. By day, that's the coming one.
+pub fn Season.street_night(self) -> Night {
+  claim result == if @phase is :pairing(_) | :nursery(_) { @night + 1 } else { @night }
+
+  if @is_day() { @night + 1 } else { @night }
+}
+
+fn Season.is_day(self) -> Bool { @phase is :pairing(_) | :nursery(_) }
+
+pub fn Season.chalk_spot(edit self, spot: Point) {
+  // A mark is made just by day, and on the street as it will be that night.
+  claim @chalk.marks
+    == if @phase is :pairing(_) | :nursery(_)
+        and (old @chalk).has_room_for(spot, Street(@seed, @night + 1)) {
+          old @chalk.marks + [spot]
+        } else {
+          old @chalk.marks
+        }
+
+  claim identical(self, Season { ..old self, chalk: @chalk })
+
+  if @is_day() { @chalk.add(spot, Street(@seed, @street_night())) }
+}
 
 pub fn Season.settle(edit self, index: Int, spot: Point) -> Refusal? {
   // A moth goes just where it's put, if tonight's street has room for it there. No other moves.
@@ -187,6 +217,7 @@ pub fn Season.put_out_lamps(edit self) {
 
   @phase = :dawn(Morning { dawn: outcome.dawn, memory_before: @memory })
   @memory = outcome.memory
+  @chalk = Chalk()
 }
 
 // How many moths came home in all, once there's no night left to play.

@@ -136,3 +136,41 @@ test "after the dawn too, a save is refused if its journal differs from the moth
     ) is none
   }
 }
+
+test "a day's six marks are shared by shed and nursery, and change no egg, scattering or hunt" {
+  set_time_limit(120s)
+  var plain = after_first_dawn()
+  plain.go_home()
+  for first in [0, 2, 4] { plain.pair(first, first + 1) }
+  var chalked = copy plain
+  row = List.filled_by(7, step => Point { x: 100 + 20 * step, y: 200 })
+  for spot in row[..4] { chalked.chalk_spot(spot) }
+  plain.lay_eggs()
+  chalked.lay_eggs()
+  for spot in row[4..] { chalked.chalk_spot(spot) }
+  expect chalked.chalk.marks == row[..6] and chalked.phase == plain.phase
+
+  var both = [plain, chalked]
+  for edit season in both {
+    season.feed_the_rest(:clover)
+    season.take_out_brood()
+    season.scatter()
+  }
+
+  expect both[1].chalk.marks == row[..6]
+  for edit season in both {
+    season.put_out_lamps()
+    season.go_home()
+  }
+
+  expect both[1] == both[0] and both[1].night == 2 and both[1].chalk.left() == 6
+}
+
+test "nothing can be chalked at dusk or at dawn" {
+  set_time_limit(120s)
+  for before in [Season(1), after_first_dawn()] {
+    var season = copy before
+    season.chalk_spot(Point { x: 200, y: 300 })
+    expect season == before
+  }
+}
