@@ -13,7 +13,7 @@ const scrap_width = 60
 const scrap_height = 44
 
 // The scrap is turned head up, so the bird knows the pattern at any angle.
-pub type Memory { pub readonly scrap: Picture }
+pub data Memory { scrap: Picture }
 pub Memory is Json
 
 pub fn Memory.new(scene: Picture, pose: Pose) -> Memory {

@@ -43,6 +43,7 @@ pub type Retina {
 
 pub fn Retina.new(scene: Picture) -> Retina {
   claim result.width == scene.width and result.height == scene.height
+  claim result.is_of(scene)
 
   blank = List.filled(scene.width * scene.height, F32(0.0))
   var retina = Retina {
@@ -53,16 +54,41 @@ pub fn Retina.new(scene: Picture) -> Retina {
     yellows: blank,
   }
 
-  for y in 0..scene.height {
-    for x in 0..scene.width {
-      (tone, at) = (Tone.of(scene.at(x, y)), y * scene.width + x)
-      retina.lights[at] = F32(tone.light)
-      retina.rusts[at] = F32(tone.rust)
-      retina.yellows[at] = F32(tone.yellow)
-    }
-  }
-
+  for at in 0..blank.size { retina.take_in(scene, at) }
   retina
+}
+
+// Turns from one scene to another. It's far quicker than a new retina if few pixels differ.
+pub fn Retina.follow(edit self, before: Picture, after: Picture) {
+  proved require identical(self, Retina(before))
+  proved require after.width == before.width and after.height == before.height
+  claim identical(self, Retina(after))
+
+  for at in 0..@lights.size {
+    if not after.has_same_pixel(before, at) { @take_in(after, at) }
+  }
+}
+
+fn Retina.take_in(edit self, scene: Picture, at: Int) {
+  tone = Tone.of(scene.pixel(at))
+  @lights[at] = F32(tone.light)
+  @rusts[at] = F32(tone.rust)
+  @yellows[at] = F32(tone.yellow)
+}
+
+spec fn Retina.is_of(self, scene: Picture) -> Bool {
+  count = scene.width * scene.height
+  @lights.size == count
+    and @rusts.size == count
+    and @yellows.size == count
+    and every at in 0..count { @has_taken_in(scene, at) }
+}
+
+spec fn Retina.has_taken_in(self, scene: Picture, at: Int) -> Bool {
+  tone = Tone.of(scene.pixel(at))
+  identical(@lights[at], F32(tone.light))
+    and identical(@rusts[at], F32(tone.rust))
+    and identical(@yellows[at], F32(tone.yellow))
 }
 
 // Where a pixel is in the retina, or how far apart two are there.

@@ -21,8 +21,22 @@ pub fn Picture.painted(width: Side, height: Side, color_at: fn(F64, F64) -> Colo
 
 // Beyond its edges, a picture repeats its outermost pixels.
 pub fn Picture.at(self, x: Int, y: Int) -> Color {
-  start = (y.clamp(0, @height - 1) * @width + x.clamp(0, @width - 1)) * 4
+  @pixel(y.clamp(0, @height - 1) * @width + x.clamp(0, @width - 1))
+}
+
+// The pixels are numbered row by row.
+pub fn Picture.pixel(self, number: Int) -> Color {
+  start = number * 4
   rgb(F64(@bytes[start]), F64(@bytes[start + 1]), F64(@bytes[start + 2]))
+}
+
+pub fn Picture.has_same_pixel(self, other: Picture, number: Int) -> Bool {
+  claim if result { identical(@pixel(number), other.pixel(number)) }
+
+  start = number * 4
+  @bytes[start] == other.bytes[start]
+    and @bytes[start + 1] == other.bytes[start + 1]
+    and @bytes[start + 2] == other.bytes[start + 2]
 }
 
 // Blends the four pixels around a place that falls between them.
