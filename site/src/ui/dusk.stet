@@ -1,35 +1,22 @@
 // The evening, when each moth is given a spot.
 import browser
-import extra/gestures { Taps }
-import extra/zoomable { Zoom }
 import ../rules/hunt
 import ../rules/layout { Point }
-import ../rules/roost { Guest, Perch, Refusal, Roost }
+import ../rules/roost { Guest, Perch, Roost }
 import ../rules/season { eagerness_on }
-import ./aim { Aim, preview, steered }
+import ./aim { Aim, preview }
 import ./bird_card { BirdCard }
 import ./familiar { FamiliarBadge }
-import ./framing
 import ./game
-import ./marks
+import ./picker { Picker }
 import ./picture_view { PictureView }
 import ./portrait { Portrait }
-import ./stage { Stage }
 import ./words
-
-table advice(refusal: Refusal) -> Str {
-  :outside_the_areas => "A moth can't settle there. Try nearer the middle of the wall, the trunk or the posters."
-  :bare_boards       => "There's no paper there. A moth needs a foot on a poster."
-  :crowded           => "That's too close to another moth."
-}
 
 pub view Dusk(roost: Roost) {
   var pen: CanvasRenderingContext2D? = none
   var chosen: Int? = none
   var pointer: Point? = none
-  var zoom = Zoom()
-  var key_presses = 0
-  var taps = Taps()
   var notice = ""
   var seconds = 0.0
 
@@ -57,7 +44,7 @@ pub view Dusk(roost: Roost) {
     index = @held else return
     spot = layout.resting_place_near(point) else point
     if roost.refusal(index, spot, game.tonight) is some(refusal) {
-      @notice = advice(refusal)
+      @notice = words.advice(refusal)
       return
     }
 
@@ -65,40 +52,9 @@ pub view Dusk(roost: Roost) {
     @chosen = none
   }
 
-  // The second half of a double press is dropped. Browsers count clicks, but not always taps.
-  fn click(event: PointerEvent) {
-    if not @taps.is_double(event) and event.click_count <= 1 { press(marks.point_of(event)) }
-  }
-
   fn choose(index: Int) {
     @chosen = index
     @notice = ""
-  }
-
-  fn steer(event: KeyEvent) {
-    from = @pointer else framing.first_aim(@zoom)
-    if event.key is "Enter" | " " {
-      // The view may have been moved since the aim was.
-      show_aim()
-      press(from)
-    } else {
-      @pointer = steered(from, event) else return
-    }
-
-    @key_presses += 1
-    event.prevent_default()
-    event.stop_propagation()
-  }
-
-  fn show_aim() {
-    if @aiming.marked() is some(ring) { @zoom = framing.showing_ring(@zoom, ring) }
-  }
-
-  // Settling a moth can move the ring too, and `steer` sees only the roost from before that.
-  task follow_keyboard {
-    restart on @key_presses
-
-    show_aim()
   }
 
   fn scatter() {
@@ -129,19 +85,13 @@ pub view Dusk(roost: Roost) {
     on.keydown.escape={@chosen = none}
   >
     <section class="scenery">
-      <Stage
+      <Picker
         scene={@scene}
         pen={edit @pen}
-        zoom={edit @zoom}
-        double_press_zooms={false}
-        tabindex="0"
-        role="button"
-        aria-label="The street. Aim with the arrow keys, and press Enter to settle a moth."
-        on.pointermove={if not event.touch { @pointer = marks.point_of(event) }}
-        on.pointerleave={@pointer = none}
-        on.click={click(event)}
-        on.keydown={steer(event)}
-        on.blur={@pointer = none}
+        pointer={edit @pointer}
+        ring={@aiming.marked()}
+        purpose="settle a moth"
+        on.pick={press(value)}
       />
       <ul class="tray" aria-label="Tonight's moths">
         for index, guest in roost.guests key index {

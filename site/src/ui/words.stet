@@ -1,6 +1,7 @@
-// How the page puts a moth into words.
+// How the page puts a moth, a diet or a refusal into words.
 import ../rules/genes { Genes, Level }
 import ../rules/moth { Leaf }
+import ../rules/roost { Refusal }
 
 pub fn describe(looks: Genes) -> Text {
   "{shade(looks.shade)} {hue(looks.hue)}, {markings(looks)}. Rests {angle(looks.angle)}."
@@ -53,4 +54,10 @@ pub fn leaves(diet: [Leaf]) -> Text {
 
   if kinds.size <= 1 { return kinds.join("") }
   "{kinds[..kinds.size - 1].join(", ")} and {kinds[kinds.size - 1]}"
+}
+
+pub table advice(refusal: Refusal) -> Str {
+  :outside_the_areas => "A moth can't settle there. Try nearer the middle of the wall, the trunk or the posters."
+  :bare_boards       => "There's no paper there. A moth needs a foot on a poster."
+  :crowded           => "That's too close to another moth."
 }
