@@ -11,8 +11,11 @@ live saved_best = storage.slot("best", 0)
 pub live season = @saved.value
 pub live seed = @season.seed
 pub live night = @season.night
-pub live tonight = Street(@seed, @night)
-pub live bare_street = street.paint(@seed, @night)
+
+// In the shed and the nursery, tonight is still to come.
+pub live street_night = @season.street_night()
+pub live tonight = Street(@seed, @street_night)
+pub live bare_street = street.paint(@seed, @street_night)
 
 // A hunt that's being shown is left out of these, so that they don't give away its end.
 pub live journal = if @is_watching and @season.phase is :dawn(_) {

@@ -1,6 +1,6 @@
 .adults {
   display: grid;
-  grid-template-columns: repeat(auto-fill, minmax(138px, 1fr));
+  grid-template-columns: repeat(auto-fill, minmax(92px, 1fr));
   gap: 12px;
   align-content: start;
   margin: 0;
@@ -70,21 +70,10 @@
   text-align: center;
 }
 
-.forecast {
-  display: flex;
-  gap: 8px;
-  align-items: center;
-  color: var(--lamp);
-  font-size: 0.85rem;
-}
-
-.panel {
-  align-self: start;
-}
-
 @media (max-width: 600px) {
   .adults {
-    grid-template-columns: repeat(3, minmax(0, 1fr));
+    grid-template-columns: repeat(4, minmax(0, 1fr));
+    gap: 8px;
   }
 
   .adult small {

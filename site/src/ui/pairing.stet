@@ -3,11 +3,11 @@ import icons { Icon }
 import ../rules/layout
 import ../rules/nursery { clutch_size }
 import ../rules/shed { Adult, Pair, Shed, max_pairs }
-import ../street/posters
-import ./bird_card { BirdCard }
+import ./daytime { Daytime }
 import ./familiar { FamiliarBadge }
 import ./game
 import ./portrait { Portrait }
+import ./trying
 import ./words
 
 pub view Pairing(shed: Shed) {
@@ -24,59 +24,45 @@ pub view Pairing(shed: Shed) {
     }
   }
 
-  <main class="play" tabindex="-1" autofocus on.keydown.escape={@suitor = none}>
-    <section class="scenery">
-      <hgroup>
-        <h2>"Pair the adults"</h2>
-        <p role="status">{instruction(shed, @suitor)}</p>
-      </hgroup>
-      <ul class="adults" aria-label="Moths that can breed">
-        for index, adult in shed.adults key index {
-          <li>
-            <AdultCard
-              adult={adult}
-              box={shed.pairs.find_where(pair => pair.has(index))}
-              aria-pressed={index == @suitor or not shed.is_single(index)}
-              disabled={shed.is_full() and shed.is_single(index)}
-              on.click={choose(index)}
-            />
-          </li>
-        }
-      </ul>
-    </section>
-    <aside class="panel">
-      <ol class="boxes">
-        for box in 0..max_pairs { <PairBox shed={shed} pair={shed.pairs.get(box)}/> }
-      </ol>
+  <Daytime on.keydown.escape={@suitor = none}>
+    <hgroup>
+      <h2>"Pair the adults"</h2>
+      <p role="status">{instruction(shed, @suitor)}</p>
+    </hgroup>
+    <ul class="adults" aria-label="Moths that can breed">
+      for index, adult in shed.adults key index {
+        <li>
+          <AdultCard
+            adult={adult}
+            box={shed.pairs.find_where(pair => pair.has(index))}
+            aria-pressed={index == @suitor or not shed.is_single(index)}
+            disabled={shed.is_full() and shed.is_single(index)}
+            on.click={choose(index)}
+          />
+        </li>
+      }
+    </ul>
+    <ol class="boxes">
+      for box in 0..max_pairs { <PairBox shed={shed} pair={shed.pairs.get(box)}/> }
+    </ol>
+    <p class="muted hint">
+      "Each trait comes from one parent or the other, so pair moths that suit the same wall. Breed more than one look, since the bird learns whichever it finds."
+    </p>
+    if shed.adults.any(adult => not adult.moth.diet.is_empty()) {
       <p class="muted hint">
-        "Each trait comes from one parent or the other, so pair moths that suit the same wall. Breed more than one look, since the bird learns whichever it finds."
+        "They're shown without the tint of their diet, which their young won't inherit."
       </p>
-      if shed.adults.any(adult => not adult.moth.diet.is_empty()) {
-        <p class="muted hint">
-          "They're shown without the tint of their diet, which their young won't inherit."
-        </p>
-      }
-      if posters.next_pasting(game.night) is some(corner) {
-        <p class="forecast">
-          <Icon name={icons.paint_roller}/>"The {corner} poster will be pasted over tonight."
-        </p>
-      }
-      <BirdCard memory={game.season.memory}/>
-      <footer>
-        <button
-          class="primary"
-          disabled={shed.pairs.is_empty()}
-          on.click={game.play(season => season.lay_eggs())}
-        >
-          if shed.pairs.is_empty() {
-            "Lay eggs"
-          } else {
-            "Lay {shed.pairs.size * clutch_size} eggs"
-          }
-        </button>
-      </footer>
-    </aside>
-  </main>
+    }
+    <footer class="way-forward">
+      <button
+        class="primary"
+        disabled={shed.pairs.is_empty()}
+        on.click={game.play(season => season.lay_eggs())}
+      >
+        if shed.pairs.is_empty() { "Lay eggs" } else { "Lay {shed.pairs.size * clutch_size} eggs" }
+      </button>
+    </footer>
+  </Daytime>
 }
 
 view AdultCard(adult: Adult, box: Int?, ...button) {
@@ -86,7 +72,7 @@ view AdultCard(adult: Adult, box: Int?, ...button) {
     aria-description={words.describe(adult.moth.genes)}
     ...
   >
-    <Portrait looks={adult.moth.genes} spot={adult.rested_at} zoom={3}/>
+    <Portrait looks={adult.moth.genes} spot={adult.rested_at} zoom={3} wall={trying.wall}/>
     <FamiliarBadge looks={adult.moth.genes}/>
     if box is some(number) { <span class="pair-number">"Pair {number + 1}"</span> }
     <span><strong>{adult.moth.name}</strong>" · {origin(adult)}"</span>
@@ -98,8 +84,8 @@ view PairBox(shed: Shed, pair: Pair?) {
   <li class.vacant={pair is none}>
     if pair is some(both) {
       (mother, father) = (shed.adults[both.mother].moth, shed.adults[both.father].moth)
-      <Portrait looks={mother.genes}/>
-      <Portrait looks={father.genes}/>
+      <Portrait looks={mother.genes} wall={trying.wall}/>
+      <Portrait looks={father.genes} wall={trying.wall}/>
       <span>"{mother.name} and {father.name}"</span>
       <button
         class="ghost icon"

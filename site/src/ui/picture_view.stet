@@ -11,7 +11,9 @@ pub view PictureView(picture: Picture, ...canvas) {
     if @pen is some(pen) { put(pen, picture, 0, 0) }
   }
 
+  // Resizing a canvas would wipe what has just been painted, so a new size gets a new one.
   <canvas
+    key={(picture.width, picture.height)}
     width={picture.width}
     height={picture.height}
     on.mount={@pen = element.get_context("2d")}

@@ -67,6 +67,13 @@ pub fn third_street_shed() -> Season {
   season
 }
 
+pub fn third_street_eggs() -> Season {
+  var season = third_street_shed()
+  for (mother, father) in [(3, 5), (6, 1), (7, 8)] { season.pair(mother, father) }
+  season.lay_eggs()
+  season
+}
+
 // Seven came home from the first dawn. On the second, four pale ones are all found on sooty brick.
 pub fn fatal_dawn() -> Season {
   var season = first_eggs()
@@ -144,6 +151,20 @@ pub fn click_street(tab: BrowserTab, x: Int, y: Int) {
   tab.pointer_down()
   tab.pointer_up()
   wait(600ms)
+}
+
+// Aims with the keyboard, which can't be a pixel off, and presses Enter.
+pub fn pick_exactly(tab: BrowserTab, x: Int, y: Int) {
+  tab.hover(css("h1"))
+  tab.focus("New street")
+  tab.focus(css(".overlay"))
+  for (steps, back, on) in [(x - 488, "left", "right"), (y - 330, "up", "down")] {
+    key = if steps < 0 { back } else { on }
+    for _ in 0..steps.abs() / 12 { tab.press(key) }
+    for _ in 0..steps.abs() % 12 { tab.press("shift+{key}") }
+  }
+
+  tab.press("enter")
 }
 
 // Reads the canvas at a place that's measured from its middle, in the street's pixels.

@@ -1,29 +1,18 @@
-.nursery {
-  display: grid;
-  gap: 14px;
-}
-
-.nursery > header {
-  display: flex;
-  flex-wrap: wrap;
-  gap: 8px;
-  align-items: center;
-}
-
-.nursery hgroup {
-  flex: 1 1 22em;
-}
-
-.clutches {
-  display: flex;
-  flex-wrap: wrap;
-  gap: 16px;
-  justify-content: center;
-}
-
+.clutches,
 .clutch {
-  flex: 1 1 300px;
-  max-width: 420px;
+  display: grid;
+  gap: 8px;
+}
+
+.clutch + .clutch {
+  padding-top: 10px;
+  border-top: 1px solid var(--line);
+}
+
+.quota {
+  width: 100%;
+  font-size: 0.9rem;
+  font-weight: 600;
 }
 
 .clutch h3 {
@@ -66,7 +55,7 @@
 .parents,
 .brood {
   display: grid;
-  grid-template-columns: 1fr 1fr;
+  grid-template-columns: repeat(4, minmax(0, 1fr));
   gap: 8px;
   margin: 0;
   padding: 0;
@@ -74,15 +63,15 @@
 }
 
 .parents figcaption {
-  grid-column: 1 / -1;
-}
-
-.brood {
-  grid-template-columns: repeat(4, minmax(0, 1fr));
+  grid-column: 3 / -1;
 }
 
 .brood li {
   margin: 0;
+}
+
+.young[aria-pressed="true"] :global(.portrait) {
+  outline-offset: 0;
 }
 
 @media (prefers-reduced-motion: no-preference) {

@@ -4,27 +4,32 @@ import ../rules/genes { Genes }
 import ../rules/moth { Leaf, Moth, meals_to_grow }
 import ../rules/nursery { Clutch, kept_per_pair }
 import ../rules/shed { Adult }
+import ./daytime { Daytime }
 import ./familiar { FamiliarBadge }
 import ./game
 import ./portrait { Portrait }
+import ./trying
 import ./twig { Twig }
 import ./words
 
 pub view Raising(clutches: [Clutch]) {
   live hungry = clutches.count(clutch => not clutch.is_grown())
 
-  <main class="nursery" tabindex="-1" autofocus>
-    <header>
-      <hgroup>
-        <h2>"Raise the caterpillars"</h2>
-        <p role="status">
-          if @hungry == 0 {
-            "They have all come out. Press one to keep it or leave it behind."
-          } else {
-            "Each clutch eats three leaves. A diet tints these moths, but not their young."
-          }
-        </p>
-      </hgroup>
+  <Daytime>
+    <hgroup>
+      <h2>"Raise the caterpillars"</h2>
+      <p role="status">
+        if @hungry == 0 {
+          "They have all come out. Press one to keep it or leave it behind."
+        } else {
+          "Each clutch eats three leaves. A diet tints these moths, but not their young."
+        }
+      </p>
+    </hgroup>
+    <div class="clutches">
+      for box, clutch in clutches key box { <ClutchCard box={box} clutch={clutch}/> }
+    </div>
+    <footer class="way-forward">
       <p role="status" class="quota" class.warning={nursery.shortfall(clutches) != 0}>
         {quota(clutches)}
       </p>
@@ -38,18 +43,15 @@ pub view Raising(clutches: [Clutch]) {
       >
         "Take them to the street"
       </button>
-    </header>
-    <div class="clutches">
-      for box, clutch in clutches key box { <ClutchCard box={box} clutch={clutch}/> }
-    </div>
-  </main>
+    </footer>
+  </Daytime>
 }
 
 view ClutchCard(box: Int, clutch: Clutch) {
   live brood = clutch.young().map(moth => moth.looks())
   live parents = "{clutch.mother.moth.name} and {clutch.father.moth.name}"
 
-  <section class="panel clutch" aria-label={@parents}>
+  <section class="clutch" aria-label={@parents}>
     <h3>{@parents}</h3>
     <Twig brood={@brood} diet={clutch.diet}/>
     <div class="meals">
@@ -91,8 +93,14 @@ view ClutchCard(box: Int, clutch: Clutch) {
         }
       </div>
       <figure class="parents">
-        <Portrait looks={on_diet(clutch.mother, clutch)} spot={clutch.mother.rested_at} zoom={3}/>
-        <Portrait looks={on_diet(clutch.father, clutch)} spot={clutch.father.rested_at} zoom={3}/>
+        for at, parent in [clutch.mother, clutch.father] key at {
+          <Portrait
+            looks={on_diet(parent, clutch)}
+            spot={parent.rested_at}
+            zoom={3}
+            wall={trying.wall}
+          />
+        }
         <figcaption class="muted hint">
           "Their parents would look like this on the same diet."
         </figcaption>
@@ -108,7 +116,7 @@ view YoungCard(looks: Genes, number: Int, is_kept: Bool, ...button) {
     aria-description={words.describe(looks)}
     ...
   >
-    <Portrait looks={looks}/>
+    <Portrait looks={looks} wall={trying.wall}/>
     <FamiliarBadge looks={looks}/>
     <span>
       if is_kept { <Icon name={icons.check}/>"{number} · kept" } else { "{number} · left" }

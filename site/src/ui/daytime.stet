@@ -1,0 +1,78 @@
+// What the shed and the nursery share: the coming night's street, to try their moths against.
+import browser
+import icons { Icon }
+import ../rules/layout { Point }
+import ../rules/season { eagerness_on }
+import ../street/posters
+import ./bird_card { BirdCard }
+import ./game
+import ./marks
+import ./picker { Picker }
+import ./trying
+import ./words
+
+// `children` fill the panel beside the street.
+pub view Daytime(children: view(), ...main) {
+  <main class="daytime" tabindex="-1" autofocus ...>
+    <div class="outlook">
+      <ComingStreet/>
+      <aside class="notes">
+        if posters.next_pasting(game.night) is some(corner) {
+          <p class="forecast">
+            <Icon name={icons.paint_roller}/>"The {corner} poster will be pasted over tonight."
+          </p>
+        }
+        <BirdCard memory={game.season.memory} eagerness={eagerness_on(game.street_night)}/>
+        <p class="muted hint">
+          "An eye marks each moth that looks like the bird's last find, which it will spot sooner."
+        </p>
+      </aside>
+    </div>
+    <section class="panel">children()</section>
+  </main>
+}
+
+view ComingStreet() {
+  var pen: CanvasRenderingContext2D? = none
+  var pointer: Point? = none
+
+  live target = trying.target_of(@pointer)
+  live ring = @target else @pointer
+
+  task draw {
+    restart on @pen, @ring, @target, trying.spot
+
+    if @pen is some(pen) {
+      pen.clear_rect(0, 0, layout.width, layout.height)
+      if trying.spot is some(spot) { marks.ring(pen, spot, marks.gold) }
+      if @ring is some(middle) {
+        marks.ring(
+          pen,
+          middle,
+          if @target is none { marks.red } else { marks.gold },
+          is_dashed: true,
+        )
+      }
+    }
+  }
+
+  <section class="trying" aria-label="Tonight's street">
+    <Picker
+      scene={game.bare_street}
+      pen={edit @pen}
+      pointer={edit @pointer}
+      ring={@ring}
+      purpose="try a spot"
+      on.pick={trying.pick(value)}
+    />
+    <p role="status" class.warning={trying.refusal is not none}>
+      if trying.refusal is some(refusal) {
+        {words.advice(refusal)}
+      } else if trying.spot is some(spot) and layout.surface_at(spot) is some(surface) {
+        "Trying a spot on the {surface.label}."
+      } else {
+        "This is tonight's street. Pick a spot to see every moth there. Looking is free."
+      }
+    </p>
+  </section>
+}
