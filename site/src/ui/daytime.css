@@ -28,6 +28,32 @@
   line-height: 1.3;
 }
 
+.chalk-box {
+  display: flex;
+  gap: 3px;
+  align-items: center;
+  white-space: nowrap;
+}
+
+.marks-left {
+  flex: 1;
+  padding-inline: 4px;
+  font-size: 0.8rem;
+  line-height: 1.1;
+  white-space: normal;
+}
+
+.chalk-box .number {
+  flex: 0 1 30px;
+  min-width: 0;
+  padding-inline: 0;
+}
+
+.chalk-box [aria-pressed="true"] {
+  background: #fff;
+  color: #10121f;
+}
+
 .forecast {
   display: flex;
   gap: 8px;

@@ -11,6 +11,8 @@ import ./picker { Picker }
 import ./trying
 import ./words
 
+const invitation = "This is tonight's street. Pick a spot to see every moth there. Looking is free."
+
 // `children` fill the panel beside the street.
 pub view Daytime(children: view(), ...main) {
   <main class="daytime" tabindex="-1" autofocus ...>
@@ -62,17 +64,48 @@ view ComingStreet() {
       pen={edit @pen}
       pointer={edit @pointer}
       ring={@ring}
+      chalk={game.chalk.marks}
       purpose="try a spot"
       on.pick={trying.pick(value)}
     />
-    <p role="status" class.warning={trying.refusal is not none}>
-      if trying.refusal is some(refusal) {
-        {words.advice(refusal)}
-      } else if trying.spot is some(spot) and layout.surface_at(spot) is some(surface) {
-        "Trying a spot on the {surface.label}."
-      } else {
-        "This is tonight's street. Pick a spot to see every moth there. Looking is free."
-      }
-    </p>
+    <p role="status" class.warning={trying.refusal is not none}>{report()}</p>
+    <ChalkBox/>
   </section>
+}
+
+view ChalkBox() {
+  live left = game.chalk.left()
+
+  fn chalk_spot() {
+    spot = trying.spot else return
+    game.play(season => season.chalk_spot(spot))
+  }
+
+  <div class="chalk-box">
+    <button
+      class="small"
+      disabled={not (trying.spot is some(spot) and game.chalk.can_add(spot, game.tonight))}
+      on.click={chalk_spot()}
+    >
+      "Chalk this spot"
+    </button>
+    <span class="marks-left">"{@left.with_noun("mark")} left"</span>
+    for at, mark in game.chalk.marks key at {
+      <button
+        class="small number"
+        aria-label="Try mark {at + 1}"
+        aria-pressed={at == trying.mark}
+        on.click={trying.pick(mark)}
+      >
+        "{at + 1}"
+      </button>
+    }
+  </div>
+}
+
+fn report() -> Text {
+  if trying.refusal is some(refusal) { return words.advice(refusal) }
+  surface = layout.surface_at(trying.spot else return invitation) else return invitation
+  if trying.mark is some(at) { return "Mark {at + 1}, on the {surface.label}." }
+  "Trying a spot on the {surface.label}."
 }

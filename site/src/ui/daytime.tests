@@ -1,12 +1,12 @@
 import json
-import test_tabs { BrowserTab, TestColor, css, wait }
+import test_tabs { BrowserTab, TestColor, css, open_tab, wait }
 import ../paint/color { Color }
 import ../rules/genes { Genes }
 import ../rules/season { Season }
 import ../street/street { Street }
 import ./playing {
-  click_street, clutches_of, color_in, moved_to_night, open_season, pick_exactly, saved_season,
-  shows_moth, third_street_eggs, third_street_shed,
+  chalked, click_street, clutches_of, color_in, drawn_marks, moved_to_night, open_season,
+  pick_exactly, saved_season, shows_moth, third_street_eggs, third_street_shed,
 }
 
 with test_tabs
@@ -17,6 +17,13 @@ const too_far =
 const no_paper = "There's no paper there. A moth needs a foot on a poster."
 
 fn advice_on(tab: BrowserTab) -> Text { tab.texts(css(".trying [role=status]")).join("") }
+
+fn marks_left(tab: BrowserTab) -> Text { tab.texts(css(".marks-left")).join("") }
+
+fn chalk_at(tab: BrowserTab, x: Int, y: Int) {
+  pick_exactly(tab, x, y)
+  tab.click("Chalk this spot")
+}
 
 fn is_alike(found: TestColor, color: Color) -> Bool {
   (F64(found.r) - color.red).abs() <= 1.0 and (F64(found.b) - color.blue).abs() <= 1.0
@@ -89,8 +96,80 @@ test "the street has the coming night's posters, whether they're new or have pee
       and not is_alike(found, Street(3, 3).color_at(F64(x), F64(y)))
   }
 
+  pasted.click("Chalk this spot")
+  expect drawn_marks(pasted) == [(730, 335)]
+
   expect not Street(3, 7).is_bare_at(Point { x: 637, y: 334 })
   peeled = open_season(moved_to_night(third_street_shed(), 7), browser: "later")
   pick_exactly(peeled, 637, 334)
-  expect advice_on(peeled) == no_paper
+  expect advice_on(peeled) == no_paper and peeled.is_disabled("Chalk this spot")
+}
+
+test "marks are numbered, draw nearby picks to them and can't be chalked again" {
+  set_time_limit(180s)
+  tab = open_season(third_street_shed())
+  expect marks_left(tab) == "6 marks left" and tab.is_disabled("Chalk this spot")
+  chalk_at(tab, 200, 300)
+  expect marks_left(tab) == "5 marks left"
+  for (x, y) in [(700, 450), (488, 300)] { chalk_at(tab, x, y) }
+  expect drawn_marks(tab) == [(200, 300), (700, 450), (488, 300)]
+  expect tab.texts(css(".mark")) == ["1", "2", "3"]
+
+  pick_exactly(tab, 212, 300)
+  expect advice_on(tab).starts_with("Mark 1, on the brick.") and tab.is_disabled("Chalk this spot")
+  pick_exactly(tab, 213, 300)
+  expect tab.is_enabled("Chalk this spot")
+  pick_exactly(tab, 391, 300)
+  expect advice_on(tab) == too_far and tab.is_disabled("Chalk this spot")
+  tab.click("Try mark 2")
+  expect advice_on(tab).starts_with("Mark 2, on the posters.") and marks_left(tab) == "3 marks left"
+}
+
+test "shed and nursery share six marks, a reload gives no more, and the next day has six again" {
+  set_time_limit(300s)
+  tab = open_season(chalked(third_street_shed(), [(100, 200), (200, 200), (300, 200)]))
+  chalk_at(tab, 488, 300)
+  for name in ["Footman", "Heath", "Lackey", "Brindle", "Magpie", "Nutmeg"] { tab.click(name) }
+  tab.click("Lay 24 eggs")
+  expect clutches_of(saved_season(tab)) == clutches_of(third_street_eggs())
+  expect advice_on(tab).starts_with("Mark 4,") and marks_left(tab) == "2 marks left"
+  for y in [330, 360] { chalk_at(tab, 488, y) }
+  tab.reload()
+  pick_exactly(tab, 488, 390)
+  expect marks_left(tab) == "0 marks left" and tab.is_disabled("Chalk this spot")
+  lackey = clutches_of(saved_season(tab))[1].mother.moth.genes
+  expect is_pictured(tab, ".clutch:nth-child(2) .parents canvas:first-child", lackey, 2, 488, 390)
+
+  for button in [
+    "Give the rest clover",
+    "Take them to the street",
+    "Scatter the rest",
+    "Put out the lamps",
+  ] {
+    tab.click(button)
+  }
+
+  wait(2s)
+  tab.click("Skip to the end")
+  wait(600ms)
+  tab.click("Back to the shed")
+  expect drawn_marks(tab) == []
+    and marks_left(tab) == "6 marks left"
+    and advice_on(tab) == invitation
+}
+
+test "two tabs can't both spend the last mark, whether or not one hears of the other's" {
+  set_time_limit(180s)
+  five = chalked(third_street_shed(), List.filled_by(5, at => (100 + 50 * at, 200)))
+  (first, second) = (open_season(five), open_tab("/"))
+  pick_exactly(second, 488, 360)
+  chalk_at(first, 488, 300)
+  six = saved_season(first)
+  expect marks_left(second) == "0 marks left" and second.is_disabled("Chalk this spot")
+
+  asleep = open_season(five, browser: "another")
+  pick_exactly(asleep, 488, 360)
+  asleep.store(:local, "season", json.encode(six), is_heard: false)
+  asleep.click("Chalk this spot")
+  expect saved_season(asleep) == six and marks_left(asleep) == "0 marks left"
 }

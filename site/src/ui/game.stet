@@ -11,6 +11,7 @@ live saved_best = storage.slot("best", 0)
 pub live season = @saved.value
 pub live seed = @season.seed
 pub live night = @season.night
+pub live chalk = @season.chalk
 
 // In the shed and the nursery, tonight is still to come.
 pub live street_night = @season.street_night()

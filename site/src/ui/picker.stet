@@ -15,6 +15,7 @@ pub view Picker(
   edit pen: CanvasRenderingContext2D?,
   edit pointer: Point?,
   ring: Point?,
+  chalk: [Point] = [],
   purpose: Str,
   on.pick: Point,
 ) {
@@ -58,6 +59,7 @@ pub view Picker(
     pen={edit @pen}
     zoom={edit @zoom}
     double_press_zooms={false}
+    chalk={chalk}
     tabindex="0"
     role="button"
     aria-label="The street. Aim with the arrow keys, and press Enter to {purpose}."

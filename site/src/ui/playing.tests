@@ -74,6 +74,12 @@ pub fn third_street_eggs() -> Season {
   season
 }
 
+pub fn chalked(before: Season, spots: [(Int, Int)]) -> Season {
+  var season = copy before
+  for (x, y) in spots { season.chalk_spot(Point { x, y }) }
+  season
+}
+
 // Seven came home from the first dawn. On the second, four pale ones are all found on sooty brick.
 pub fn fatal_dawn() -> Season {
   var season = first_eggs()
@@ -165,6 +171,16 @@ pub fn pick_exactly(tab: BrowserTab, x: Int, y: Int) {
   }
 
   tab.press("enter")
+}
+
+// Where the chalk marks are drawn, to the nearest of the street's pixels.
+pub fn drawn_marks(tab: BrowserTab) -> List<(Int, Int)> {
+  if tab.count(css(".mark")) == 0 { return [] }
+  whole = tab.bounding_box(css(".overlay"))
+  tab.bounding_boxes(css(".mark")).map(ring => (
+    ((ring.x + ring.width / 2.0 - whole.x) * 960.0 / whole.width).round().to_int_clamped(0, 960),
+    ((ring.y + ring.height / 2.0 - whole.y) * 960.0 / whole.width).round().to_int_clamped(0, 600),
+  ))
 }
 
 // Reads the canvas at a place that's measured from its middle, in the street's pixels.

@@ -170,6 +170,7 @@ test "an older save keeps its clutches of four, which go out as they would have"
   tab.store(:local, "season", older_save.utf8_lossy())
   tab.visit("/")
   tab.click("Give the rest clover")
+  expect tab.is_visible("6 marks left")
   expect tab.count(css(".young")) == 12 and quota_on(tab) == "12 of 12 kept."
   tab.click("Take them to the street")
   moths = roost_of(saved_season(tab)).moths()

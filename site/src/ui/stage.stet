@@ -1,16 +1,18 @@
 import browser
 import extra/zoomable { Zoom, Zoomable }
 import ../paint/picture { Picture }
-import ../rules/layout
+import ../rules/layout { Point }
+import ./chalk_marks { ChalkMarks }
 import ./picture_view { PictureView }
 
 // The street is two canvases. The lower has just the scene, and `pen` draws on the upper, which has
-// everything that's only for the player.
+// everything that's only for the player, apart from the chalk.
 pub view Stage(
   scene: Picture,
   edit pen: CanvasRenderingContext2D?,
   edit zoom: Zoom = Zoom(),
   double_press_zooms: Bool = true,
+  chalk: [Point] = [],
   ...canvas,
 ) {
   // Zoomable's double press can't be turned off. It zooms as the pointer lifts, so the zoom is
@@ -34,6 +36,7 @@ pub view Stage(
         on.mount={@pen = element.get_context("2d")}
         ...
       ></canvas>
+      if not chalk.is_empty() { <ChalkMarks marks={chalk} scale={@zoom.scale}/> }
     </div>
   </Zoomable>
 }
