@@ -7,7 +7,7 @@ import ./ui/morning { MorningScreen }
 import ./ui/pairing { Pairing }
 import ./ui/raising { Raising }
 
-const config = site.Config { base: "./", wasm: ["site/src/street/street", "site/src/bird/search"] }
+const config = site.Config { base: "./", wasm: ["site/src/street/street", "site/src/bird/search", "site/src/rules/trial"] }
 
 view Page() {
   <div class="app dark">

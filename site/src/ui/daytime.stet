@@ -24,6 +24,9 @@ pub view Daytime(children: view(), ...main) {
             <Icon name={icons.paint_roller}/>"The {corner} poster will be pasted over tonight."
           </p>
         }
+        <p class="muted hint">
+          "On a chalk mark, each moth shows the points of suspicion that the bird would give it alone there. The real hunt can differ, since the bird aims by eye and learns as it goes."
+        </p>
         <BirdCard memory={game.season.memory} eagerness={eagerness_on(game.street_night)}/>
         <p class="muted hint">
           "An eye marks each moth that looks like the bird's last find, which it will spot sooner."
@@ -106,6 +109,7 @@ view ChalkBox() {
 fn report() -> Text {
   if trying.refusal is some(refusal) { return words.advice(refusal) }
   surface = layout.surface_at(trying.spot else return invitation) else return invitation
-  if trying.mark is some(at) { return "Mark {at + 1}, on the {surface.label}." }
-  "Trying a spot on the {surface.label}."
+  at = trying.mark else return "Trying a spot on the {surface.label}."
+  threshold = eagerness_on(game.street_night).threshold
+  "Mark {at + 1}, on the {surface.label}. The bird's threshold at dawn is {threshold}. Press a moth's points to see the four cues."
 }

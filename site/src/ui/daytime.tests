@@ -45,6 +45,7 @@ test "a pick pictures every adult on that spot, without its diet's tint, and sav
   :pairing(shed) = season.phase else panic("it's morning")
   tab = open_season(season)
   pick_exactly(tab, 200, 300)
+  expect tab.count(css(".reading")) == 0
   expect advice_on(tab) == "Trying a spot on the brick." and shed.adults.size == 9
   for adult in shed.adults {
     expect is_pictured(tab, "[aria-label={adult.moth.name}] canvas", adult.moth.genes, 2, 200, 300)
@@ -65,7 +66,7 @@ test "the nursery pictures grown young there with their tint, and hungry ones' p
     expect is_pictured(tab, ".brood li:nth-child({at + 1}) canvas", darker, 2, 700, 450)
   }
 
-  magpie = ".clutch:nth-child(3) .parents canvas:first-child"
+  magpie = ".clutch:nth-child(3) .parents > :first-child canvas"
   expect is_pictured(tab, magpie, clutches[2].mother.moth.genes, 2, 700, 450)
 }
 
@@ -138,7 +139,14 @@ test "shed and nursery share six marks, a reload gives no more, and the next day
   pick_exactly(tab, 488, 390)
   expect marks_left(tab) == "0 marks left" and tab.is_disabled("Chalk this spot")
   lackey = clutches_of(saved_season(tab))[1].mother.moth.genes
-  expect is_pictured(tab, ".clutch:nth-child(2) .parents canvas:first-child", lackey, 2, 488, 390)
+  expect is_pictured(
+    tab,
+    ".clutch:nth-child(2) .parents > :first-child canvas",
+    lackey,
+    2,
+    488,
+    390,
+  )
 
   for button in [
     "Give the rest clover",

@@ -1,7 +1,9 @@
 // The season that's being played, which the browser keeps from one visit to the next.
 import storage
 import worker
+import ../rules/moth { Moth }
 import ../rules/season { Season }
+import ../rules/trial { Trial }
 import ../street/street { Street }
 
 var first_seed = new_seed()
@@ -17,6 +19,13 @@ pub live chalk = @season.chalk
 pub live street_night = @season.street_night()
 pub live tonight = Street(@seed, @street_night)
 pub live bare_street = street.paint(@seed, @street_night)
+
+live memory = @season.memory
+
+// This is slow, so keep its answer in a live value.
+pub fn try_on_marks(moths: [Moth]) -> List<Trial> {
+  trial.try_moths(@bare_street, moths, @chalk.marks, @memory)
+}
 
 // A hunt that's being shown is left out of these, so that they don't give away its end.
 pub live journal = if @is_watching and @season.phase is :dawn(_) {

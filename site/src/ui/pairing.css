@@ -9,6 +9,11 @@
 }
 
 .adults li {
+  display: grid;
+  grid-row: span 2;
+  grid-template-rows: subgrid;
+  row-gap: 0;
+  align-items: start;
   margin: 0;
 }
 

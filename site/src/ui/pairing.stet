@@ -1,18 +1,23 @@
 // The morning in the shed, when the moths that came home are paired.
 import icons { Icon }
 import ../rules/layout
+import ../rules/moth { Moth }
 import ../rules/nursery { clutch_size }
 import ../rules/shed { Adult, Pair, Shed, max_pairs }
 import ./daytime { Daytime }
 import ./familiar { FamiliarBadge }
 import ./game
 import ./portrait { Portrait }
+import ./reading { Reading }
 import ./trying
 import ./words
 
 pub view Pairing(shed: Shed) {
   // This moth has been chosen, and is waiting for a mate.
   var suitor: Int? = none
+
+  live untinted = shed.adults.map(adult => Moth { ..adult.moth, diet: [] })
+  live trials = game.try_on_marks(@untinted)
 
   fn choose(index: Int) {
     if not shed.is_single(index) { return game.play(season => season.part(index)) }
@@ -39,6 +44,7 @@ pub view Pairing(shed: Shed) {
             disabled={shed.is_full() and shed.is_single(index)}
             on.click={choose(index)}
           />
+          <Reading trial={@trials[index]} whose={adult.moth.name}/>
         </li>
       }
     </ul>

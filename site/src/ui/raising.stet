@@ -3,11 +3,11 @@ import icons { Icon }
 import ../rules/genes { Genes }
 import ../rules/moth { Leaf, Moth, meals_to_grow }
 import ../rules/nursery { Clutch, kept_per_pair }
-import ../rules/shed { Adult }
 import ./daytime { Daytime }
 import ./familiar { FamiliarBadge }
 import ./game
 import ./portrait { Portrait }
+import ./reading { Reading }
 import ./trying
 import ./twig { Twig }
 import ./words
@@ -51,6 +51,15 @@ view ClutchCard(box: Int, clutch: Clutch) {
   live brood = clutch.young().map(moth => moth.looks())
   live parents = "{clutch.mother.moth.name} and {clutch.father.moth.name}"
 
+  // Until the young come out, their parents stand in for them.
+  live shown = if clutch.is_grown() {
+    clutch.young()
+  } else {
+    [clutch.mother, clutch.father].map(parent => Moth { ..parent.moth, diet: clutch.diet })
+  }
+
+  live trials = game.try_on_marks(@shown)
+
   <section class="clutch" aria-label={@parents}>
     <h3>{@parents}</h3>
     <Twig brood={@brood} diet={clutch.diet}/>
@@ -76,6 +85,7 @@ view ClutchCard(box: Int, clutch: Clutch) {
               aria-label="Keep egg {egg + 1} of clutch {box + 1}"
               on.click={game.play(season => season.keep_or_leave(box, egg))}
             />
+            <Reading trial={@trials[egg]} whose="egg {egg + 1} of clutch {box + 1}"/>
           </li>
         }
       </ul>
@@ -94,12 +104,15 @@ view ClutchCard(box: Int, clutch: Clutch) {
       </div>
       <figure class="parents">
         for at, parent in [clutch.mother, clutch.father] key at {
-          <Portrait
-            looks={on_diet(parent, clutch)}
-            spot={parent.rested_at}
-            zoom={3}
-            wall={trying.wall}
-          />
+          <div>
+            <Portrait
+              looks={@shown[at].looks()}
+              spot={parent.rested_at}
+              zoom={3}
+              wall={trying.wall}
+            />
+            <Reading trial={@trials[at]} whose="{parent.moth.name} on this diet"/>
+          </div>
         }
         <figcaption class="muted hint">
           "Their parents would look like this on the same diet."
@@ -119,7 +132,7 @@ view YoungCard(looks: Genes, number: Int, is_kept: Bool, ...button) {
     <Portrait looks={looks} wall={trying.wall}/>
     <FamiliarBadge looks={looks}/>
     <span>
-      if is_kept { <Icon name={icons.check}/>"{number} · kept" } else { "{number} · left" }
+      if is_kept { <Icon name={icons.check}/>"{number} · kept" } else { "{number} · not kept" }
     </span>
   </button>
 }
@@ -129,10 +142,6 @@ fn quota(clutches: [Clutch]) -> Text {
   kept = "{wanted - short} of {wanted} kept."
   if short == 0 { return kept }
   if short > 0 { "{kept} Keep {short} more." } else { "{kept} Keep {-short} fewer." }
-}
-
-fn on_diet(parent: Adult, clutch: Clutch) -> Genes {
-  Moth { ..parent.moth, diet: clutch.diet }.looks()
 }
 
 fn diet_so_far(diet: [Leaf]) -> Text {

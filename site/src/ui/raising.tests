@@ -29,7 +29,8 @@ test "each clutch has its own diet, and the moths that come out are the next nig
   expect tab.texts(css(".diet"))
     == ["Fed on willow. 2 leaves to go.", "Raised on ivy (2) and dock."]
   expect tab.texts(css(".brood li")) == [
-    "1 · kept", "2 · kept", "3 · kept", "4 · kept", "5 · left", "6 · left", "7 · left", "8 · left",
+    "1 · kept", "2 · kept", "3 · kept", "4 · kept", "5 · not kept", "6 · not kept", "7 · not kept",
+    "8 · not kept",
   ]
   :nursery(clutches) = saved_season(tab).phase else panic("the eggs have been laid")
   (egg, mother) = (clutches[1].eggs[0], clutches[0].mother.moth.genes)
@@ -40,7 +41,11 @@ test "each clutch has its own diet, and the moths that come out are the next nig
     hue: genes.shifted(egg.hue, 1),
   })
 
-  expect shows_moth(tab, ".parents canvas:first-child", Genes { ..mother, shade: mother.shade + 1 })
+  expect shows_moth(tab, ".parents > :first-child canvas", Genes {
+    ..mother,
+    shade: mother.shade + 1,
+  })
+
   expect tab.is_disabled("Take them to the street")
 
   tab.click("Give the rest clover")
