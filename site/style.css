@@ -81,7 +81,7 @@ main:focus {
   outline-offset: -3px;
 }
 
-.lamps-out .overlay {
+.lamps-out :is(.overlay, .chalk) {
   opacity: 0;
   transition: opacity 1.1s ease-in;
 }

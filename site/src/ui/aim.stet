@@ -2,6 +2,7 @@
 import browser
 import ../paint/picture { Picture, Side }
 import ../paint/wings
+import ../rules/chalk { Chalk }
 import ../rules/layout { Point }
 import ../rules/roost { Perch, Roost }
 import ../street/street { Street }
@@ -10,7 +11,7 @@ import ./marks
 import ./picture_view
 
 // `held` is the moth's position in the roost.
-pub data Aim { roost: Roost, street: Street, held: Int?, pointer: Point? }
+pub data Aim { roost: Roost, street: Street, chalk: Chalk, held: Int?, pointer: Point? }
 
 // The position of the settled moth that's under the pointer.
 pub fn Aim.hovered(self) -> Int? { @roost.guest_at(try @pointer) }
@@ -19,7 +20,7 @@ pub fn Aim.hovered(self) -> Int? { @roost.guest_at(try @pointer) }
 pub fn Aim.target(self) -> Perch? {
   index = try @held
   if @hovered() is some(other) and other != index { return none }
-  spot = try layout.resting_place_near(try @pointer)
+  spot = @chalk.spot_for(try @pointer)
   if @roost.refusal(index, spot, @street) is not none { return none }
   Perch { moth: @roost.guests[index].moth, spot }
 }

@@ -30,8 +30,22 @@
   white-space: nowrap;
 }
 
+.mark > .above {
+  top: auto;
+  bottom: 135%;
+  transform-origin: bottom;
+}
+
 .mark b {
   padding-inline: 5px;
   background: #fff;
   color: #10121f;
+}
+
+.mark small {
+  padding-inline: 4px 5px;
+  background: rgb(14 16 30 / 0.86);
+  color: #fff;
+  font-size: inherit;
+  line-height: inherit;
 }

@@ -67,7 +67,6 @@ view ComingStreet() {
       pen={edit @pen}
       pointer={edit @pointer}
       ring={@ring}
-      chalk={game.chalk.marks}
       purpose="try a spot"
       on.pick={trying.pick(value)}
     />

@@ -27,11 +27,24 @@ pub view Dusk(roost: Roost) {
     roost.guests.find_where(guest => guest.spot is none)
   }
 
-  live aiming = Aim { roost, street: game.tonight, held: @held, pointer: @pointer }
+  live aiming = Aim {
+    roost,
+    street: game.tonight,
+    chalk: game.chalk,
+    held: @held,
+    pointer: @pointer,
+  }
+
   live target = @aiming.target()
   live resting = @aiming.resting()
   live scene = hunt.scene_of(game.bare_street, @resting)
   live ghost = @target.map(perch => preview(@scene, perch, 64, 64))
+
+  live in_hand = @held.map(index => roost.guests[index].moth)
+  live points = match @in_hand {
+    some(moth) => game.try_on_marks([moth])[0].sightings.map(sighting => sighting.suspicion())
+    none => []
+  }
 
   live moths = roost.moths()
   live memory = game.season.memory
@@ -42,7 +55,7 @@ pub view Dusk(roost: Roost) {
     @notice = ""
     if roost.guest_at(point) is some(index) and index != @held { return choose(index) }
     index = @held else return
-    spot = layout.resting_place_near(point) else point
+    spot = game.chalk.spot_for(point)
     if roost.refusal(index, spot, game.tonight) is some(refusal) {
       @notice = words.advice(refusal)
       return
@@ -90,6 +103,7 @@ pub view Dusk(roost: Roost) {
         pen={edit @pen}
         pointer={edit @pointer}
         ring={@aiming.marked()}
+        points={@points}
         purpose="settle a moth"
         on.pick={press(value)}
       />
@@ -108,6 +122,9 @@ pub view Dusk(roost: Roost) {
       </hgroup>
       if roost.guests.get(@held else @aiming.hovered() else 0) is some(guest) {
         <Loupe guest={guest} target={@target}/>
+      }
+      if @in_hand is some(moth) and not @points.is_empty() {
+        <p class="hint chalk-points">{on_marks(moth.name, @points)}</p>
       }
       if game.night == 1 {
         <p class="muted hint">
@@ -172,6 +189,12 @@ fn instruction(roost: Roost, held: Int?) -> Text {
   guest = roost.guests[held else return "Every moth has a spot. Pick one up to move it."]
   if guest.spot is not none { return "Pick a new spot for {guest.moth.name}." }
   "Find a wall that looks like {guest.moth.name}. {roost.waiting_count()} to go."
+}
+
+// The tags on the street say this too, but may cover each other.
+fn on_marks(name: Str, points: [Int]) -> Text {
+  each_mark = List.filled_by(points.size, at => "{points[at]} on mark {at + 1}")
+  "Points for {name} alone: {each_mark.join(", ")}."
 }
 
 fn whereabouts(guest: Guest) -> Text {

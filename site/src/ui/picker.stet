@@ -6,16 +6,18 @@ import ../paint/picture { Picture }
 import ../rules/layout { Point }
 import ./aim { steered }
 import ./framing
+import ./game
 import ./marks
 import ./stage { Stage }
 
-// `ring` is where the pointer's aim is drawn, which the keyboard keeps in view.
+// `ring` is where the pointer's aim is drawn, which the keyboard keeps in view. `points` are
+// written by the chalk marks.
 pub view Picker(
   scene: Picture,
   edit pen: CanvasRenderingContext2D?,
   edit pointer: Point?,
   ring: Point?,
-  chalk: [Point] = [],
+  points: [Int] = [],
   purpose: Str,
   on.pick: Point,
 ) {
@@ -59,7 +61,8 @@ pub view Picker(
     pen={edit @pen}
     zoom={edit @zoom}
     double_press_zooms={false}
-    chalk={chalk}
+    chalk={game.chalk.marks}
+    points={points}
     tabindex="0"
     role="button"
     aria-label="The street. Aim with the arrow keys, and press Enter to {purpose}."

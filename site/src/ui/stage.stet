@@ -13,6 +13,7 @@ pub view Stage(
   edit zoom: Zoom = Zoom(),
   double_press_zooms: Bool = true,
   chalk: [Point] = [],
+  points: [Int] = [],
   ...canvas,
 ) {
   // Zoomable's double press can't be turned off. It zooms as the pointer lifts, so the zoom is
@@ -36,7 +37,7 @@ pub view Stage(
         on.mount={@pen = element.get_context("2d")}
         ...
       ></canvas>
-      if not chalk.is_empty() { <ChalkMarks marks={chalk} scale={@zoom.scale}/> }
+      if not chalk.is_empty() { <ChalkMarks marks={chalk} points={points} scale={@zoom.scale}/> }
     </div>
   </Zoomable>
 }
