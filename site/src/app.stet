@@ -7,7 +7,10 @@ import ./ui/morning { MorningScreen }
 import ./ui/pairing { Pairing }
 import ./ui/raising { Raising }
 
-const config = site.Config { base: "./", wasm: ["site/src/street/street", "site/src/bird/search", "site/src/rules/trial"] }
+const config = site.Config {
+  base: "./",
+  wasm: ["site/src/street/street", "site/src/bird/search", "site/src/rules/trial"],
+}
 
 view Page() {
   <div class="app dark">

@@ -2,8 +2,9 @@ import json
 import test_tabs { BoundingBox, BrowserTab, css, open_tab, wait }
 import ./rules/season { Season, last_night }
 import ./ui/playing {
-  click_street, ended, fatal_dawn, first_brood, first_dawn, first_eggs, first_morning, last_dawn,
-  moved_to_night, open_season, save_with_stare, saved_season, scattered, status,
+  chalked, click_street, ended, fatal_dawn, first_brood, first_dawn, first_eggs, first_morning,
+  last_dawn, moved_to_night, open_season, save_with_stare, saved_season, scattered, status,
+  third_street_shed,
 }
 
 with test_tabs
@@ -18,6 +19,20 @@ test "a first visit opens on the street, with twelve moths to hide" {
   expect tab.count(css(".tray li")) == 12 and totals(tab) == ["0", "0"]
   tab.click("Journal")
   expect tab.is_visible("The bird hasn't been yet.")
+}
+
+test "How to play tells of the chalk, the eight eggs and the eye" {
+  set_time_limit(120s)
+  tab = open_tab("/")
+  tab.click("How to play")
+  for words in [
+    "chalk six spots a day",
+    "eight eggs",
+    "Keep four young for each pair",
+    "An eye marks",
+  ] {
+    expect tab.has_text(css(".help"), words)
+  }
 }
 
 test "the totals and the journal don't give away a hunt that's still being shown" {
@@ -196,7 +211,12 @@ test "a save that sends the bird outside the picture is set aside, and any other
 
 test "random clicks and reloads break nothing, whichever screen they start on" {
   set_time_limit(400s)
-  for at, season in [scattered(), first_dawn(), first_morning()] {
+  for at, season in [
+    scattered(),
+    first_dawn(),
+    first_morning(),
+    chalked(first_brood(), [(200, 300)]),
+  ] {
     tab = open_season(season, browser: "browser {at}")
     tab.run_random_steps(25)
     expect tab.texts(css("h1")) == ["Moths at First Light"]
@@ -224,7 +244,7 @@ fn Screen.holds(self, box: BoundingBox) -> Bool {
 
 // The street, the panel's buttons and these parts are wholly on the screen, and none is on another.
 fn Screen.expect_in_sight(self, tab: BrowserTab, parts: [Str]) {
-  var boxes = tab.bounding_boxes(css(".panel > footer > button"))
+  var boxes = tab.bounding_boxes(css(".panel > footer > *"))
   footer = tab.bounding_box(css(".panel > footer"))
   for part in [".overlay"] + parts {
     box = tab.bounding_box(css(part))
@@ -238,6 +258,7 @@ fn Screen.expect_in_sight(self, tab: BrowserTab, parts: [Str]) {
 }
 
 const dusk_parts = [".instruction", ".loupe canvas"]
+const day_parts = [".trying > p", ".chalk-box"]
 
 // A full jar that's ready to go out on each of nights 2 to 8, when the bird knows a pattern.
 fn every_brood() -> List<Season> {
@@ -256,9 +277,11 @@ test "on a small screen, every night shows the whole street and the way forward 
   for screen in small_screens {
     for season in seasons {
       tab = screen.open(season)
+      if season.phase is :nursery(_) {
+        screen.expect_in_sight(tab, day_parts)
+        tab.click("Take them to the street")
+      }
 
-      // This button may have to be scrolled to, which mustn't leave the street out of sight.
-      if season.phase is :nursery(_) { tab.click("Take them to the street") }
       for button in ["Scatter the rest", "Put out the lamps"] {
         screen.expect_in_sight(tab, dusk_parts)
         tab.click(button)
@@ -274,6 +297,7 @@ test "on a small screen, every night shows the whole street and the way forward 
       is_last = saved_season(tab).night == last_night
       tab.click(if is_last { "End the season" } else { "Back to the shed" })
       expect saved_season(tab).phase is :pairing(_) | :over(_)
+      if not is_last { screen.expect_in_sight(tab, day_parts) }
       tab.close()
     }
   }
@@ -316,6 +340,37 @@ test "on a small screen, the focus and the wheel bring the rest out from under t
           and not box.overlaps(tab.bounding_box(footer))
       }
 
+      tab.close()
+    }
+  }
+}
+
+test "on a small screen, any of the day's moths can be seen along with the street and the buttons" {
+  set_time_limit(400s)
+  var shed = chalked(third_street_shed(), List.filled_by(6, at => (100 + 50 * at, 300)))
+  for first in [0, 4, 7] { shed.pair(first, first + 1) }
+  var nursery = copy shed
+  nursery.lay_eggs()
+  nursery.feed_the_rest(:clover)
+  nursery.keep_or_leave(0, 0)
+  for screen in small_screens {
+    for (season, moths) in [
+      (shed, ["Heath", "Nutmeg", "Ash"]),
+      (nursery, ["Keep egg 8 of clutch 3", "Keep egg 5 of clutch 2", "Keep egg 1 of clutch 1"]),
+    ] {
+      tab = screen.open(season)
+      tab.click("Try mark 6")
+      wait(2s)
+      screen.expect_in_sight(tab, day_parts)
+      for moth in moths {
+        tile = "[aria-label='{moth}']"
+        tab.focus(css(tile))
+        screen.expect_in_sight(tab, day_parts[..] + ["{tile} canvas"])
+        expect not tab.bounding_box(css("{tile} canvas")).overlaps(tab.bounding_box(css(".trying")))
+      }
+
+      tab.scroll_by(css(".panel > footer"), 0.0, 4000.0)
+      screen.expect_in_sight(tab, day_parts[..] + [".bird-card"])
       tab.close()
     }
   }

@@ -22,6 +22,11 @@
   margin-block: 0;
 }
 
+/* A control that takes the focus is scrolled clear of the street and the buttons. */
+.panel :global(:is(button, summary):not(footer *)) {
+  scroll-margin-block: var(--street-height, 0) 100px;
+}
+
 .trying > p {
   min-height: 2.6em;
   font-size: 0.85rem;
@@ -69,6 +74,7 @@
     flex-direction: column;
     gap: 10px;
     align-items: stretch;
+    --street-height: calc(min(62.5vw, 37.5dvh) + 100px);
   }
 
   .outlook,

@@ -38,6 +38,7 @@ fn every_move() -> List<(Season, List<Text>)> {
     (first_dawn(), ["Back to the shed"]),
     (first_morning(), ["Ash", "Brindle"]),
     (first_morning(), ["New street", "Leave"]),
+    (first_morning(), [css(".overlay"), "Chalk this spot"]),
     (first_pair(), ["Ash"]),
     (first_pair(), ["Part Ash and Brindle"]),
     (first_pair(), ["Lay 8 eggs"]),

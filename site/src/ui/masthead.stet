@@ -71,11 +71,19 @@ view Help() {
       </li>
       <li>
         <b>"Pair those that return,"</b>
-        " and feed their caterpillars. Two wild moths turn up each day."
+        " along with two wild moths that turn up each day. Each pair lays eight eggs."
+      </li>
+      <li>
+        <b>"Choose the young."</b>
+        " Feed each clutch three leaves, which you can take back. Keep four young for each pair, from any of the clutches, and leave the rest behind."
       </li>
     </ol>
     <p>
-      "The bird learns the last pattern that it found, and spots its look-alikes sooner. One slip can give away a whole family of twins, so keep yours varied."
+      <b>"Try the wall."</b>
+      " In the shed and the nursery, pick any spot on tonight's street to see every moth there. You can chalk six spots a day, and can't move them. On a mark each moth shows the points that the bird would give it alone, and fewer is better. The real hunt can differ, since the bird aims by eye and learns as it goes. The marks last until the lamps go out, and a pick beside one goes right to it."
+    </p>
+    <p>
+      "The bird learns the last pattern that it found, and spots its look-alikes sooner. One slip can give away a whole family of twins, so keep yours varied. An eye marks each moth that it would know."
     </p>
     <p class="muted">
       "On a keyboard, Tab to the street, aim with the arrow keys and press Enter. Hold Shift for small steps."

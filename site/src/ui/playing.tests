@@ -177,10 +177,12 @@ pub fn pick_exactly(tab: BrowserTab, x: Int, y: Int) {
 pub fn drawn_marks(tab: BrowserTab) -> List<(Int, Int)> {
   if tab.count(css(".mark")) == 0 { return [] }
   whole = tab.bounding_box(css(".overlay"))
-  tab.bounding_boxes(css(".mark")).map(ring => (
-    ((ring.x + ring.width / 2.0 - whole.x) * 960.0 / whole.width).round().to_int_clamped(0, 960),
-    ((ring.y + ring.height / 2.0 - whole.y) * 960.0 / whole.width).round().to_int_clamped(0, 600),
-  ))
+  tab.bounding_boxes(css(".mark")).map(
+    ring => (
+      ((ring.x + ring.width / 2.0 - whole.x) * 960.0 / whole.width).round().to_int_clamped(0, 960),
+      ((ring.y + ring.height / 2.0 - whole.y) * 960.0 / whole.width).round().to_int_clamped(0, 600),
+    )
+  )
 }
 
 // Reads the canvas at a place that's measured from its middle, in the street's pixels.

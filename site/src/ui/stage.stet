@@ -37,7 +37,9 @@ pub view Stage(
         on.mount={@pen = element.get_context("2d")}
         ...
       ></canvas>
-      if not chalk.is_empty() { <ChalkMarks marks={chalk} points={points} scale={@zoom.scale}/> }
+      if not chalk.is_empty() {
+        <ChalkMarks marks={chalk} points={points} scale={@zoom.scale}/>
+      }
     </div>
   </Zoomable>
 }

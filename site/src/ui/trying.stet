@@ -9,7 +9,9 @@ data Pick { seed: u32, night: Int, point: Point }
 
 var last_pick: Pick? = none
 
-pub fn pick(point: Point) { @last_pick = Pick { seed: game.seed, night: game.night, point } }
+pub fn pick(point: Point) {
+  @last_pick = Pick { seed: game.seed, night: game.night, point }
+}
 
 live is_todays = @last_pick?.seed == game.seed and @last_pick?.night == game.night
 live picked = if @is_todays { @last_pick?.point } else { none }
