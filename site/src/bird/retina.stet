@@ -60,11 +60,17 @@ pub fn Retina.new(scene: Picture) -> Retina {
 
 // Turns from one scene to another. It's far quicker than a new retina if few pixels differ.
 pub fn Retina.follow(edit self, before: Picture, after: Picture) {
-  proved require identical(self, Retina(before))
+  proved require @is_of(before)
   proved require after.width == before.width and after.height == before.height
-  claim identical(self, Retina(after))
+  claim @is_of(after)
 
   for at in 0..@lights.size {
+    invariant @width == after.width and @height == after.height
+    invariant [@lights.size, @rusts.size, @yellows.size] == [after.width * after.height; 3]
+    invariant every other in 0..@lights.size {
+      if other < at { @has_taken_in(after, other) } else { @has_taken_in(before, other) }
+    }
+
     if not after.has_same_pixel(before, at) { @take_in(after, at) }
   }
 }
@@ -76,9 +82,17 @@ fn Retina.take_in(edit self, scene: Picture, at: Int) {
   @yellows[at] = F32(tone.yellow)
 }
 
-spec fn Retina.is_of(self, scene: Picture) -> Bool {
+// So a retina that has followed a change of scene is just what a new one would be.
+pub proof fn a_scene_has_one_retina(first: Retina, second: Retina, scene: Picture) {
+  require first.is_of(scene) and second.is_of(scene)
+  claim identical(first, second)
+}
+
+pub spec fn Retina.is_of(self, scene: Picture) -> Bool {
   count = scene.width * scene.height
-  @lights.size == count
+  @width == scene.width
+    and @height == scene.height
+    and @lights.size == count
     and @rusts.size == count
     and @yellows.size == count
     and every at in 0..count { @has_taken_in(scene, at) }

@@ -29,10 +29,12 @@ pub fn Trial.best_mark(self) -> Int? {
 // These are the points that the bird gives to just that place, in a hunt's scene with no other
 // moth.
 spec fn is_seen_alone(sighting: Sighting, street: Picture, perch: Perch, known: Memory?) -> Bool {
-  retina = Retina(hunt.scene_of(street, [perch]))
   sighting.pose == Pose { x: perch.spot.x, y: perch.spot.y, hour: perch.moth.genes.angle }
-    and is_measured(sighting, retina)
-    and is_compared(sighting, retina, known)
+    and any retina: Retina {
+      retina.is_of(hunt.scene_of(street, [perch]))
+        and is_measured(sighting, retina)
+        and is_compared(sighting, retina, known)
+    }
 }
 
 // A full nursery on six marks is 144 scenes, so this runs as Wasm.
@@ -59,7 +61,7 @@ export fn try_moths(street: Picture, moths: [Moth], marks: [Point], known: Memor
 
 // The last scene that was looked at, which differs from the next by only two moths.
 type Eye { scene: Picture, retina: Retina }
-  claim identical(@retina, Retina(@scene))
+  claim @retina.is_of(@scene)
 
 fn Eye.look_at(edit self, street: Picture, perch: Perch, known: Memory?) -> Sighting {
   proved require @scene.width == street.width and @scene.height == street.height
@@ -70,5 +72,8 @@ fn Eye.look_at(edit self, street: Picture, perch: Perch, known: Memory?) -> Sigh
   @retina.follow(@scene, scene)
   @scene = scene
   pose = Pose { x: perch.spot.x, y: perch.spot.y, hour: perch.moth.genes.angle }
-  search.appraise([search.sighting_at(@retina, pose)], @retina, known)[0]
+  sighting = search.appraise([search.sighting_at(@retina, pose)], @retina, known)[0]
+  prove @retina.is_of(hunt.scene_of(street, [perch]))
+  prove is_measured(sighting, @retina) and is_compared(sighting, @retina, known)
+  sighting
 }
