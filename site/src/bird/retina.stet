@@ -65,8 +65,7 @@ pub fn Retina.follow(edit self, before: Picture, after: Picture) {
   claim @is_of(after)
 
   for at in 0..@lights.size {
-    invariant @width == after.width and @height == after.height
-    invariant [@lights.size, @rusts.size, @yellows.size] == [after.width * after.height; 3]
+    // The pixels so far are the new scene's, and the rest are still the old one's.
     invariant every other in 0..@lights.size {
       if other < at { @has_taken_in(after, other) } else { @has_taken_in(before, other) }
     }

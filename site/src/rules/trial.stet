@@ -27,7 +27,7 @@ pub fn Trial.best_mark(self) -> Int? {
 }
 
 // These are the points that the bird gives to just that place, in a hunt's scene with no other
-// moth.
+// moth. A scene has only one retina, as retina.stet proves.
 spec fn is_seen_alone(sighting: Sighting, street: Picture, perch: Perch, known: Memory?) -> Bool {
   sighting.pose == Pose { x: perch.spot.x, y: perch.spot.y, hour: perch.moth.genes.angle }
     and any retina: Retina {
@@ -37,31 +37,39 @@ spec fn is_seen_alone(sighting: Sighting, street: Picture, perch: Perch, known: 
     }
 }
 
+spec fn Trial.is_of(self, moth: Moth, street: Picture, marks: [Point], known: Memory?) -> Bool {
+  @sightings.size == marks.size and every at, sighting in @sightings {
+    is_seen_alone(sighting, street, Perch { moth, spot: marks[at] }, known)
+  }
+}
+
 // A full nursery on six marks is 144 scenes, so this runs as Wasm.
 export fn try_moths(street: Picture, moths: [Moth], marks: [Point], known: Memory?) -> List<Trial> {
-  claim result.size == moths.size and every at, trial in result {
-    trial.sightings.size == marks.size and every mark, sighting in trial.sightings {
-      is_seen_alone(sighting, street, Perch { moth: moths[at], spot: marks[mark] }, known)
-    }
-  }
+  claim result.size == moths.size
+    and every at, trial in result { trial.is_of(moths[at], street, marks, known) }
 
   if marks.is_empty() { return moths.map(_ => Trial { sightings: [] }) }
   var eye = Eye { scene: street, retina: Retina(street) }, trials = List<Trial>()
-  for moth in moths {
-    var sightings = List<Sighting>()
-    for spot in marks {
-      sightings.push(eye.look_at(street, Perch { moth: copy moth, spot }, known))
-    }
-
-    trials.push(Trial { sightings })
-  }
-
+  for moth in moths { trials.push(eye.try_moth(street, moth, marks, known)) }
   trials
 }
 
 // The last scene that was looked at, which differs from the next by only two moths.
 type Eye { scene: Picture, retina: Retina }
   claim @retina.is_of(@scene)
+
+fn Eye.try_moth(edit self, street: Picture, moth: Moth, marks: [Point], known: Memory?) -> Trial {
+  proved require @scene.width == street.width and @scene.height == street.height
+  claim @scene.width == street.width and @scene.height == street.height
+  claim result.is_of(moth, street, marks, known)
+
+  var sightings = List<Sighting>()
+  for spot in marks {
+    sightings.push(@look_at(street, Perch { moth: copy moth, spot }, known))
+  }
+
+  Trial { sightings }
+}
 
 fn Eye.look_at(edit self, street: Picture, perch: Perch, known: Memory?) -> Sighting {
   proved require @scene.width == street.width and @scene.height == street.height
@@ -72,8 +80,5 @@ fn Eye.look_at(edit self, street: Picture, perch: Perch, known: Memory?) -> Sigh
   @retina.follow(@scene, scene)
   @scene = scene
   pose = Pose { x: perch.spot.x, y: perch.spot.y, hour: perch.moth.genes.angle }
-  sighting = search.appraise([search.sighting_at(@retina, pose)], @retina, known)[0]
-  prove @retina.is_of(hunt.scene_of(street, [perch]))
-  prove is_measured(sighting, @retina) and is_compared(sighting, @retina, known)
-  sighting
+  search.appraise([search.sighting_at(@retina, pose)], @retina, known)[0]
 }
