@@ -21,10 +21,12 @@ test "a first visit opens on the street, with twelve moths to hide" {
   expect tab.is_visible("The bird hasn't been yet.")
 }
 
-test "How to play tells of the chalk, the eight eggs and the eye" {
+test "How to play opens at its top, and tells of the chalk, the eight eggs and the eye" {
   set_time_limit(120s)
   tab = open_tab("/")
+  tab.resize(390, 800)
   tab.click("How to play")
+  expect tab.bounding_box(css("#sheet-title")).y > 0.0
   for words in [
     "chalk six spots a day",
     "eight eggs",

@@ -41,7 +41,7 @@
 }
 
 .marks-left {
-  flex: 1;
+  flex: 1 0 5em;
   padding-inline: 4px;
   font-size: 0.8rem;
   line-height: 1.1;
@@ -97,6 +97,7 @@
 
   .notes {
     order: 1;
+    margin-top: 10px;
   }
 
   .panel > :global(.way-forward) {

@@ -51,6 +51,10 @@
   color: var(--foreground);
 }
 
+#sheet-title:focus {
+  outline: none;
+}
+
 .help,
 .help ol {
   display: grid;

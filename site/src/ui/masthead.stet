@@ -47,7 +47,8 @@ pub view Masthead() {
   </header>
   if @open is some(sheet) {
     <dialog.Dialog aria-labelledby="sheet-title" on.close={@open = none}>
-      <h2 id="sheet-title">
+      // The help is long, and would open at its end if Close had the focus.
+      <h2 id="sheet-title" tabindex="-1" autofocus={sheet == :help}>
         if sheet == :help { "How to play" } else { "Journal" }
       </h2>
       if sheet == :help { <Help/> } else { <Journal entries={game.journal}/> }

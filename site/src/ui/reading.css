@@ -25,6 +25,7 @@ summary {
   display: list-item;
   margin: 0;
   padding: 3px 2px;
+  align-content: center;
   color: inherit;
   font-weight: 400;
   list-style: disclosure-closed inside;
