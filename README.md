@@ -55,7 +55,7 @@ each peck so far flushed something. The perches have no other say. The code that
 and knows the shape that all moths share. The compiler refuses any call from that folder to the rules, the
 street, the wing painter or the page, and any use of storage or another port (package.stet). It's only tested
 that the scene has each moth painted on its spot, and that the canvas has those pixels. Rings, labels and the
-night are on a second canvas.
+night are on a second canvas, and the chalk lies over both.
 
 **The hunt.** It's proved that:
 - the moths rest on the spots that were chosen, and the bird gets that night's street, its memory from the day
@@ -117,21 +117,31 @@ middle. At the foot of the brick, up to 14 pixels of a wing tip may overhang the
 show the aim's whole ring, at the same zoom, and stops at the street's edges. An aim that begins while zoomed
 begins in the middle of the view. This is only tested.
 
-**At dusk a double click or double tap does just what a single one does,** and never zooms. At dawn it zooms. The
-buttons, the keys, a pinch and Ctrl with the wheel zoom at both. This is only tested, and the wheel isn't tested.
+**At dusk and by day, a double click or double tap on the street does just what a single one does,** and never
+zooms. At dawn it zooms. The buttons, the keys, a pinch and Ctrl with the wheel always zoom. This is only tested,
+and the wheel isn't tested.
 
-**The way forward is in sight.** At dusk, during the hunt and after it, the whole street and the panel's buttons
-show together without scrolling. At dusk so do the instruction or refusal and the loupe's picture. The rest of the
-panel scrolls out from under the buttons. This is only tested, on every night at 390 by 800, 1024 by 640 and 1366
-by 650. A smaller window may have to be scrolled.
+**The way forward is in sight.** From dusk to the nursery, the whole street and the panel's buttons show together
+without scrolling. At dusk so do the instruction or refusal and the loupe's picture. The rest of the panel scrolls
+out from under the buttons. In the shed and the nursery, the street and the chalk stay put while the moths scroll
+by. This is only tested, on every night at 390 by 800, 1024 by 640 and 1366 by 650. A smaller window may have to be
+scrolled.
 
-**Chalk.** A day gives six marks, which stay put until the lamps are put out. A pick within 12 pixels of a mark
-goes to the nearest, or on a tie the earliest. A mark's points are the bird's own. Trying and chalking never
-change the eggs, the bird's memory or the hunt.
+**A day gives six chalk marks.** It's proved that:
+- a spot can be chalked exactly when it's the shed or the nursery, a mark is left, a moth could rest there on the
+  coming night, and no mark is within 12 pixels
+- no other move adds, moves or rubs out a mark until the lamps are put out, and then they all go
+- a pick within 12 pixels of a mark goes to the nearest, or on a tie the earliest
+- chalking changes nothing else in the season, and the hunt depends on nothing but what's listed above
 
-**Choosing the young.** The brood goes out when all are grown and four are kept for each pair. Exactly those kept
-are released, with the looks that were shown, and are named in order of clutch and then egg. A clutch of four in
-an older save keeps those four.
+It's only tested that reloads and other tabs give no more marks, that trying a spot saves nothing, and that the
+eggs' luck and the scattering are the same with and without marks.
+
+**A mark's points are the bird's own.** It's proved that they're what the bird's eye measures at that spot and the
+moth's angle, in the scene that a hunt would have with just that moth, and with the given pattern in mind. A moth's
+best mark is proved to have its fewest points, and on a tie to be the earliest. It's only tested that the page asks
+about the coming night's street, the bird's present memory and the looks that it shows, and that it has the right
+threshold. The real hunt can differ, since the bird aims by eye and learns as it goes.
 
 **Breeding.** It's proved that:
 - the shed gets exactly the moths that returned and two others
@@ -142,21 +152,26 @@ an older save keeps those four.
   shape of the bands is that parent's, unless the egg's luck gives it a new one.
 - a clutch eats just what it's fed, up to three leaves, and each leaf changes only the shade or the hue that
   its label says, as far as the end of the scale
-- once all are grown, the eggs become the next night's moths, each with its own genes and its clutch's diet
+- taking back a leaf undoes that clutch's last one, and changes neither its eggs nor which are kept
+- the first four of a clutch begin as kept, and once it's grown a press changes that choice for just one egg
+- the brood goes out exactly when all are grown and four are kept for each pair. The next night's moths are then
+  just those kept, each with its own genes and its clutch's diet, named in order of clutch and then egg.
 
-That the tosses are fair, and independent of each other, is only tested.
+That the tosses are fair, and independent of each other, is only tested. So is that the young are shown with the
+looks that they go out with, and that a clutch of four in an older save keeps those four.
 
 **A saved season is checked as it's read.** It's set aside if a line of its journal doesn't add up, or the last
 line differs from the moths at dawn, in the shed or at the end. So is one in which a moth on the street is outside
 the three areas or too close to another, a moth is chased twice or paired twice, or the bird visits a place outside
-the picture. It's proved that no move leads to such a season. A save isn't hunted again. Nor is it checked for bare
+the picture. So is one with a seventh mark, a mark outside the areas or within 12 pixels of another, or chalk at
+dawn. It's proved that no move leads to such a season. A save isn't hunted again. Nor is it checked for bare
 boards, so a moth that an earlier version put on those stays there for that night.
 
 ## The code
 
 | site/src | |
 |-|-|
-| rules | The season, with no vars or views. hunt.stet is where the bird and the moths meet. |
+| rules | The season, with no vars or views. hunt.stet is where the bird and the moths meet, and trial.stet asks what it would make of one. |
 | bird | The bird's eye and memory, and in round.stet its choice of where to go |
 | paint, street | The moths and the street, painted a pixel at a time |
 | ui | The state and the screens |
