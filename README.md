@@ -13,15 +13,30 @@ It's written in Stet, whose pages are experimental. It has been tried only in Ch
 ## How to play
 
 1. **Dusk.** Click a spot for each moth. It rests at the angle that it inherited, so look for a grain that
-   runs the same way as its bands. On a keyboard, Tab to the street, aim with the arrows and press Enter.
+   runs the same way as its bands. On a keyboard, Tab to the street, aim with the arrows and press Enter. A click
+   on a settled moth picks it up, even if it's on a chalk mark.
 2. **Dawn.** Put out the lamps and watch. Afterward, pick any moth to see what there was to notice.
 3. **The shed.** Make up to three pairs from the moths that returned and two wild ones. Each lays eight eggs.
 4. **The nursery.** Feed each clutch three leaves, which tint those moths but not their young. A leaf can be
    taken back. Keep four young for each pair, from any of the clutches, and leave the rest behind.
 
 In the shed and the nursery, pick a spot on the coming night's street to see every moth there. Looking is free.
-Six spots a day can be chalked, and on a mark each moth shows the points that the bird would give it alone. The
-marks still show at dusk, and go when the lamps are put out.
+A refused pick drops the spot being tried, so that it isn't chalked in place of the one that was meant. Six spots
+a day can be chalked, and on a mark each moth shows the points that the bird would give it alone. Each also shows
+its best mark, and its points there. The parents of a hungry clutch are tried too, with that clutch's diet so far
+in place of their own.
+
+The marks still show at dusk, and go when the lamps are put out. While a moth is in hand, each mark has a button
+with its number and that moth's points, which settles the moth there or says why it can't. By day and at dusk, a
+pick within 12 pixels of a mark goes to it, and so does a near miss that's drawn to within 12 pixels of one. So no
+two marks are ever that close.
+
+At dusk, in the shed and in the nursery, **Undo** takes back the last move, and returns to the screen where it was
+made. That goes for settling or moving a moth, scattering, pairing, parting, laying eggs, feeding, taking back a
+leaf, keeping or leaving one of the young, and taking the brood out. "Scatter the rest" and "Give the rest clover"
+are one move each. It goes back one move only, and can't itself be undone. There's nothing to take back after a
+reload, on a new street, after chalking or a dawn, or once another tab has moved. Looking at a spot, picking a moth
+up, a refused pick and a press that changes nothing all leave Undo as it was.
 
 The bird looks for places whose two halves match, and scores each for its outline, its contrast, its broken
 texture and its likeness to the last moth that it found. It has 5 pecks on the first dawn, for anything that
@@ -31,18 +46,16 @@ rest on bare boards. The season ends early if no moth returns.
 
 The browser saves the season after every move. If another tab has moved on, a move is dropped and the page
 catches up. New street asks first, unless the season is untouched or over. A season counts toward your best
-once its last dawn has come, however you leave it.
+once its last dawn has come, however you leave it. Each screen opens at its top.
 
 ## Questions for the owner
 
-The ticket on chalk and young leaves these open. This is what the page does.
+The ticket on Undo leaves these open. This is what the page does.
 
-- **Does a near miss go to a mark?** Yes, if the spot that it's drawn to is within 12 pixels of one, by day and
-  at dusk. So no two marks are ever that close.
-- **What does a click do on a mark that has a moth on it?** It picks that moth up, as on any settled moth.
-- **What becomes of the spot being tried when a pick is refused?** It's dropped, so that it isn't chalked in
-  place of the one that was meant.
-- **Are the parents of a hungry clutch tried too?** Yes, with that clutch's diet so far in place of their own.
+- **What does chalking do to Undo?** It disables it until the next move. A day gives six marks that can't be moved
+  or rubbed out, so a mark can't be taken back, and the season from before the previous move doesn't have it.
+- **Which moth is in hand after Undo?** The first that's waiting, as after any move. A moth that had been picked
+  up, or chosen for a mate, is let go.
 
 ## The rules that it keeps
 
