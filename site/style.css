@@ -117,6 +117,7 @@ h2 {
 
 .panel > footer > button {
   flex: auto;
+  padding-inline: 4px; /* They grow to fill the row, and three have to fit in it. */
 }
 
 /* These buttons stay in sight however tall the panel is, and the rest scrolls out from under them. */

@@ -76,6 +76,12 @@ pub view Dusk(roost: Roost) {
     @notice = ""
   }
 
+  fn undo() {
+    game.undo()
+    @chosen = none
+    @notice = ""
+  }
+
   // The picture moves only while some moth is still circling a lamp.
   task draw {
     restart on @pen, @aiming, @ghost
@@ -138,6 +144,7 @@ pub view Dusk(roost: Roost) {
       }
       <BirdCard memory={game.season.memory} eagerness={eagerness_on(game.night)}/>
       <footer class="way-forward">
+        <button disabled={not game.can_undo} on.click={undo()}>"Undo"</button>
         <button disabled={roost.waiting_count() == 0} on.click={scatter()}>
           "Scatter the rest"
         </button>

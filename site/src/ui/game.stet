@@ -1,13 +1,19 @@
 // The season that's being played, which the browser keeps from one visit to the next.
 import storage
 import worker
+import extra/undo { History }
 import ../rules/moth { Moth }
 import ../rules/season { Season }
+import ../rules/slip
 import ../rules/trial { Trial }
 import ../street/street { Street }
 
 var first_seed = new_seed()
-live saved = storage.slot("season", Season(@first_seed))
+
+// This isn't saved. It's forgotten when another tab moves, so that Undo can't erase that move.
+var history = History<Season>.new(max_steps: 1)
+
+live saved = storage.slot("season", Season(@first_seed), on.outside_change: @history.clear())
 live saved_best = storage.slot("best", 0)
 
 pub live season = @saved.value
@@ -56,14 +62,24 @@ fn keep_best() {
 }
 
 pub fn play(move: fn(edit Season)) {
-  var next = copy @season
+  before = copy @season
+  var next = copy before
   move(edit next)
-  _ = save(copy @season, next)
+  if save(before, next) and slip.can_take_back(before, next) { @history.record(before) }
+}
+
+pub live can_undo = @history.can_undo()
+
+pub fn undo() {
+  var earlier = copy @season
+  if @history.undo(edit earlier) { _ = save(copy @season, earlier) }
 }
 
 // Another tab may have moved on, and a tab that was asleep won't have heard. Then this saves
 // nothing and returns false, and the page shows the newer season.
 fn save(before: Season, after: Season) -> Bool {
+  // Any change ends the chance to take back the one before it.
+  if after != before { @history.clear() }
   @saved.change(it => {
     if it != before { return false }
     it = copy after
