@@ -120,6 +120,10 @@ h2 {
   padding-inline: 4px; /* They grow to fill the row, and three have to fit in it. */
 }
 
+.panel > footer > .undo {
+  flex: 0 0 3.5em;
+}
+
 /* These buttons stay in sight however tall the panel is, and the rest scrolls out from under them. */
 .panel > .way-forward {
   position: sticky;

@@ -21,7 +21,7 @@ test "a first visit opens on the street, with twelve moths to hide" {
   expect tab.is_visible("The bird hasn't been yet.")
 }
 
-test "How to play opens at its top, and tells of the chalk, the eight eggs and the eye" {
+test "How to play opens at its top, and tells of the chalk, the eight eggs, the eye and Undo" {
   set_time_limit(120s)
   tab = open_tab("/")
   tab.resize(390, 800)
@@ -32,6 +32,7 @@ test "How to play opens at its top, and tells of the chalk, the eight eggs and t
     "eight eggs",
     "Keep four young for each pair",
     "An eye marks",
+    "Undo takes back your last move",
   ] {
     expect tab.has_text(css(".help"), words)
   }

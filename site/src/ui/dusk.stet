@@ -144,7 +144,7 @@ pub view Dusk(roost: Roost) {
       }
       <BirdCard memory={game.season.memory} eagerness={eagerness_on(game.night)}/>
       <footer class="way-forward">
-        <button disabled={not game.can_undo} on.click={undo()}>"Undo"</button>
+        <button class="undo" disabled={not game.can_undo} on.click={undo()}>"Undo"</button>
         <button disabled={roost.waiting_count() == 0} on.click={scatter()}>
           "Scatter the rest"
         </button>

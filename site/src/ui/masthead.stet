@@ -84,6 +84,10 @@ view Help() {
       " In the shed and the nursery, pick any spot on tonight's street to see every moth there. You can chalk six spots a day, and can't move them. On a mark each moth shows the points that the bird would give it alone, and fewer is better. The real hunt can differ, since the bird aims by eye and learns as it goes. The marks last until the lamps go out, and a pick beside one goes right to it."
     </p>
     <p>
+      <b>"Undo a slip."</b>
+      " At dusk, in the shed and in the nursery, Undo takes back your last move, and only that one. Chalking a spot and putting out the lamps are final, and a reload leaves nothing to take back."
+    </p>
+    <p>
       "The bird learns the last pattern that it found, and spots its look-alikes sooner. One slip can give away a whole family of twins, so keep yours varied. An eye marks each moth that it would know."
     </p>
     <p class="muted">

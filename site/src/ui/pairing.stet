@@ -29,6 +29,11 @@ pub view Pairing(shed: Shed) {
     }
   }
 
+  fn undo() {
+    game.undo()
+    @suitor = none
+  }
+
   <Daytime on.keydown.escape={@suitor = none}>
     <hgroup>
       <h2>"Pair the adults"</h2>
@@ -60,6 +65,7 @@ pub view Pairing(shed: Shed) {
       </p>
     }
     <footer class="way-forward">
+      <button class="undo" disabled={not game.can_undo} on.click={undo()}>"Undo"</button>
       <button
         class="primary"
         disabled={shed.pairs.is_empty()}

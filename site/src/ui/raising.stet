@@ -33,6 +33,7 @@ pub view Raising(clutches: [Clutch]) {
       <p role="status" class="quota" class.warning={nursery.shortfall(clutches) != 0}>
         {quota(clutches)}
       </p>
+      <button class="undo" disabled={not game.can_undo} on.click={game.undo()}>"Undo"</button>
       <button disabled={@hungry == 0} on.click={game.play(season => season.feed_the_rest(:clover))}>
         "Give the rest clover"
       </button>

@@ -3,7 +3,9 @@ import test_tabs { BrowserTab, css, open_tab, wait }
 import ../rules/layout { Point }
 import ../rules/season { Season }
 import ./playing {
-  click_street, is_at, open_season, pick_exactly, roost_of, saved_season, spot_of, status,
+  clutches_of, drawn_marks, third_street_eggs, third_street_shed, first_pair, first_eggs,
+  first_brood, first_morning, scattered, click_street, is_at, open_season, pick_exactly, roost_of,
+  saved_season, spot_of, status,
 }
 
 with test_tabs
@@ -56,14 +58,14 @@ test "a scattering is one move, comes out the same again, and is final after a r
     tab = open_season(Season(3), browser: "browser {at}")
     click_street(tab, 200, 300)
     tab.click("Scatter the rest")
-    scattered = saved_season(tab)
+    spread = saved_season(tab)
     tab.click("Undo")
     expect is_at(tab, 0, 200, 300) and roost_of(saved_season(tab)).waiting_count() == 11
     tab.click("Scatter the rest")
-    expect saved_season(tab) == scattered and tab.is_enabled("Undo")
+    expect saved_season(tab) == spread and tab.is_enabled("Undo")
     if clicks.is_empty() { tab.reload() }
     for target in clicks { tab.click(target) }
-    expect tab.is_disabled("Undo") and (saved_season(tab) == scattered) == clicks.is_empty()
+    expect tab.is_disabled("Undo") and (saved_season(tab) == spread) == clicks.is_empty()
     expect tab.is_disabled("Scatter the rest") == clicks.is_empty()
     tab.close()
   }
@@ -112,4 +114,107 @@ test "Undo works when nothing can be saved" {
   for x in [200, 488] { click_street(tab, x, 300) }
   tab.click("Undo")
   expect tab.is_visible("Ash, on the brick") and tab.is_visible("Brindle, waiting")
+}
+
+test "laying too soon is taken back, and the three pairs then lay what they would have" {
+  set_time_limit(180s)
+  tab = open_season(third_street_shed())
+  expect tab.is_disabled("Undo")
+  for button in ["Footman", "Heath", "Lay 8 eggs"] { tab.click(button) }
+  click_street(tab, 700, 450)
+  tab.click("Undo")
+  expect tab.count(css(".adult")) == 9 and tab.is_disabled("Undo")
+  expect tab.texts(css(".boxes li > span")) == ["Footman and Heath"]
+  for button in ["Lackey", "Brindle", "Magpie", "Nutmeg", "Lay 24 eggs"] { tab.click(button) }
+  expect saved_season(tab) == third_street_eggs()
+}
+
+test "the rest's clover is one move, and a brood that's brought back goes out the same again" {
+  set_time_limit(180s)
+  tab = open_season(third_street_eggs())
+  for button in ["Feed Ivy to clutch 1", "Give the rest clover", "Undo"] { tab.click(button) }
+  expect tab.texts(css(".diet"))
+    == ["Fed on ivy. 2 leaves to go.", "3 leaves to go.", "3 leaves to go."]
+
+  tab.click("Give the rest clover")
+  for egg in [8, 1] { tab.click("Keep egg {egg} of clutch 1") }
+  tab.click("Take them to the street")
+  dusk = saved_season(tab)
+  tab.click("Undo")
+  expect tab.is_visible("Raise the caterpillars") and tab.texts(css(".nights")) == ["Night 1 of 8"]
+  expect tab.texts(css(".clutch:first-child .young[aria-pressed=true]"))
+    == ["2 · kept", "3 · kept", "4 · kept", "8 · kept"]
+
+  tab.click("Take them to the street")
+  expect saved_season(tab) == dusk
+  expect tab.texts(css(".tray li")).join(" ")
+    == "Olive Pug Quaker Rustic Sallow Tussock Umber Vestal Wainscot Yarrow Alder Bramble"
+}
+
+test "each kind of move is undone to the very save and screen, and can be made again" {
+  set_time_limit(400s)
+  moves: List<(Season, List<Text>)> = [
+    (Season(1), [css(".overlay")]),
+    (Season(1), ["Scatter the rest"]),
+    (first_morning(), ["Ash", "Brindle"]),
+    (first_pair(), ["Ash"]),
+    (first_pair(), ["Part Ash and Brindle"]),
+    (first_pair(), ["Lay 8 eggs"]),
+    (first_eggs(), ["Feed Ivy to clutch 1"]),
+    (first_eggs(), ["Give the rest clover"]),
+    (first_brood(), ["Take back a leaf from clutch 1"]),
+    (first_brood(), ["Keep egg 5 of clutch 1"]),
+    (first_brood(), ["Keep egg 1 of clutch 1"]),
+    (first_brood(), ["Take them to the street"]),
+  ]
+
+  for at, (season, clicks) in moves {
+    tab = open_season(season, browser: "browser {at}")
+    (before, shown) = (tab.stored(:local, "season"), tab.screen())
+    for target in clicks { tab.click(target) }
+    after = tab.stored(:local, "season")
+    wait(600ms)
+    tab.click("Undo")
+    expect tab.stored(:local, "season") == before and tab.screen() == shown
+    expect tab.is_disabled("Undo")
+    wait(600ms)
+    for target in clicks { tab.click(target) }
+    expect tab.stored(:local, "season") == after and tab.is_enabled("Undo")
+    tab.close()
+  }
+}
+
+test "choosing a moth and letting it go isn't a move, and Undo leaves none waiting for a mate" {
+  set_time_limit(120s)
+  tab = open_season(first_pair())
+  for button in ["Part Ash and Brindle", "Carpet", "Carpet", "Ash"] { tab.click(button) }
+  expect status(tab) == "Choose a mate for Ash."
+  tab.click("Undo")
+  expect saved_season(tab) == first_pair()
+  expect status(tab) == "Choose two moths. Each pair lays 8 eggs."
+}
+
+test "Undo never gives back a chalk mark" {
+  set_time_limit(180s)
+  tab = open_season(third_street_shed())
+  for name in ["Footman", "Heath"] { tab.click(name) }
+  pick_exactly(tab, 200, 300)
+  expect tab.is_enabled("Undo")
+  tab.click("Chalk this spot")
+  expect tab.is_disabled("Undo")
+  for button in ["Lay 8 eggs", "Undo"] { tab.click(button) }
+  expect tab.is_visible("Pair the adults") and tab.is_visible("5 marks left")
+  expect drawn_marks(tab) == [(200, 300)]
+}
+
+test "Undo never takes back a hunt" {
+  set_time_limit(180s)
+  tab = open_season(Season(3))
+  for button in ["Scatter the rest", "Put out the lamps"] { tab.click(button) }
+  wait(2s)
+  tab.click("Skip to the end")
+  expect not tab.is_visible("Undo")
+  wait(600ms)
+  tab.click("Back to the shed")
+  expect tab.is_disabled("Undo") and saved_season(tab) == third_street_shed()
 }
