@@ -248,6 +248,28 @@ h2 {
   color: var(--lamp);
 }
 
+.mark-buttons {
+  display: grid;
+  grid-template-columns: repeat(6, minmax(0, 1fr));
+  gap: 4px;
+  width: 100%;
+}
+
+.mark-buttons button {
+  display: grid;
+  gap: 0;
+  place-content: center;
+  min-height: 44px;
+  padding: 0;
+  line-height: 1.15;
+  white-space: nowrap;
+}
+
+.mark-buttons small {
+  font-size: 0.7rem;
+  font-weight: 400;
+}
+
 /* The bird */
 
 .bird-card {
@@ -370,6 +392,10 @@ h2 {
     gap: 10px;
   }
 
+  .scenery {
+    gap: 8px;
+  }
+
   /* On a small screen the zoom buttons would cover a poster, so they go up in the tree. */
   .stage :has(> button) {
     inset: 4px auto auto 50%;
@@ -386,6 +412,23 @@ h2 {
   }
 
   .instruction {
+    min-height: 2.6em;
+    font-size: 0.875rem;
+    line-height: 1.3;
+  }
+
+  hgroup:has(.instruction) {
+    gap: 0;
+    margin-block: -6px;
+  }
+
+  .panel:has(.instruction) > .way-forward {
+    gap: 6px;
+    padding-block: 6px;
+  }
+
+  /* Three buttons then share one row. */
+  .way-forward:has(.undo) > button {
     font-size: 0.875rem;
   }
 

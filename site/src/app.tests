@@ -4,7 +4,7 @@ import ./rules/season { Season, last_night }
 import ./ui/playing {
   chalked, click_street, ended, fatal_dawn, first_brood, first_dawn, first_eggs, first_morning,
   last_dawn, moved_to_night, open_season, save_with_stare, saved_season, scattered, status,
-  third_street_shed,
+  third_street_eggs, third_street_shed,
 }
 
 with test_tabs
@@ -317,6 +317,36 @@ test "on a small screen, no refusal pushes the loupe or the buttons out of sight
       screen.expect_in_sight(tab, [".instruction.warning", ".loupe canvas"])
     }
 
+    tab.close()
+  }
+}
+
+test "on a small screen, six marks' buttons and Undo are in sight too, and a finger can hit them" {
+  set_time_limit(600s)
+  dusks = every_brood().map(brood => {
+    var season = chalked(brood, List.filled_by(6, at => (100 + 50 * at, 300)))
+    season.take_out_brood()
+    season
+  })
+
+  for screen in small_screens {
+    tab = screen.open(dusks[0])
+    for season in dusks {
+      tab.store(:local, "season", json.encode(season))
+      expect tab.texts(css(".panel > footer > button"))
+        == ["Undo", "Scatter the rest", "Put out the lamps"]
+      screen.expect_in_sight(tab, dusk_parts)
+      buttons = tab.bounding_boxes(css(".panel > footer .mark-buttons button"))
+      expect buttons.size == 6
+      for at, box in buttons {
+        expect screen.holds(box) and box.width >= 44.0 and box.height >= 44.0
+        expect not buttons[..at].any(other => other.overlaps(box))
+      }
+    }
+
+    // This gets the longest refusal.
+    click_street(tab, 391, 300)
+    screen.expect_in_sight(tab, [".instruction.warning", ".loupe canvas"])
     tab.close()
   }
 }

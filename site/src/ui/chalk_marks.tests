@@ -21,6 +21,8 @@ fn dusk_with(marks: [(Int, Int)]) -> Season {
 
 fn tagged_points(tab: BrowserTab) -> List<Text> { tab.texts(css(".mark small")) }
 
+fn mark_buttons(tab: BrowserTab) -> List<Text> { tab.texts(css(".mark-buttons button")) }
+
 // The points that the nursery gives one of the first clutch on each of two marks.
 fn nursery_points(tab: BrowserTab, egg: Int) -> List<Text> {
   [1, 2].map(mark => {
@@ -38,7 +40,7 @@ test "at dusk each mark has the points that the nursery gave the moth in hand" {
   expect tagged_points(tab) == olive and olive != quaker
   tab.click("Quaker, waiting")
   expect tagged_points(tab) == quaker
-  expect tab.is_visible("Points for Quaker alone: {quaker[0]} on mark 1, {quaker[1]} on mark 2.")
+  expect mark_buttons(tab) == ["Mark 1 {quaker[0]}", "Mark 2 {quaker[1]}"]
   tab.click("Scatter the rest")
   expect tab.texts(css(".mark")) == ["1", "2"]
 }
@@ -60,6 +62,40 @@ test "a pick near a mark settles a moth exactly on it, unless another is there o
   tab.click("Pug, on the brick")
   pick_exactly(tab, 212, 300)
   expect spot_of(tab, 1) == Point { x: 200, y: 300 }
+}
+
+test "a mark's button settles the moth in hand there, or gives the usual refusal" {
+  set_time_limit(180s)
+  var season = chalked(third_street_eggs(), [(200, 300), (700, 450), (488, 300)])
+  season.feed_the_rest(:clover)
+  tab = open_season(season)
+  tab.click("Take them to the street")
+  expect mark_buttons(tab) == ["Mark 1 95", "Mark 2 30", "Mark 3 36"]
+  wait(600ms)
+  tab.click("Mark 2, 30 points")
+  expect spot_of(tab, 0) == Point { x: 700, y: 450 }
+  expect mark_buttons(tab) == ["Mark 1 69", "Mark 2 50", "Mark 3 47"]
+  tab.click("Mark 2, 50 points")
+  expect status(tab) == "That's too close to another moth." and spot_of(tab, 1) is none
+  expect tab.attribute("Pug, waiting", "aria-pressed") == "true"
+  tab.click("Undo")
+  expect tab.is_visible("Olive, waiting") and spot_of(tab, 0) is none
+}
+
+test "the marks have buttons only while a moth is in hand, and they move one that has settled" {
+  set_time_limit(180s)
+  expect mark_buttons(open_season(dusk_with([]), browser: "plain")) == []
+  tab = open_season(dusk_with([(700, 450), (200, 300)]), has_touch: true)
+  tab.resize(390, 800)
+  tab.tap(css(".mark-buttons button:nth-child(2)"))
+  expect spot_of(tab, 0) == Point { x: 200, y: 300 }
+  tab.tap("Olive, on the brick")
+  tab.tap(css(".mark-buttons button:nth-child(1)"))
+  expect spot_of(tab, 0) == Point { x: 700, y: 450 } and spot_of(tab, 1) is none
+  tab.tap("Scatter the rest")
+  expect mark_buttons(tab) == []
+  tab.tap("Olive, on the posters")
+  expect mark_buttons(tab).size == 2
 }
 
 test "the chalk goes with the lamps, and leaves the scene and the hunt as they'd be without it" {

@@ -52,10 +52,13 @@ pub view Dusk(roost: Roost) {
     @memory is some(known) and @moths.any(moth => hunt.looks_familiar(known, moth.looks()))
 
   fn press(point: Point) {
-    @notice = ""
     if roost.guest_at(point) is some(index) and index != @held { return choose(index) }
+    settle(game.chalk.spot_for(point))
+  }
+
+  fn settle(spot: Point) {
+    @notice = ""
     index = @held else return
-    spot = game.chalk.spot_for(point)
     if roost.refusal(index, spot, game.tonight) is some(refusal) {
       @notice = words.advice(refusal)
       return
@@ -129,9 +132,6 @@ pub view Dusk(roost: Roost) {
       if roost.guests.get(@held else @aiming.hovered() else 0) is some(guest) {
         <Loupe guest={guest} target={@target}/>
       }
-      if @in_hand is some(moth) and not @points.is_empty() {
-        <p class="hint chalk-points">{on_marks(moth.name, @points)}</p>
-      }
       if game.night == 1 {
         <p class="muted hint">
           "When the lamps go out, a bird will search this street for outlines and broken textures. The moths that it misses come home to breed."
@@ -144,6 +144,9 @@ pub view Dusk(roost: Roost) {
       }
       <BirdCard memory={game.season.memory} eagerness={eagerness_on(game.night)}/>
       <footer class="way-forward">
+        if @in_hand is some(moth) and not @points.is_empty() {
+          <MarkButtons name={moth.name} points={@points} on.pick={settle(game.chalk.marks[value])}/>
+        }
         <button class="undo" disabled={not game.can_undo} on.click={undo()}>"Undo"</button>
         <button disabled={roost.waiting_count() == 0} on.click={scatter()}>
           "Scatter the rest"
@@ -173,6 +176,22 @@ view GuestButton(guest: Guest, is_held: Bool, on.click) {
   </button>
 }
 
+// On a phone the marks themselves are too small to hit, and their tags may cover each other.
+view MarkButtons(name: Str, points: [Int], on.pick: Int) {
+  <div class="mark-buttons" role="group" aria-label="Points for {name} alone">
+    for at, own in points key at {
+      <button
+        aria-label="Mark {at + 1}, {own.with_noun("point")}"
+        aria-description="Settles {name} there."
+        on.click={on.pick(at)}
+      >
+        <small>"Mark {at + 1}"</small>
+        <b>"{own}"</b>
+      </button>
+    }
+  </div>
+}
+
 // Shows the moth as it will look at first light, on the spot that's being aimed at if there is one.
 view Loupe(guest: Guest, target: Perch?) {
   live spot = target?.spot else guest.spot
@@ -196,12 +215,6 @@ fn instruction(roost: Roost, held: Int?) -> Text {
   guest = roost.guests[held else return "Every moth has a spot. Pick one up to move it."]
   if guest.spot is not none { return "Pick a new spot for {guest.moth.name}." }
   "Find a wall that looks like {guest.moth.name}. {roost.waiting_count()} to go."
-}
-
-// The tags on the street say this too, but may cover each other.
-fn on_marks(name: Str, points: [Int]) -> Text {
-  each_mark = List.filled_by(points.size, at => "{points[at]} on mark {at + 1}")
-  "Points for {name} alone: {each_mark.join(", ")}."
 }
 
 fn whereabouts(guest: Guest) -> Text {

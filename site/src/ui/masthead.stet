@@ -81,7 +81,7 @@ view Help() {
     </ol>
     <p>
       <b>"Try the wall."</b>
-      " In the shed and the nursery, pick any spot on tonight's street to see every moth there. You can chalk six spots a day, and can't move them. On a mark each moth shows the points that the bird would give it alone, and fewer is better. The real hunt can differ, since the bird aims by eye and learns as it goes. The marks last until the lamps go out, and a pick beside one goes right to it."
+      " In the shed and the nursery, pick any spot on tonight's street to see every moth there. You can chalk six spots a day, and can't move them. On a mark each moth shows the points that the bird would give it alone, and fewer is better. The real hunt can differ, since the bird aims by eye and learns as it goes. The marks last until the lamps go out, and a pick beside one goes right to it. At dusk, a mark's button settles the moth in hand there."
     </p>
     <p>
       <b>"Undo a slip."</b>

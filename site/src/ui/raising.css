@@ -74,13 +74,6 @@
   outline-offset: 0;
 }
 
-/* On a phone, the three buttons then share one row. */
-@media (max-width: 600px) {
-  .way-forward button {
-    font-size: 0.875rem;
-  }
-}
-
 @media (prefers-reduced-motion: no-preference) {
   .brood li {
     animation: emerge 0.7s ease-out backwards;
