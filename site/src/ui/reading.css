@@ -66,6 +66,11 @@ dd {
   font-weight: 400;
 }
 
+/* In a narrow tile, the line breaks before the mark and not in it. */
+.best span {
+  white-space: nowrap;
+}
+
 .here {
   color: var(--foreground);
   font-weight: 700;

@@ -27,6 +27,8 @@ pub view Reading(trial: Trial, whose: Str) {
         </dl>
       </details>
     }
-    <p class="best" class.here={best == trying.mark}>"Best: mark {best + 1}"</p>
+    <p class="best" class.here={best == trying.mark}>
+      "Best: "<span>"mark {best + 1} ({trial.sightings[best].suspicion()})"</span>
+    </p>
   </div>
 }

@@ -67,7 +67,13 @@ test "each moth has its best mark wherever it's tried, and points only on a mark
   expect points_on(tab)[3] == 87
   pick_exactly(tab, 213, 300)
   best = tab.texts(css(".best"))
-  expect points_on(tab) == [] and best[3] == "Best: mark 2" and best[7] == "Best: mark 3"
+  expect points_on(tab) == []
+  expect [best[3], best[5], best[7]]
+    == ["Best: mark 2 (30)", "Best: mark 3 (33)", "Best: mark 3 (33)"]
+
+  // Those are its points on its best mark, and not on the one that's being tried.
+  tab.click("Try mark 1")
+  expect tab.texts(css(".best")) == best
 }
 
 test "a young moth's points are for the looks that it has now, as its parents' are before that" {
