@@ -46,7 +46,7 @@ rest on bare boards. The season ends early if no moth returns.
 
 The browser saves the season after every move. If another tab has moved on, a move is dropped and the page
 catches up. New street asks first, unless the season is untouched or over. A season counts toward your best
-once its last dawn has come, however you leave it. Each screen opens at its top.
+once its last dawn has come, however you leave it. Each screen opens at its top, though a reload keeps your place.
 
 ## Questions for the owner
 

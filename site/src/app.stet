@@ -13,6 +13,15 @@ const config = site.Config {
 }
 
 view Page() {
+  live screen = game.season.phase.name
+
+  // The screens share one window, which would stay where the last of them was scrolled to.
+  task open_at_top {
+    restart on game.seed, game.night, @screen
+
+    Window.scroll("html", 0, 0)
+  }
+
   <div class="app dark">
     <Masthead/>
 

@@ -408,3 +408,50 @@ test "on a small screen, any of the day's moths can be seen along with the stree
     }
   }
 }
+
+fn scroll_to_end(tab: BrowserTab) { tab.scroll_by(css(".panel > footer"), 0.0, 4000.0) }
+
+fn is_at_top(tab: BrowserTab) -> Bool { tab.bounding_box(css("html")).y == 0.0 }
+
+test "on a small screen, the nursery opens with its headings in sight, wherever the shed was" {
+  set_time_limit(300s)
+  for screen in small_screens {
+    tab = screen.open(third_street_shed())
+    for name in ["Footman", "Heath", "Lackey", "Brindle", "Magpie", "Nutmeg"] { tab.click(name) }
+    scroll_to_end(tab)
+    expect not is_at_top(tab)
+    tab.click("Lay 24 eggs")
+    expect tab.texts(css("h2, .clutch:first-child h3"))
+      == ["Raise the caterpillars", "Footman and Heath"]
+    screen.expect_in_sight(tab, day_parts[..] + ["h2", ".clutch:first-child h3"])
+    tab.close()
+  }
+}
+
+test "each screen opens at its top, and a move or an Undo within one doesn't scroll it" {
+  set_time_limit(300s)
+  tab = small_screens[0].open(third_street_eggs())
+  tab.set_reduced_motion(true)
+  for (button, opens_a_screen) in [
+    ("Give the rest clover", false),
+    ("Undo", false),
+    ("Give the rest clover", false),
+    ("Take them to the street", true),
+    ("Undo", true),
+    ("Take them to the street", true),
+    ("Scatter the rest", false),
+    ("Put out the lamps", true),
+    ("Back to the shed", true),
+  ] {
+    scroll_to_end(tab)
+    expect not is_at_top(tab)
+    tab.click(button)
+    wait(2s)
+    expect is_at_top(tab) == opens_a_screen
+  }
+
+  // So does the same kind of screen, when another tab brings a later night's.
+  scroll_to_end(tab)
+  tab.store(:local, "season", json.encode(moved_to_night(third_street_shed(), 5)))
+  expect is_at_top(tab)
+}
