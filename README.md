@@ -135,10 +135,19 @@ zooms. At dawn it zooms. The buttons, the keys, a pinch and Ctrl with the wheel 
 and the wheel isn't tested.
 
 **The way forward is in sight.** From dusk to the nursery, the whole street and the panel's buttons show together
-without scrolling. At dusk so do the instruction or refusal and the loupe's picture. The rest of the panel scrolls
-out from under the buttons. In the shed and the nursery, the street and the chalk stay put while the moths scroll
-by. This is only tested, on every night at 390 by 800, 1024 by 640 and 1366 by 650. A smaller window may have to be
-scrolled.
+without scrolling, and those include Undo and the marks' buttons. At dusk so do the instruction or refusal and the
+loupe's picture. The rest of the panel scrolls out from under the buttons. In the shed and the nursery, the street
+and the chalk stay put while the moths scroll by. This is only tested, on every night at 390 by 800, 1024 by 640 and
+1366 by 650. A smaller window may have to be scrolled. That each screen opens at its top is also only tested.
+
+**Undo takes back one move, and never chalk or a hunt.** It's proved that:
+- a move may be taken back exactly when it changed the season, and wasn't chalking, putting out the lamps or going
+  home from the dawn
+- the season before such a move has the same street, marks, journal and bird's memory as the one after it
+
+It's only tested that the page keeps the right season to go back to, forgets it when it should, and never erases
+another tab's move. So is that undoing a move and making it again gives the same season, with the same eggs and the
+same scattering, which is tried for each kind of move.
 
 **A day gives six chalk marks.** It's proved that:
 - a spot can be chalked exactly when it's the shed or the nursery, a mark is left, a moth could rest there on the
@@ -153,8 +162,9 @@ eggs' luck and the scattering are the same with and without marks.
 **A mark's points are the bird's own.** It's proved that they're what the bird's eye measures at that spot and the
 moth's angle, in the scene that a hunt would have with just that moth, and with the given pattern in mind. A moth's
 best mark is proved to have its fewest points, and on a tie to be the earliest. It's only tested that the page asks
-about the coming night's street, the bird's present memory and the looks that it shows, and that it has the right
-threshold. The real hunt can differ, since the bird aims by eye and learns as it goes.
+about the coming night's street, the bird's present memory and the looks that it shows, that it has the right
+threshold, and that a mark's button has that mark's points and settles a moth there. The real hunt can differ, since
+the bird aims by eye and learns as it goes.
 
 **Breeding.** It's proved that:
 - the shed gets exactly the moths that returned and two others
@@ -184,11 +194,11 @@ boards, so a moth that an earlier version put on those stays there for that nigh
 
 | site/src | |
 |-|-|
-| rules | The season, with no vars or views. hunt.stet is where the bird and the moths meet, and trial.stet asks what it would make of one. |
+| rules | The season, with no vars or views. hunt.stet is where the bird and the moths meet, and trial.stet asks what it would make of one. slip.stet says which moves can be undone. |
 | bird | The bird's eye and memory, and in round.stet its choice of where to go |
 | paint, street | The moths and the street, painted a pixel at a time |
 | ui | The state and the screens |
 
-The page uses Stet's look, dialogs, icons, data table and zoomable frame. It leaves out widgets/shortcuts,
-since its only keys steer an aim on the canvas, and toasts and tooltips, since each message has a fixed place
-beside the street.
+The page uses Stet's look, dialogs, icons, data table, zoomable frame and undo history. It leaves out
+widgets/shortcuts, since its only keys steer an aim on the canvas, and toasts and tooltips, since each message has a
+fixed place beside the street, and Undo has to stay until the next move.

@@ -61,6 +61,7 @@ fn keep_best() {
   @saved_best.change(it => it = max(it, score))
 }
 
+// A move that changes nothing leaves Undo as it was.
 pub fn play(move: fn(edit Season)) {
   before = copy @season
   var next = copy before
