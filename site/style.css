@@ -120,6 +120,11 @@ h2 {
   padding-inline: 4px; /* They grow to fill the row, and three have to fit in it. */
 }
 
+/* A touch screen's larger letters would need a second row. */
+.panel > footer:has(.undo) > button {
+  font-size: 0.875rem;
+}
+
 .panel > footer > .undo {
   flex: 0 0 3.5em;
 }
@@ -425,11 +430,6 @@ h2 {
   .panel:has(.instruction) > .way-forward {
     gap: 6px;
     padding-block: 6px;
-  }
-
-  /* Three buttons then share one row. */
-  .way-forward:has(.undo) > button {
-    font-size: 0.875rem;
   }
 
   .loupe {

@@ -67,6 +67,6 @@ pub proof fn all_but_three_moves_can_be_taken_back(before: Season, move: Move) {
 
   // Going back never makes the bird forget what it has learned.
   claim if after_move(before, move) returns after {
-    if can_take_back(before, after) { after.memory == before.memory } else { true }
+    after.memory == before.memory or not can_take_back(before, after)
   }
 }

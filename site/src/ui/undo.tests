@@ -3,9 +3,8 @@ import test_tabs { BrowserTab, css, open_tab, wait }
 import ../rules/layout { Point }
 import ../rules/season { Season }
 import ./playing {
-  clutches_of, drawn_marks, third_street_eggs, third_street_shed, first_pair, first_eggs,
-  first_brood, first_morning, scattered, click_street, is_at, open_season, pick_exactly, roost_of,
-  saved_season, spot_of, status,
+  click_street, drawn_marks, first_brood, first_eggs, first_morning, first_pair, is_at, open_season,
+  pick_exactly, roost_of, saved_season, status, third_street_eggs, third_street_shed,
 }
 
 with test_tabs
