@@ -59,26 +59,28 @@ The ticket on Undo leaves these open. This is what the page does.
 
 ## The rules that it keeps
 
-A proof here is about the rules' values, for calls that finish without a panic. None says what the page draws,
-or that a button makes the right move, so all of that is only tested, in Chromium.
+The proofs cover what each move does to the season, provided that the move finishes without an error. None covers
+what the page draws or says, or that a button makes the right move. Nor does any say what's in the picture that you
+and the bird both see. So it's only tested that it shows that night's brick, bark and posters, with each moth on its
+own spot.
 
 **The bird has only the drawn scene.** It's proved that where the bird goes, whether it pecks, when it leaves
-and what it learns follow from four things: the scene's pixels, its memory, that night's eagerness, and whether
-each peck so far flushed something. The perches have no other say. The code that decides is in site/src/bird,
-and knows the shape that all moths share. The compiler refuses any call from that folder to the rules, the
-street, the wing painter or the page, and any use of storage or another port (package.stet). It's only tested
-that the scene has each moth painted on its spot, and that the canvas has those pixels. Rings, labels and the
-night are on a second canvas, and the chalk lies over both.
+and what it learns follow from four things: the scene's pixels, its memory, that night's pecks and threshold, and
+whether each peck so far flushed something. The moths' genes and positions have no other say. The code that decides
+is in site/src/bird, and knows the shape that all moths share. The compiler refuses any call from that folder to the
+rules, the street, the wing painter or the page, and any use of storage or anything else outside the program
+(package.stet). The bird doesn't see the rings, labels, darkness or chalk, which are drawn over the scene.
 
 **The hunt.** It's proved that:
-- the moths rest on the spots that were chosen, and the bird gets that night's street, its memory from the day
-  before and that night's eagerness, which is as given above on the first and last nights, and always grows
+- the moths rest on the spots that were chosen, and the bird comes with its memory from the day before
+- its pecks and its threshold (the score that it pecks at) are as given above on the first and last nights, and each
+  night it has more pecks and a lower threshold
 - of the places that it has noticed and hasn't yet been near, it always goes to the most suspicious
 - it pecks there if that reaches its threshold, and otherwise only stares
 - it never has more than its ration of pecks, and doesn't leave with one to spare while such a place reaches
   its threshold
-- a moth is chased only by a peck within 18 pixels of its middle each way, and such a peck is never wasted on
-  a moth that's still there
+- a moth is chased only by a peck within 18 pixels of its middle each way, and such a peck always chases it,
+  if it's still there
 
 Which places it notices, and how many points each one earns, are only tested.
 
@@ -111,20 +113,18 @@ flecked twins, which can get as few as half the points at a slant.
   and is more than a wingspan (62 pixels) from every other moth
 - a spot is refused as outside the areas, or as bare boards, exactly when it is
 - scattering gives every waiting moth such a spot, and moves no other
-- on every street and night, those areas and 25 pixels round them are painted by the code for brick, for bark
-  and for the hoarding, with the trunk's edge and the lamps clear of them. A wing tip can reach 3 pixels
-  further, as onto the pavement at the foot of the wall.
+- on every street, the trunk's edge and the lamps are clear of those areas and of 25 pixels round them
 
-It's only tested, on generated streets and nights, that nothing else is mixed into those pixels, and that the
-boards are called bare just where no paper is painted. That a moth's paint stays within half a wingspan is
-also only tested.
+It's only tested that those places are painted as brick, bark and hoarding and nothing else, that the boards are
+called bare just where no paper is painted, and that a moth's paint stays within half a wingspan. A wing tip can
+reach 3 pixels past those 25, as onto the pavement at the foot of the wall.
 
 One foot on paper is enough, and bare boards aren't posters. So late in a season, about 2% of the spots allowed
 there put most of the wings over boards, and the worst leaves 8% on paper.
 
 The three areas don't take in all the brick and bark: some is left out by the left lamp, beside the trunk and near
 its top. A click within 36 pixels of an area is drawn into it, and one further off is told to try nearer the
-middle. At the foot of the brick, up to 14 pixels of a wing tip may overhang the pavement.
+middle.
 
 **The keyboard never settles a moth outside the view.** At each arrow or Enter, the view moves just far enough to
 show the aim's whole ring, at the same zoom, and stops at the street's edges. An aim that begins while zoomed
@@ -141,8 +141,8 @@ and the chalk stay put while the moths scroll by. This is only tested, on every 
 1366 by 650. A smaller window may have to be scrolled. That each screen opens at its top is also only tested.
 
 **Undo takes back one move, and never chalk or a hunt.** It's proved that:
-- a move may be taken back exactly when it changed the season, and wasn't chalking, putting out the lamps or going
-  home from the dawn
+- a move within a season may be taken back exactly when it changed something, and wasn't chalking, putting out the
+  lamps or going home from the dawn
 - the season before such a move has the same street, marks, journal and bird's memory as the one after it
 
 It's only tested that the page keeps the right season to go back to, forgets it when it should, and never erases
@@ -154,17 +154,17 @@ same scattering, which is tried for each kind of move.
   coming night, and no mark is within 12 pixels
 - no other move adds, moves or rubs out a mark until the lamps are put out, and then they all go
 - a pick within 12 pixels of a mark goes to the nearest, or on a tie the earliest
-- chalking changes nothing else in the season, and the hunt depends on nothing but what's listed above
+- chalking changes nothing else in the season, and the marks have no effect on the hunt
 
 It's only tested that reloads and other tabs give no more marks, that trying a spot saves nothing, and that the
 eggs' luck and the scattering are the same with and without marks.
 
-**A mark's points are the bird's own.** It's proved that they're what the bird's eye measures at that spot and the
-moth's angle, in the scene that a hunt would have with just that moth, and with the given pattern in mind. A moth's
-best mark is proved to have its fewest points, and on a tie to be the earliest. It's only tested that the page asks
-about the coming night's street, the bird's present memory and the looks that it shows, that it has the right
-threshold, and that a mark's button has that mark's points and settles a moth there. The real hunt can differ, since
-the bird aims by eye and learns as it goes.
+**A mark's points are the bird's own.** It's proved that they're the points that the bird would give that moth, if
+it rested there alone and the bird looked at exactly its spot and angle. A moth's best mark is proved to have its
+fewest points, and on a tie to be the earliest. It's only tested that the page asks about the coming night's street,
+the bird's present memory and the looks that it shows, that it has the right threshold, and that a mark's button has
+that mark's points and settles a moth there. The real hunt can differ, since the bird aims by eye and learns as it
+goes.
 
 **Breeding.** It's proved that:
 - the shed gets exactly the moths that returned and two others
@@ -173,22 +173,27 @@ the bird aims by eye and learns as it goes.
 - each pair lays eight eggs, and each of an egg's genes comes from the parent that a toss picked, whatever that
   parent ate. Shade, hue, bands, spacing and speckles drift by up to two steps, and the angle by up to 30°. The
   shape of the bands is that parent's, unless the egg's luck gives it a new one.
-- a clutch eats just what it's fed, up to three leaves, and each leaf changes only the shade or the hue that
-  its label says, as far as the end of the scale
+- a clutch eats just what it's fed, up to three leaves. Ivy makes it a step darker, willow paler, dock rustier and
+  nettle greener, as far as the end of the scale. Clover does nothing, and no leaf changes anything else.
 - taking back a leaf undoes that clutch's last one, and changes neither its eggs nor which are kept
 - the first four of a clutch begin as kept, and once it's grown a press changes that choice for just one egg
-- the brood goes out exactly when all are grown and four are kept for each pair. The next night's moths are then
-  just those kept, each with its own genes and its clutch's diet, named in order of clutch and then egg.
+- the brood goes out exactly when all are grown and four are kept for each pair, from any of the clutches. The next
+  night's moths are then just those kept, each with its own genes and its clutch's diet, named in order of clutch and
+  then egg.
 
 That the tosses are fair, and independent of each other, is only tested. So is that the young are shown with the
 looks that they go out with, and that a clutch of four in an older save keeps those four.
 
-**A saved season is checked as it's read.** It's set aside if a line of its journal doesn't add up, or the last
-line differs from the moths at dawn, in the shed or at the end. So is one in which a moth on the street is outside
-the three areas or too close to another, a moth is chased twice or paired twice, or the bird visits a place outside
-the picture. So is one with a seventh mark, a mark outside the areas or within 12 pixels of another, or chalk at
-dawn. It's proved that no move leads to such a season. A save isn't hunted again. Nor is it checked for bare
-boards, so a moth that an earlier version put on those stays there for that night.
+**A saved season is checked as it's read.** It's set aside, and a new street begins with no message, if it can't be
+read or if:
+- a line of its journal doesn't add up, or the last line miscounts the moths at dawn, in the shed or at the end
+- a moth on the street is outside the three areas or too close to another, or a moth is chased twice or paired twice
+- the bird visits a place outside the picture
+- it has a seventh mark, a mark outside the areas or within 12 pixels of another, or chalk at dawn
+
+It's proved that no move leads to a season with any of those listed faults. That a season reads back just as it was
+saved is only tested. A saved dawn's hunt isn't run again to check it. Nor is a save checked for bare boards, so a
+moth that an earlier version put on those stays there for that night.
 
 ## The code
 
