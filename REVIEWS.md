@@ -47,3 +47,53 @@ README.md names or allows each of these, so they aren't counted as bugs.
 - Mistakes planted in a scratch copy. All 212 claims were still proved with the picture showing only the top tenth of
   night 1's street, and with ivy labeled "paler", so README.md no longer calls those proved. The compiler did refuse a
   call from the bird's folder to the rules, and one to a port.
+
+## 2027-01-09, second review, at 3a2783e
+
+This looked where the review above didn't. One more small bug was found, and that review's bug is still there, since no
+code has changed. No proved rule broke.
+
+### Bug: on an upright tablet or in a narrow window, dusk's refusal and buttons are out of sight
+
+- **Input.** At 768 by 1024, on street 3, follow the ticket's case 6 to night 2's dusk, with twelve moths and some
+  marks. Press "Mark 2" twice. Or just open night 1 in a window of 900 by 900.
+- **Right answer.** The street, the buttons, the instruction or refusal and the loupe show together, as README.md says
+  under "The way forward is in sight". It's tested at only three sizes, but the only window that it excuses is a smaller
+  one. These are wider and taller than 390 by 800, where everything shows.
+- **What it did.** At 768 by 1024, "That's too close to another moth." and the loupe are wholly hidden, so the second
+  press seems to do nothing. The same goes for the instruction, and it's partly hidden at 810 by 1080. At 900 by 900 and
+  768 by 800, no part of the panel shows: no instruction, Undo, "Scatter the rest" or "Put out the lamps". Dawn's buttons
+  are out of sight there too. Scrolling reaches them all, and nothing is lost.
+
+### For the owner to decide
+
+These go on from the four above.
+
+5. **A careful player often loses a moth that read "under".** This is item 4 again, but for a simulated player who
+   picks the best of 50 spots and keeps the best young, with no thought for variety. Then it was so for 582 of 2,493
+   finds. Nearly all were look-alikes that the bird learned that same dawn, as the spec intends. But its aim alone can
+   double a score: one moth with 19 points on its spot got 41 from two pixels away, with none for a known pattern, and
+   was chased at a threshold of 36.
+6. **A late press on "Skip to the end" leaves the dawn for good.** When the hunt ends by itself, "Back to the shed" takes
+   that button's place. A press a tenth of a second later went to the shed, where Undo is disabled, so that dawn's
+   discoveries can't be looked at again.
+7. **A stalled connection holds up the dawn.** With the server taking 25 seconds to answer, "Put out the lamps" took 26
+   seconds, against 1.4 when the server refused or hung up.
+8. **A phone on its side has to be scrolled a lot.** At 844 by 390, dusk opens with half the street and no buttons in
+   sight, and by day "Chalk this spot" is out of sight too. README.md allows that in a smaller window.
+
+### What was tried
+
+- Dusk, dawn, the shed and the nursery at 29 window sizes, from 320 by 568 to 3440 by 1300. Every window over 900 pixels
+  wide was fine, as were upright phones from 360 by 800 to 430 by 932. Touch was only emulated.
+- 60 seasons by that careful player, with 479 dawns and 5,560 moths. The eye marked just those that would get 8 points
+  or more for a known pattern on their spots. Only one moth reached the threshold and was overlooked with a peck to
+  spare, and the page called it lucky. The built page replayed 23 of those dawns with the same visits, and showed the
+  same points for all 264 moths.
+- Dragging, pinching and Ctrl with the wheel, none of which settled a moth, and picks afterward, which landed true.
+  Quick taps on two spots, and quick presses on one leaf.
+- A whole night by keyboard alone. Tab and Shift+Tab never left the focus out of sight at README.md's three sizes.
+- Seven saves written by two earlier versions, which all opened, and played on unless the season was over. Storage
+  that's full or blocked, a site in a subfolder, and a browser set to light colors.
+- A full nursery on six marks. The slowest press, "Give the rest clover", took 0.8 seconds, or 2.7 on a processor
+  slowed four times. Taking the brood out and undoing that 41 times added about a megabyte, which leveled off.
