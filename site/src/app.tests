@@ -1,10 +1,11 @@
 import json
 import test_tabs { BoundingBox, BrowserTab, css, open_tab, wait }
+import ./rules/layout { Point }
 import ./rules/season { Season, last_night }
 import ./ui/playing {
   chalked, click_street, ended, fatal_dawn, first_brood, first_dawn, first_eggs, first_morning,
-  last_dawn, moved_to_night, open_season, save_with_stare, saved_season, scattered, status,
-  third_street_eggs, third_street_shed,
+  last_dawn, marked_dusk, moved_to_night, open_season, save_with_stare, saved_season, scattered,
+  spot_of, status, third_street_eggs, third_street_shed,
 }
 
 with test_tabs
@@ -406,6 +407,85 @@ test "on a small screen, any of the day's moths can be seen along with the stree
       screen.expect_in_sight(tab, day_parts[..] + [".bird-card"])
       tab.close()
     }
+  }
+}
+
+test "in a narrow window, the first night's dusk and dawn show the way forward" {
+  set_time_limit(180s)
+  for screen in [Screen { width: 900, height: 900 }, Screen { width: 768, height: 800 }] {
+    tab = screen.open(Season(3))
+    for button in ["Scatter the rest", "Put out the lamps"] {
+      screen.expect_in_sight(tab, dusk_parts)
+      tab.click(button)
+    }
+
+    wait(2.5s)
+    screen.expect_in_sight(tab, [])
+    tab.click("Skip to the end")
+    expect tab.texts(css(".panel > footer > button")) == ["Watch again", "Back to the shed"]
+    screen.expect_in_sight(tab, [])
+    tab.close()
+  }
+}
+
+// A browser's bars can leave just this much of a phone's screen.
+const short_phone = Screen { width: 390, height: 664 }
+
+const marked_dusk_screens = [
+  Screen { width: 390, height: 800 },
+  Screen { width: 600, height: 900 },
+  Screen { width: 768, height: 800 },
+  Screen { width: 768, height: 1024 },
+  Screen { width: 810, height: 1080 },
+  Screen { width: 900, height: 900 },
+  Screen { width: 1024, height: 640 },
+  short_phone,
+]
+
+fn Screen.dusk_parts(self) -> List<Text> {
+  if self == short_phone { [".instruction"] } else { [".instruction", ".loupe canvas"] }
+}
+
+test "a mark that's taken is refused in plain sight, on a phone, a tablet or a laptop" {
+  set_time_limit(400s)
+  season = marked_dusk()
+  for has_touch in [false, true] {
+    tab = open_season(season, browser: "touch {has_touch}", has_touch)
+    for screen in marked_dusk_screens {
+      tab.resize(screen.width, screen.height)
+      for _ in 0..2 {
+        mark = css(".mark-buttons button:nth-child(2)")
+        if has_touch { tab.tap(mark) } else { tab.click(mark) }
+        wait(1s)
+      }
+
+      expect spot_of(tab, 0) == Point { x: 700, y: 450 }
+      expect tab.texts(css(".tray [aria-pressed=true]")) == ["Pug"]
+      expect status(tab) == "That's too close to another moth."
+      expect is_at_top(tab) and tab.count(css(".panel > footer button")) == 9
+      screen.expect_in_sight(tab, screen.dusk_parts())
+      tab.click("Undo")
+    }
+
+    tab.close()
+  }
+}
+
+// Browsers share out a row's width in sixty-fourths of a pixel.
+fn are_one_size(boxes: [BoundingBox]) -> Bool {
+  boxes.all(
+    box => box.width.is_near(boxes[0].width, 0.05) and box.height.is_near(boxes[0].width, 0.05)
+  )
+}
+
+test "a long name doesn't make its picture in the tray larger" {
+  set_time_limit(120s)
+  tab = open_season(marked_dusk())
+  expect tab.is_visible("Wainscot, waiting")
+  for screen in marked_dusk_screens {
+    tab.resize(screen.width, screen.height)
+    pictures = tab.bounding_boxes(css(".tray .portrait"))
+    expect pictures.size == 12 and are_one_size(pictures)
   }
 }
 

@@ -67,10 +67,25 @@ pub fn third_street_shed() -> Season {
   season
 }
 
-pub fn third_street_eggs() -> Season {
+// Footman with Heath, Lackey with Brindle, and Magpie with Nutmeg.
+pub fn three_pairs() -> Season {
   var season = third_street_shed()
   for (mother, father) in [(3, 5), (6, 1), (7, 8)] { season.pair(mother, father) }
+  season
+}
+
+pub fn third_street_eggs() -> Season {
+  var season = three_pairs()
   season.lay_eggs()
+  season
+}
+
+// Night 2 on street 3, with twelve moths waiting and six marks.
+pub fn marked_dusk() -> Season {
+  marks = [(200, 300), (700, 450), (488, 300), (830, 260), (300, 420), (500, 200)]
+  var season = chalked(third_street_eggs(), marks)
+  season.feed_the_rest(:clover)
+  season.take_out_brood()
   season
 }
 
