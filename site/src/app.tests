@@ -1,11 +1,12 @@
 import json
+import random
 import test_tabs { BoundingBox, BrowserTab, css, open_tab, wait }
 import ./rules/layout { Point }
 import ./rules/season { Season, last_night }
 import ./ui/playing {
   chalked, click_street, ended, fatal_dawn, first_brood, first_dawn, first_eggs, first_morning,
   last_dawn, marked_dusk, moved_to_night, open_season, save_with_stare, saved_season, scattered,
-  spot_of, status, third_street_eggs, third_street_shed,
+  spot_of, status, third_street_eggs, third_street_shed, three_pairs,
 }
 
 with test_tabs
@@ -492,6 +493,107 @@ test "a long name doesn't make its picture in the tray larger" {
 fn scroll_to_end(tab: BrowserTab) { tab.scroll_by(css(".panel > footer"), 0.0, 4000.0) }
 
 fn is_at_top(tab: BrowserTab) -> Bool { tab.bounding_box(css("html")).y == 0.0 }
+
+// Windows of at least 390 by 800 or 1024 by 640, and the short phone. A layout is tightest at the
+// least height, so that's tried at widths all the way up, and the others are drawn at random.
+fn promised_screens() -> List<Screen> {
+  var screens: List<Screen> = [
+    short_phone,
+    Screen { width: 390, height: 2000 },
+    Screen { width: 3840, height: 2160 },
+  ]
+  for width in [390, 430, 500, 599, 600, 700, 800, 801, 900, 901, 960, 1023] {
+    screens.push(Screen { width, height: 800 })
+  }
+
+  for width in [1024, 1100, 1366, 3840] { screens.push(Screen { width, height: 640 }) }
+  var rng = random.new(1)
+  for _ in 0..8 {
+    screens.push(Screen { width: 390 + rng.below(634), height: 800 + rng.below(600) })
+    screens.push(Screen { width: 1024 + rng.below(1000), height: 640 + rng.below(600) })
+  }
+
+  screens
+}
+
+// Tries each of those windows on what the tab shows, and leaves it at its top.
+fn in_every_window(tab: BrowserTab, check: fn(Screen)) {
+  for screen in promised_screens() {
+    tab.resize(screen.width, screen.height)
+    expect is_at_top(tab)
+    check(screen)
+    tab.scroll_by(css(".panel > footer"), 0.0, -4000.0)
+  }
+}
+
+fn Screen.expect_tidy_tray(self, tab: BrowserTab) {
+  pictures = tab.bounding_boxes(css(".tray .portrait"))
+  expect are_one_size(pictures) and pictures.all(box => @holds(box))
+  names = tab.bounding_boxes(css(".tray .tile > span:last-child"))
+  for at, name in names {
+    expect @holds(name) and not names[..at].any(other => other.overlaps(name))
+  }
+}
+
+test "every promised window shows the way forward at dusk and dawn, and a tray of one size" {
+  set_time_limit(900s)
+  dusk = marked_dusk()
+  for has_touch in [false, true] {
+    tab = open_season(dusk, browser: "touch {has_touch}", has_touch)
+    tab.set_reduced_motion(true)
+
+    // This gets the longest refusal.
+    click_street(tab, 391, 300)
+    expect status(tab).starts_with("A moth can't settle there.")
+    in_every_window(tab, screen => {
+      screen.expect_in_sight(tab, screen.dusk_parts())
+      screen.expect_tidy_tray(tab)
+      scroll_to_end(tab)
+      screen.expect_clear_of_buttons(tab, ".bird-card")
+    })
+
+    for button in ["Scatter the rest", "Put out the lamps"] { tab.click(button) }
+    wait(2s)
+    expect tab.is_visible("Back to the shed")
+    in_every_window(tab, screen => {
+      screen.expect_in_sight(tab, [])
+      screen.expect_tidy_tray(tab)
+      scroll_to_end(tab)
+      screen.expect_clear_of_buttons(tab, ".bird-card")
+    })
+
+    tab.close()
+  }
+}
+
+fn Screen.expect_clear_of_buttons(self, tab: BrowserTab, part: Str) {
+  box = tab.bounding_box(css(part))
+  expect @holds(box) and not box.overlaps(tab.bounding_box(css(".panel > footer")))
+}
+
+test "by day, every promised window keeps the street, the chalk and the buttons in sight" {
+  set_time_limit(900s)
+
+  // On this day the notes are at their longest, since a poster is about to be pasted over.
+  shed = chalked(moved_to_night(three_pairs(), 3), List.filled_by(6, at => (100 + 50 * at, 300)))
+  var nursery = copy shed
+  nursery.lay_eggs()
+  nursery.feed_the_rest(:clover)
+  for at, (season, has_touch) in [(shed, false), (shed, true), (nursery, false), (nursery, true)] {
+    tab = open_season(season, browser: "browser {at}", has_touch)
+    tab.set_reduced_motion(true)
+    tab.click("Try mark 6")
+    expect tab.count(css(".forecast")) == 1
+    in_every_window(tab, screen => {
+      screen.expect_in_sight(tab, day_parts)
+      expect are_one_size(tab.bounding_boxes(css(".tile .portrait")))
+      scroll_to_end(tab)
+      screen.expect_in_sight(tab, day_parts[..] + [".bird-card"])
+    })
+
+    tab.close()
+  }
+}
 
 test "on a small screen, the nursery opens with its headings in sight, wherever the shed was" {
   set_time_limit(300s)
