@@ -137,8 +137,10 @@ and the wheel isn't tested.
 **The way forward is in sight.** From dusk to the nursery, the whole street and the panel's buttons show together
 without scrolling, and those include Undo and the marks' buttons. At dusk so do the instruction or refusal and the
 loupe's picture. The rest of the panel scrolls out from under the buttons. In the shed and the nursery, the street
-and the chalk stay put while the moths scroll by. This is only tested, on every night at 390 by 800, 1024 by 640 and
-1366 by 650. A smaller window may have to be scrolled. That each screen opens at its top is also only tested.
+and the chalk stay put while the moths scroll by. That holds in every window of at least 390 by 800 or 1024 by 640, by
+mouse or touch, and at 390 by 664 for all but the loupe. Other windows, such as a phone on its side, may have to be
+scrolled. This is only tested, in 35 windows across that range, and on every night in three of them. So is that the
+tray's pictures are all one size, and that each screen opens at its top.
 
 **Undo takes back one move, and never chalk or a hunt.** It's proved that:
 - a move within a season may be taken back exactly when it changed something, and wasn't chalking, putting out the

@@ -173,12 +173,19 @@ h2 {
 .tile {
   position: relative;
   display: grid;
+  grid-template-columns: minmax(0, 1fr);
   gap: 3px;
   width: 100%;
   color: var(--muted-foreground);
   font-size: 0.78rem;
   text-align: center;
   background: none;
+}
+
+/* A name that's wider than its picture spills into the gap on both sides. */
+.tray .tile > :last-child {
+  justify-self: center;
+  white-space: nowrap;
 }
 
 .tray .tile:disabled {
@@ -407,10 +414,6 @@ h2 {
     translate: -50% 0;
   }
 
-  .tray {
-    grid-template-columns: repeat(6, minmax(0, 1fr));
-  }
-
   /* At dusk, these have to fit between the tray and the buttons. */
   h2:has(+ .instruction) {
     font-size: 1.2rem;
@@ -435,5 +438,49 @@ h2 {
   .loupe {
     grid-template-columns: 132px 1fr;
     gap: 12px;
+  }
+}
+
+/* Beside the panel the tray is at its narrowest here, and its names would run together. */
+@media (900px < width < 1024px) {
+  .tray .tile {
+    font-size: 0.7rem;
+  }
+}
+
+@media (width < 600px) {
+  .tray {
+    grid-template-columns: repeat(6, minmax(0, 1fr));
+  }
+}
+
+/*
+In one column, the street gets the height that the masthead, the tray, the instruction, the loupe and
+the buttons leave. It gets no narrower than on a phone, so under 800 pixels the loupe may be hidden.
+*/
+@media (width < 600px) and (height >= 600px) {
+  .scenery {
+    justify-self: center;
+    width: min(100%, max(370px, 100dvh - 430px));
+  }
+}
+
+@media (600px <= width <= 900px) and (height >= 600px) {
+  .scenery > .stage {
+    justify-self: center;
+    width: min(100%, max(370px, (100dvh - 500px) * 1.6));
+  }
+}
+
+/* On a short phone, the instruction needs the heading's room and a little of the tray's. */
+@media (width < 600px) and (height < 710px) {
+  h2:has(+ .instruction) {
+    position: absolute;
+    clip-path: inset(50%);
+  }
+
+  .tray {
+    justify-self: center;
+    width: min(100%, 330px);
   }
 }

@@ -258,7 +258,13 @@ fn Screen.expect_in_sight(self, tab: BrowserTab, parts: [Str]) {
   }
 
   for box in boxes { expect @holds(box) }
-  expect tab.bounding_box(css(".overlay")) == tab.bounding_box(css(".stage"))
+
+  // The street fills its frame, or is in the middle of one that's wider than its own pixels.
+  frame = tab.bounding_box(css(".stage"))
+  spare = max(frame.width - 960.0, 0.0)
+  street = tab.bounding_box(css(".overlay"))
+  expect street == BoundingBox { ..frame, x: street.x, width: frame.width - spare }
+  expect street.x.is_near(frame.x + spare / 2.0, min(spare, 0.02))
   expect not tab.overflows_horizontally(css("html"))
 }
 
