@@ -1,7 +1,9 @@
 import json
-import test_tabs { BrowserTab, css }
+import test_tabs { BoundingBox, BrowserTab, css, wait }
 import ../rules/season { Season }
-import ./playing { dawn_of, first_dawn, first_morning, open_season, status }
+import ./playing {
+  dawn_of, first_dawn, first_morning, open_season, press_where, saved_season, status, three_pairs,
+}
 
 with test_tabs
 
@@ -33,6 +35,55 @@ test "moths are paired two clicks at a time, and can be parted" {
   expect pairs(tab) == ["Magpie and Nutmeg"]
   tab.click("Part Magpie and Nutmeg")
   expect pairs(tab) == [] and tab.is_disabled("Lay eggs")
+}
+
+// The focus scrolls it into sight.
+fn cross_of(tab: BrowserTab, pair: Str) -> BoundingBox {
+  tab.focus("Part {pair}")
+  tab.bounding_box("Part {pair}")
+}
+
+test "a double click or tap on a pair's cross parts just that pair, as one move" {
+  set_time_limit(300s)
+  season = three_pairs()
+  for has_touch in [false, true] {
+    tab = open_season(season, browser: "touch {has_touch}", has_touch)
+    for gap in [50ms, 150ms, 250ms] {
+      for (aimed_at, left) in [
+        ("Footman and Heath", "Lackey and Brindle, Magpie and Nutmeg"),
+        ("Lackey and Brindle", "Footman and Heath, Magpie and Nutmeg"),
+      ] {
+        cross = cross_of(tab, aimed_at)
+        press_where(tab, cross, has_touch)
+        wait(gap)
+        press_where(tab, cross, has_touch)
+        expect pairs(tab).join(", ") == left
+        wait(1s)
+        tab.click("Undo")
+        expect saved_season(tab) == season
+        wait(1s)
+      }
+    }
+
+    tab.close()
+  }
+}
+
+test "a separate press in the same place parts the next pair" {
+  set_time_limit(120s)
+  for has_touch in [false, true] {
+    tab = open_season(three_pairs(), browser: "touch {has_touch}", has_touch)
+    cross = cross_of(tab, "Footman and Heath")
+    for _ in 0..2 {
+      press_where(tab, cross, has_touch)
+      wait(1s)
+    }
+
+    expect pairs(tab) == ["Magpie and Nutmeg"]
+    tab.click("Undo")
+    expect pairs(tab) == ["Lackey and Brindle", "Magpie and Nutmeg"]
+    tab.close()
+  }
 }
 
 test "there's no fourth pair" {

@@ -1,6 +1,6 @@
 // Steps that the page tests share.
 import json
-import test_tabs { BrowserTab, TestColor, css, open_blank_tab, wait }
+import test_tabs { BoundingBox, BrowserTab, TestColor, css, open_blank_tab, wait }
 import ../bird/search { Sighting }
 import ../paint/color { Color }
 import ../paint/silhouette { Offset, Pose }
@@ -172,6 +172,20 @@ pub fn click_street(tab: BrowserTab, x: Int, y: Int) {
   tab.pointer_down()
   tab.pointer_up()
   wait(600ms)
+}
+
+// Presses whatever is now at a place in the window, which is `across` of the way along `box`.
+pub fn press_where(tab: BrowserTab, box: BoundingBox, has_touch: Bool, across: F64 = 0.5) {
+  body = tab.bounding_box(css("body"))
+  (x, y) = (box.x + box.width * across - body.x, box.y + box.height / 2.0 - body.y)
+  if has_touch {
+    tab.finger_down(css("body"), x, y)
+    tab.finger_up()
+  } else {
+    tab.point_at(css("body"), x, y)
+    tab.pointer_down()
+    tab.pointer_up()
+  }
 }
 
 // Aims with the keyboard, which can't be a pixel off, and presses Enter.
