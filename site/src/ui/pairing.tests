@@ -1,8 +1,10 @@
 import json
+import random
 import test_tabs { BoundingBox, BrowserTab, css, wait }
 import ../rules/season { Season }
 import ./playing {
-  dawn_of, first_dawn, first_morning, open_season, press_where, saved_season, status, three_pairs,
+  dawn_of, first_dawn, first_morning, open_season, press_where, saved_season, status,
+  third_street_shed, three_pairs,
 }
 
 with test_tabs
@@ -82,6 +84,48 @@ test "a separate press in the same place parts the next pair" {
     expect pairs(tab) == ["Magpie and Nutmeg"]
     tab.click("Undo")
     expect pairs(tab) == ["Lackey and Brindle", "Magpie and Nutmeg"]
+    tab.close()
+  }
+}
+
+type Hand = mouse | finger | keys
+
+test "a quick run of presses on any pair, in any shed, parts that pair and no other" {
+  set_time_limit(400s)
+  var rng = random.new(1)
+  empty = third_street_shed()
+  for hand in Hand.all {
+    tab = open_season(empty, browser: hand.name, has_touch: hand == :finger)
+    for round in 0..12 {
+      var adults = List.filled_by(9, at => at), season = copy empty
+      rng.shuffle(edit adults)
+      for box in 0..2 + rng.below(2) { season.pair(adults[2 * box], adults[2 * box + 1]) }
+      tab.store(:local, "season", json.encode(season))
+      tab.resize([390, 768, 1280][round % 3], 800)
+
+      // A pair is parted by its cross, or by either moth's own picture.
+      before = pairs(tab)
+      aimed_at = before[rng.below(before.size)]
+      target = if round % 4 == 3 {
+        aimed_at.words().list()[2 * rng.below(2)]
+      } else {
+        "Part {aimed_at}"
+      }
+
+      tab.focus(target)
+      place = tab.bounding_box(target)
+      for _ in 0..2 + rng.below(2) {
+        if hand == :keys { tab.press("enter") } else { press_where(tab, place, hand == :finger) }
+        wait(Duration.from_ms(rng.below(200)))
+      }
+
+      expect pairs(tab) == before.filter(pair => pair != aimed_at)
+      wait(1s)
+      tab.click("Undo")
+      expect saved_season(tab) == season
+      wait(1s)
+    }
+
     tab.close()
   }
 }
