@@ -134,6 +134,9 @@ begins in the middle of the view. This is only tested.
 zooms. At dawn it zooms. The buttons, the keys, a pinch and Ctrl with the wheel always zoom. This is only tested,
 and the wheel isn't tested.
 
+**A double click or double tap on a pair's ✕ parts only that pair,** as one move. Parting moves the later pairs up, so
+their ✕s take no press until half a second has passed without one, by keyboard too. This is only tested.
+
 **The way forward is in sight.** From dusk to the nursery, the whole street and the panel's buttons show together
 without scrolling, and those include Undo and the marks' buttons. At dusk so do the instruction or refusal and the
 loupe's picture. The rest of the panel scrolls out from under the buttons. In the shed and the nursery, the street

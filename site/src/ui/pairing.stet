@@ -12,9 +12,14 @@ import ./reading { Reading }
 import ./trying
 import ./words
 
+const double_press_ms = 500.0
+
+data CrossPress { box: Int, time_stamp: F64 }
+
 pub view Pairing(shed: Shed) {
   // This moth has been chosen, and is waiting for a mate.
   var suitor: Int? = none
+  var last_cross: CrossPress? = none
 
   live untinted = shed.adults.map(adult => Moth { ..adult.moth, diet: [] })
   live trials = game.try_on_marks(@untinted)
@@ -26,6 +31,20 @@ pub view Pairing(shed: Shed) {
       @suitor = none
     } else {
       @suitor = index
+    }
+  }
+
+  // Parting moves the later pairs up a box, so a press on one of those boxes that comes straight
+  // afterward wasn't aimed at the pair that's in it now. Browsers don't count every double press.
+  fn press_cross(box: Int, event: PointerEvent) {
+    first_moved = match @last_cross {
+      some(last) if event.time_stamp - last.time_stamp < double_press_ms => last.box
+      else => max_pairs
+    }
+
+    @last_cross = CrossPress { box: min(box, first_moved), time_stamp: event.time_stamp }
+    if box < first_moved and event.click_count <= 1 {
+      game.play(season => season.part(shed.pairs[box].mother))
     }
   }
 
@@ -54,7 +73,9 @@ pub view Pairing(shed: Shed) {
       }
     </ul>
     <ol class="boxes">
-      for box in 0..max_pairs { <PairBox shed={shed} pair={shed.pairs.get(box)}/> }
+      for box in 0..max_pairs {
+        <PairBox shed={shed} pair={shed.pairs.get(box)} on.part={press_cross(box, value)}/>
+      }
     </ol>
     <p class="muted hint">
       "Each trait comes from one parent or the other, so pair moths that suit the same wall. Breed more than one look, since the bird learns whichever it finds."
@@ -92,7 +113,7 @@ view AdultCard(adult: Adult, box: Int?, ...button) {
   </button>
 }
 
-view PairBox(shed: Shed, pair: Pair?) {
+view PairBox(shed: Shed, pair: Pair?, on.part: PointerEvent) {
   <li class.vacant={pair is none}>
     if pair is some(both) {
       (mother, father) = (shed.adults[both.mother].moth, shed.adults[both.father].moth)
@@ -102,7 +123,7 @@ view PairBox(shed: Shed, pair: Pair?) {
       <button
         class="ghost icon"
         aria-label="Part {mother.name} and {father.name}"
-        on.click={game.play(season => season.part(both.mother))}
+        on.click={on.part(event)}
       >
         <Icon name={icons.x}/>
       </button>

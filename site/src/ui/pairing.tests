@@ -88,6 +88,19 @@ test "a separate press in the same place parts the next pair" {
   }
 }
 
+test "a quick press on another cross counts only if its pair hasn't moved" {
+  set_time_limit(120s)
+  tab = open_season(three_pairs())
+  for pair in ["Footman and Heath", "Magpie and Nutmeg", "Lackey and Brindle"] {
+    tab.click("Part {pair}")
+  }
+
+  expect pairs(tab) == ["Lackey and Brindle", "Magpie and Nutmeg"]
+  wait(1s)
+  for pair in ["Magpie and Nutmeg", "Lackey and Brindle"] { tab.click("Part {pair}") }
+  expect pairs(tab) == []
+}
+
 type Hand = mouse | finger | keys
 
 test "a quick run of presses on any pair, in any shed, parts that pair and no other" {
