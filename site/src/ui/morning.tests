@@ -1,8 +1,11 @@
-import test_tabs { BrowserTab, TestColor, css, wait }
+import test_tabs { BoundingBox, BrowserTab, TestColor, becomes_true, css, wait }
 import ../paint/picture { Picture }
 import ../rules/season { Season }
 import ../street/street
-import ./playing { dawn_of, fatal_dawn, first_dawn, open_season, saved_season, scattered, status }
+import ./playing {
+  dawn_of, fatal_dawn, first_dawn, last_dawn, marked_dusk, open_season, press_where, saved_season,
+  scattered, status,
+}
 
 with test_tabs
 
@@ -118,6 +121,37 @@ test "wherever a hunt is skipped, or if it isn't, the street ends up marked as a
       expect marks_of(tab, dawn) == fresh
     }
 
+    tab.close()
+  }
+}
+
+// Returns just as the hunt ends by itself, and gives the place where Skip was.
+fn watch_to_the_end(tab: BrowserTab) -> BoundingBox {
+  var place = tab.bounding_box("Skip to the end")
+  expect becomes_true(60s, () => {
+    if not tab.is_visible("Skip to the end") { return true }
+    place = tab.bounding_box("Skip to the end")
+    false
+  })
+
+  place
+}
+
+test "a press that's just too late to skip the hunt leaves the dawn to be looked over" {
+  set_time_limit(400s)
+  for late in [100ms, 300ms] {
+    tab = open_season(marked_dusk(), browser: "{late} late")
+    for button in ["Scatter the rest", "Put out the lamps"] { tab.click(button) }
+    wait(2s)
+    skip = watch_to_the_end(tab)
+    wait(late)
+    press_where(tab, skip, has_touch: false, across: 0.75)
+    expect tab.is_visible("The bird has gone") and status(tab) == "6 returned, and 6 chased away."
+    tab.click(css(".tray li:last-child button"))
+    expect tab.has_text(css(".verdict"), "Bramble")
+    wait(2s - late)
+    tab.click("Back to the shed")
+    expect tab.is_visible("Pair the adults")
     tab.close()
   }
 }
