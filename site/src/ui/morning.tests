@@ -155,3 +155,63 @@ test "a press that's just too late to skip the hunt leaves the dawn to be looked
     tab.close()
   }
 }
+
+test "for a second after any hunt ends, no press where Skip was does anything, and then it does" {
+  set_time_limit(900s)
+  for at, (season, has_touch) in [
+    (first_dawn(), true),
+    (last_dawn(), false),
+    (last_dawn(), true),
+    (fatal_dawn(), false),
+  ] {
+    tab = open_season(season, browser: "browser {at}", has_touch)
+    if has_touch { tab.resize(390, 800) }
+    finished = tab.screen()
+    tab.click("Watch again")
+
+    // The first round ends with a press on Watch again, and the second with one on the way home.
+    for afterward in [0.1, 0.9] {
+      skip = watch_to_the_end(tab)
+      for across in [0.5, 0.05, 0.95, 0.3, 0.7, 0.9, 0.1, 0.6, 0.2, 0.8, 0.4, 0.95] {
+        press_where(tab, skip, has_touch, across)
+        expect tab.is_visible("The bird has gone") and saved_season(tab) == season
+        wait(90ms)
+      }
+
+      expect tab.screen() == finished
+      press_where(tab, tab.bounding_box(css(".panel > footer")), has_touch, afterward)
+      expect not tab.is_visible("The bird has gone")
+    }
+
+    expect saved_season(tab).phase is :pairing(_) | :over(_)
+    tab.close()
+  }
+}
+
+test "nor does a press that begins before that second is up, and is let go afterward" {
+  set_time_limit(180s)
+  season = fatal_dawn()
+  for has_touch in [false, true] {
+    tab = open_season(season, browser: "touch {has_touch}", has_touch)
+    tab.click("Watch again")
+    _ = watch_to_the_end(tab)
+    wait(950ms)
+    (footer, box) = (css(".panel > footer"), tab.bounding_box(css(".panel > footer")))
+    (x, y) = (box.width * 0.75, box.height / 2.0)
+    if has_touch {
+      tab.finger_down(footer, x, y)
+    } else {
+      tab.point_at(footer, x, y)
+      tab.pointer_down()
+    }
+
+    wait(150ms)
+    if has_touch { tab.finger_up() } else { tab.pointer_up() }
+    expect saved_season(tab) == season
+
+    // The keyboard still works after that.
+    tab.press_in("End the season", "enter")
+    expect saved_season(tab).phase is :over(_)
+    tab.close()
+  }
+}
