@@ -137,6 +137,9 @@ and the wheel isn't tested.
 **A double click or double tap on a pair's ✕ parts only that pair,** as one move. Parting moves the later pairs up, so
 their ✕s take no press until half a second has passed without one, by keyboard too. This is only tested.
 
+**A late press on "Skip to the end" leaves you at the dawn.** When a hunt or a replay ends by itself, the buttons that
+take its place are disabled for one second, and a press that begins in that second does nothing. This is only tested.
+
 **The way forward is in sight.** From dusk to the nursery, the whole street and the panel's buttons show together
 without scrolling, and those include Undo and the marks' buttons. At dusk so do the instruction or refusal and the
 loupe's picture. The rest of the panel scrolls out from under the buttons. In the shed and the nursery, the street

@@ -28,6 +28,7 @@ pub view MorningScreen(morning: Morning) {
   var pen: CanvasRenderingContext2D? = none
   var seconds = 0.0
   var chosen: Size? = none
+  var did_press_begin_early = false
 
   live dawn = morning.dawn
   live decided = if game.is_watching {
@@ -82,7 +83,25 @@ pub view MorningScreen(morning: Morning) {
       last_frame = now
     }
 
+    hold_buttons()
     game.stop_watching()
+  }
+
+  // The other buttons take Skip's place unasked, so a press that was meant for it may be on its
+  // way.
+  action hold_buttons() {
+    restart if running
+
+    await next_draw()
+    await sleep(1s)
+  }
+
+  // A click comes as a press is let go, which may be after the hold. A key's has no count.
+  fn is_meant(click: PointerEvent) -> Bool { click.click_count == 0 or not @did_press_begin_early }
+
+  fn watch_again() {
+    @seconds = 0.0
+    game.watch()
   }
 
   task draw {
@@ -139,19 +158,21 @@ pub view MorningScreen(morning: Morning) {
         />
       }
       <BirdCard memory={@memory_now}/>
-      <footer class="way-forward">
+      <footer
+        class="way-forward"
+        on.pointerdown={@did_press_begin_early = game.is_watching or hold_buttons.running}
+      >
         if game.is_watching {
           <button on.click={game.stop_watching()}>"Skip to the end"</button>
         } else {
-          <button
-            on.click={
-              @seconds = 0.0
-              game.watch()
-            }
-          >
+          <button disabled={hold_buttons.running} on.click={if is_meant(event) { watch_again() }}>
             "Watch again"
           </button>
-          <button class="primary" on.click={game.go_home()}>
+          <button
+            class="primary"
+            disabled={hold_buttons.running}
+            on.click={if is_meant(event) { game.go_home() }}
+          >
             if game.season.final_score() is not none {
               "End the season"
             } else {
