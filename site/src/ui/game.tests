@@ -2,7 +2,7 @@ import json
 import test_tabs { BrowserTab, css, wait }
 import ./playing {
   click_street, ended, first_brood, first_dawn, first_eggs, first_morning, first_pair, last_dawn,
-  open_season, saved_season, scattered, status,
+  marked_dusk, open_season, saved_season, scattered, status,
 }
 
 with test_tabs
@@ -97,4 +97,11 @@ test "when nothing can be saved, each move still builds on the last" {
   click_street(tab, 200, 300)
   click_street(tab, 490, 400)
   expect tab.is_visible("Ash, on the brick") and tab.is_visible("Brindle, on the bark")
+}
+
+const scripts_save: [u8] = embed "../../test/support/marked_dusk.json"
+
+test "the scripts in site/test start from the marked dusk" {
+  set_time_limit(120s)
+  expect json.decode<Season>(scripts_save.utf8_lossy()) == marked_dusk()
 }
