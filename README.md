@@ -4,7 +4,7 @@ A game in a web page. You breed moths to disappear against the brick, bark and p
 street, and every dawn a bird searches the picture for them. Bring home as many as you can in eight nights.
 
     stet run --watch    # serves it at http://127.0.0.1:8080
-    stet test           # the page tests need Chromium
+    stet test           # the page tests need Chromium, and --scripts tries bad connections too
     stet prove          # proves the claims
     stet release        # writes the site to site/dist
 
@@ -139,6 +139,11 @@ their ✕s take no press until half a second has passed without one, by keyboard
 
 **A late press on "Skip to the end" leaves you at the dawn.** When a hunt or a replay ends by itself, the buttons that
 take its place are disabled for one second, and a press that begins in that second does nothing. This is only tested.
+
+**The dawn doesn't wait for the server.** A worker works out the hunt, and its script is all that the page fetches
+once it has loaded. If that hasn't started in a second, the page works out the same hunt itself, and a late answer
+changes nothing. So a slow, silent or missing server adds no more than three seconds. This is only tested, by the
+scripts in site/test.
 
 **The way forward is in sight.** From dusk to the nursery, the whole street and the panel's buttons show together
 without scrolling, and those include Undo and the marks' buttons. At dusk so do the instruction or refusal and the

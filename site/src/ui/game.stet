@@ -100,9 +100,27 @@ pub action put_out_lamps() {
 
   before = copy @season
   faded_at = Clock.now() + 1.2s
-  after = await worker.run(() => after_hunt(before)) else after_hunt(before)
+  from_worker = if await does_worker_start() {
+    await worker.run(() => after_hunt(before))
+  } else {
+    none
+  }
+
+  after = from_worker else after_hunt(before)
   await sleep(max(faded_at - Clock.now(), 0s))
   if save(before, after) { @is_watching = not prefers_stillness() }
+}
+
+// A worker's script comes from the server, which may have stalled. Only the start is timed, so that
+// a slow device doesn't give up on a hunt that's under way, and have to work it out again.
+fn does_worker_start() -> Bool {
+  await race(
+    () => await worker.run(() => true) else false,
+    () => {
+      await sleep(1s)
+      false
+    },
+  )
 }
 
 fn after_hunt(before: Season) -> Season {
