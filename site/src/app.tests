@@ -1,6 +1,6 @@
 import json
 import random
-import test_tabs { BoundingBox, BrowserTab, css, open_tab, wait }
+import test_tabs { BoundingBox, BrowserTab, css, open_blank_tab, open_tab, wait }
 import ./rules/layout { Point }
 import ./rules/season { Season, last_night }
 import ./ui/playing {
@@ -184,6 +184,40 @@ test "a save whose counts don't add up is set aside, and the game goes on when n
   tab.set_storage_full(true)
   click_street(tab, 200, 300)
   expect tab.is_visible("Ash, on the brick")
+}
+
+const set_aside = "Your saved season couldn't be read, so this is a new street."
+
+fn open_save(saved: Str, browser: Str = "tab", has_touch: Bool = false) -> BrowserTab {
+  tab = open_blank_tab(browser)
+  if has_touch { tab.add_touch_screen() }
+  tab.set_frame_rate(4)
+  tab.store(:local, "best", "31")
+  tab.store(:local, "season", saved)
+  tab.visit("/")
+  tab
+}
+
+fn half_a_save() -> Text {
+  saved = json.encode(third_street_shed())
+  saved.first_bytes(saved.size / 2)
+}
+
+test "a save that's cut in half gives a new street, and says why until the first move" {
+  set_time_limit(120s)
+  tab = open_save(half_a_save())
+  expect tab.texts(css(".nights")) == ["Night 1 of 8"] and tab.is_visible(set_aside)
+
+  // Neither time, nor a refused pick, nor choosing a moth is a move.
+  wait(20s)
+  click_street(tab, 391, 300)
+  tab.click("Brindle, waiting")
+  expect tab.is_visible(set_aside)
+  click_street(tab, 200, 300)
+  expect not tab.is_visible(set_aside) and saved_season(tab).seed != 3
+  tab.reload()
+  expect tab.is_visible("Brindle, on the brick") and not tab.is_visible(set_aside)
+  expect tab.stored(:local, "best") == "31"
 }
 
 test "a save that sends the bird outside the picture is set aside, and any other replays" {
