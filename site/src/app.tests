@@ -220,6 +220,59 @@ test "a save that's cut in half gives a new street, and says why until the first
   expect tab.stored(:local, "best") == "31"
 }
 
+test "any save that's set aside gives that message, and a first visit or a good save doesn't" {
+  set_time_limit(180s)
+  tab = open_tab("/")
+  expect not tab.is_visible(set_aside)
+  good = json.encode(Season(3))
+  miscounted = json.encode(third_street_shed()).replace(`"returned":7`, `"returned":12`)
+  for saved in [
+    good,
+    miscounted,
+    "",
+    "null",
+    "\{}",
+    save_with_stare(first_dawn(), 5000, 300),
+    good,
+  ] {
+    tab.store(:local, "season", saved, is_heard: false)
+    tab.reload()
+    expect tab.is_visible(set_aside) == (saved != good)
+  }
+}
+
+test "a page that's open when its save is damaged keeps its season, and has no such message" {
+  set_time_limit(120s)
+  for is_heard in [true, false] {
+    tab = open_season(marked_dusk(), browser: "heard {is_heard}")
+    tab.store(:local, "season", half_a_save(), is_heard)
+    expect tab.is_visible("Olive, waiting") and not tab.is_visible(set_aside)
+    tab.click("Scatter the rest")
+    expect saved_season(tab).night == 2 and not tab.is_visible(set_aside)
+    tab.close()
+  }
+}
+
+test "the message goes at any first move or a new street, and stays gone, even if nothing can be saved" {
+  set_time_limit(300s)
+  damaged = half_a_save()
+  ways_on: List<List<Text>> = [["New street"], ["Scatter the rest", "Undo"], [css(".overlay")]]
+  for is_full in [false, true] {
+    for at, clicks in ways_on {
+      tab = open_save(damaged, browser: "way {at}, full {is_full}")
+      tab.set_storage_full(is_full)
+      expect tab.is_visible(set_aside)
+      for target in clicks {
+        tab.click(target)
+        wait(600ms)
+        expect not tab.is_visible(set_aside)
+      }
+
+      tab.close()
+    }
+  }
+}
+
 test "a save that sends the bird outside the picture is set aside, and any other replays" {
   set_time_limit(300s)
   season = first_dawn(seed: 3)
@@ -602,6 +655,30 @@ test "every promised window shows the way forward at dusk and dawn, and a tray o
       screen.expect_clear_of_buttons(tab, ".bird-card")
     })
 
+    tab.close()
+  }
+}
+
+test "the message about a save is in sight in any window, and hides nothing that's promised" {
+  set_time_limit(400s)
+  damaged = half_a_save()
+  for has_touch in [false, true] {
+    tab = open_save(damaged, browser: "touch {has_touch}", has_touch)
+    tab.set_reduced_motion(true)
+    expect tab.texts(css(".panel > footer > p")) == [set_aside]
+    in_every_window(tab, screen => screen.expect_in_sight(tab, screen.dusk_parts()))
+    for (width, height) in [
+      (320, 568), (568, 320), (844, 390), (932, 430), (599, 600), (900, 600),
+    ] {
+      tab.resize(width, height)
+      expect Screen { width, height }.holds(tab.bounding_box(css(".set-aside")))
+    }
+
+    // If the street moved as it went, the rest of a double tap would settle a second moth.
+    tab.resize(390, 800)
+    street = tab.bounding_box(css(".overlay"))
+    click_street(tab, 200, 300)
+    expect not tab.is_visible(set_aside) and tab.bounding_box(css(".overlay")) == street
     tab.close()
   }
 }
