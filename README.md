@@ -197,12 +197,15 @@ goes.
 That the tosses are fair, and independent of each other, is only tested. So is that the young are shown with the
 looks that they go out with, and that a clutch of four in an older save keeps those four.
 
-**A saved season is checked as it's read.** It's set aside, and a new street begins with no message, if it can't be
-read or if:
+**A saved season is checked as it's read.** It's set aside, and a new street begins, if it can't be read or if:
 - a line of its journal doesn't add up, or the last line miscounts the moths at dawn, in the shed or at the end
 - a moth on the street is outside the three areas or too close to another, or a moth is chased twice or paired twice
 - the bird visits a place outside the picture
 - it has a seventh mark, a mark outside the areas or within 12 pixels of another, or chalk at dawn
+
+The page then says "Your saved season couldn't be read, so this is a new street." That's in sight as it opens, and
+stays until the first move or a new street. The best score is kept. A page that's already open when its save is
+damaged keeps its season, and says nothing. The message is only tested.
 
 It's proved that no move leads to a season with any of those listed faults. That a season reads back just as it was
 saved is only tested. A saved dawn's hunt isn't run again to check it. Nor is a save checked for bare boards, so a

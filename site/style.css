@@ -260,6 +260,17 @@ h2 {
   color: var(--lamp);
 }
 
+.set-aside {
+  width: 100%;
+  margin: 0;
+  padding: 3px 10px;
+  border: 1px solid;
+  border-radius: 8px;
+  background: var(--slate);
+  font-size: 0.875rem;
+  line-height: 1.25;
+}
+
 .mark-buttons {
   display: grid;
   grid-template-columns: repeat(6, minmax(0, 1fr));
@@ -482,5 +493,16 @@ the buttons leave. It gets no narrower than on a phone, so under 800 pixels the 
   .tray {
     justify-self: center;
     width: min(100%, 330px);
+  }
+}
+
+/* On a phone that's on its side, the panel begins out of sight, so this goes over the title. */
+@media (width <= 900px) and (height < 600px) {
+  .set-aside {
+    position: fixed;
+    inset: 4px 8px auto;
+    width: auto;
+    padding-block: 7px;
+    pointer-events: none;
   }
 }

@@ -144,6 +144,13 @@ pub view Dusk(roost: Roost) {
       }
       <BirdCard memory={game.season.memory} eagerness={eagerness_on(game.night)}/>
       <footer class="way-forward">
+        // A new street has no marks, so this has their buttons' room, and the street stays put as
+        // it goes.
+        if game.is_save_set_aside {
+          <p role="alert" class="set-aside warning">
+            "Your saved season couldn't be read, so this is a new street."
+          </p>
+        }
         if @in_hand is some(moth) and not @points.is_empty() {
           <MarkButtons name={moth.name} points={@points} on.pick={settle(game.chalk.marks[value])}/>
         }

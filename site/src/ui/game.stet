@@ -21,6 +21,10 @@ pub live seed = @season.seed
 pub live night = @season.night
 pub live chalk = @season.chalk
 
+// This lasts until the first move or a new street. If storage is full, the unreadable text outlasts
+// those.
+pub live is_save_set_aside = @saved.is_unreadable and @saved.found is none
+
 // In the shed and the nursery, tonight is still to come.
 pub live street_night = @season.street_night()
 pub live tonight = Street(@seed, @street_night)
