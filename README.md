@@ -38,6 +38,10 @@ are one move each. It goes back one move only, and can't itself be undone. There
 reload, on a new street, after chalking or a dawn, or once another tab has moved. Looking at a spot, picking a moth
 up, a refused pick and a press that changes nothing all leave Undo as it was.
 
+A mark can't be moved or rubbed out, so chalking is final. It makes the move before it final too, and disables Undo
+until the next move. After Undo, the moth in hand is the first that's waiting, as after any move. A moth that had been
+picked up, or chosen for a mate, is let go.
+
 The bird looks for places whose two halves match, and scores each for its outline, its contrast, its broken
 texture and its likeness to the last moth that it found. It has 5 pecks on the first dawn, for anything that
 scores 48 or more, and 12 on the last, for 34 or more. Posters peel, and one is pasted over on night 4 and
@@ -47,15 +51,6 @@ rest on bare boards. The season ends early if no moth returns.
 The browser saves the season after every move. If another tab has moved on, a move is dropped and the page
 catches up. New street asks first, unless the season is untouched or over. A season counts toward your best
 once its last dawn has come, however you leave it. Each screen opens at its top, though a reload keeps your place.
-
-## Questions for the owner
-
-The ticket on Undo leaves these open. This is what the page does.
-
-- **What does chalking do to Undo?** It disables it until the next move. A day gives six marks that can't be moved
-  or rubbed out, so a mark can't be taken back, and the season from before the previous move doesn't have it.
-- **Which moth is in hand after Undo?** The first that's waiting, as after any move. A moth that had been picked
-  up, or chosen for a mate, is let go.
 
 ## The rules that it keeps
 

@@ -85,7 +85,7 @@ view Help() {
     </p>
     <p>
       <b>"Undo a slip."</b>
-      " At dusk, in the shed and in the nursery, Undo takes back your last move, and only that one. Chalking a spot and putting out the lamps are final, and a reload leaves nothing to take back."
+      " At dusk, in the shed and in the nursery, Undo takes back your last move, and only that one. Chalking a spot and putting out the lamps are final, and chalking also makes the move before it final. A reload leaves nothing to take back."
     </p>
     <p>
       "The bird learns the last pattern that it found, and spots its look-alikes sooner. One slip can give away a whole family of twins, so keep yours varied. An eye marks each moth that it would know."

@@ -206,6 +206,18 @@ test "Undo never gives back a chalk mark" {
   expect drawn_marks(tab) == [(200, 300)]
 }
 
+test "chalking makes the move before it final, and How to play warns of that" {
+  set_time_limit(180s)
+  tab = open_season(third_street_shed())
+  for button in ["Footman", "Heath", "Lay 8 eggs"] { tab.click(button) }
+  click_street(tab, 700, 450)
+  expect tab.is_enabled("Undo")
+  tab.click("Chalk this spot")
+  expect tab.is_disabled("Undo")
+  tab.click("How to play")
+  expect tab.has_text(css(".help"), "chalking also makes the move before it final")
+}
+
 test "Undo never takes back a hunt" {
   set_time_limit(180s)
   tab = open_season(Season(3))
