@@ -215,6 +215,8 @@ moth that an earlier version put on those stays there for that night.
 | paint, street | The moths and the street, painted a pixel at a time |
 | ui | The state and the screens |
 
+The scripts in site/test play the built site in Chromium, since a page test has no real worker to fetch.
+
 The page uses Stet's look, dialogs, icons, data table, zoomable frame and undo history. It leaves out
 widgets/shortcuts, since its only keys steer an aim on the canvas, and toasts and tooltips, since each message has a
 fixed place beside the street, and Undo has to stay until the next move.
