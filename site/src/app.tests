@@ -3,11 +3,10 @@ import random
 import test_tabs { BoundingBox, BrowserTab, css, open_blank_tab, open_tab, wait }
 import ./rules/layout { Point }
 import ./rules/season { Season, last_night }
-import ./ui/playing {
-  chalked, click_street, ended, fatal_dawn, first_brood, first_dawn, first_eggs, first_morning,
-  last_dawn, marked_dusk, moved_to_night, open_season, save_with_stare, saved_season, scattered,
-  spot_of, status, third_street_eggs, third_street_shed, three_pairs,
-}
+import ./testing/playing { click_street, open_season, saved_season, spot_of, status }
+import ./testing/seasons { chalked, moved_to_night, save_with_stare }
+import ./testing/street_1
+import ./testing/street_3
 
 with test_tabs
 
@@ -42,7 +41,7 @@ test "How to play opens at its top, and tells of the chalk, the eight eggs, the 
 
 test "the totals and the journal don't give away a hunt that's still being shown" {
   set_time_limit(120s)
-  tab = open_season(scattered())
+  tab = open_season(street_1.scattered())
   tab.click("Put out the lamps")
   wait(2s)
   expect totals(tab) == ["0", "0"]
@@ -54,7 +53,7 @@ test "the totals and the journal don't give away a hunt that's still being shown
 
 test "a worse season leaves the best score alone" {
   set_time_limit(120s)
-  tab = open_season(last_dawn())
+  tab = open_season(street_1.last_dawn())
   tab.store(:local, "best", "60")
   tab.click("End the season")
   expect tab.texts(css(".stats dd")) == ["49", "19", "60"]
@@ -62,7 +61,7 @@ test "a worse season leaves the best score alone" {
 
 test "the last dawn leads to the score, which is kept as the best" {
   set_time_limit(120s)
-  tab = open_season(last_dawn())
+  tab = open_season(street_1.last_dawn())
   tab.click("End the season")
   expect tab.texts(css("h2")) == ["A promising moth keeper"]
   expect tab.is_visible("Your family lasted all 8 nights, and 7 moths came home from the last.")
@@ -75,7 +74,7 @@ test "the last dawn leads to the score, which is kept as the best" {
 
 test "a score isn't lost by going to a new street straight from the last dawn" {
   set_time_limit(120s)
-  tab = open_season(last_dawn())
+  tab = open_season(street_1.last_dawn())
   tab.click("New street")
   tab.click("Leave")
   expect tab.stored(:local, "best") == "49"
@@ -88,7 +87,7 @@ test "a season counts toward the best just when its score is final, however it's
     ["New street", "Leave"],
     ["Watch again", "New street", "Leave"],
   ]
-  for (season, score) in [(last_dawn(), "49"), (fatal_dawn(), "7")] {
+  for (season, score) in [(street_1.last_dawn(), "49"), (street_1.fatal_dawn(), "7")] {
     for at, clicks in ways_out {
       tab = open_season(season, browser: "score {score}, way {at}")
       for target in clicks { tab.click(target) }
@@ -97,14 +96,14 @@ test "a season counts toward the best just when its score is final, however it's
     }
   }
 
-  unfinished = open_season(first_dawn())
+  unfinished = open_season(street_1.dawn())
   for target in ways_out[1] { unfinished.click(target) }
   expect unfinished.stored(:local, "best") is none
 }
 
 test "leaving a street in the middle of a season asks first" {
   set_time_limit(120s)
-  season = first_morning()
+  season = street_1.shed()
   tab = open_season(season)
   tab.click("New street")
   tab.click("Stay")
@@ -126,16 +125,14 @@ test "spots that were chosen on the first night aren't thrown away without askin
 
 test "New street asks first at every stage, unless the season is untouched or over" {
   set_time_limit(300s)
-  var second_dusk = first_brood()
-  second_dusk.take_out_brood()
   stages = [
     Season(1),
-    scattered(),
-    first_dawn(),
-    first_morning(),
-    first_eggs(),
-    second_dusk,
-    ended(),
+    street_1.scattered(),
+    street_1.dawn(),
+    street_1.shed(),
+    street_1.eggs(),
+    street_1.second_dusk(),
+    street_1.ended(),
   ]
   for at, season in stages {
     tab = open_season(season, browser: "browser {at}")
@@ -149,7 +146,7 @@ test "New street asks first at every stage, unless the season is untouched or ov
 
 test "a new street that's begun while the lamps fade isn't replaced by the old one's dawn" {
   set_time_limit(120s)
-  tab = open_season(scattered())
+  tab = open_season(street_1.scattered())
   tab.click("Put out the lamps")
   tab.click("New street")
   tab.click("Leave")
@@ -159,18 +156,18 @@ test "a new street that's begun while the lamps fade isn't replaced by the old o
 
 test "two tabs that put out the lamps together count the dawn once" {
   set_time_limit(180s)
-  (first, second) = (open_season(scattered()), open_tab("/"))
+  (first, second) = (open_season(street_1.scattered()), open_tab("/"))
   first.click("Put out the lamps")
   second.click("Put out the lamps")
   wait(2s)
-  expect saved_season(first) == first_dawn()
+  expect saved_season(first) == street_1.dawn()
   second.reload()
   expect totals(second) == ["7", "5"]
 }
 
 test "a double click on Skip doesn't skip the report too" {
   set_time_limit(120s)
-  tab = open_season(first_dawn())
+  tab = open_season(street_1.dawn())
   tab.click("Watch again")
   tab.double_click("Skip to the end")
   expect tab.is_visible("The bird has gone")
@@ -179,7 +176,7 @@ test "a double click on Skip doesn't skip the report too" {
 test "a save whose counts don't add up is set aside, and the game goes on when nothing can be saved" {
   set_time_limit(120s)
   tab = open_tab("/")
-  tab.store(:local, "season", json.encode(first_dawn()).replace(`"returned":7`, `"returned":12`))
+  tab.store(:local, "season", json.encode(street_1.dawn()).replace(`"returned":7`, `"returned":12`))
   expect totals(tab) == ["0", "0"]
   tab.set_storage_full(true)
   click_street(tab, 200, 300)
@@ -199,7 +196,7 @@ fn open_save(saved: Str, browser: Str = "tab", has_touch: Bool = false) -> Brows
 }
 
 fn half_a_save() -> Text {
-  saved = json.encode(third_street_shed())
+  saved = json.encode(street_3.shed())
   saved.first_bytes(saved.size / 2)
 }
 
@@ -225,14 +222,14 @@ test "any save that's set aside gives that message, and a first visit or a good 
   tab = open_tab("/")
   expect not tab.is_visible(set_aside)
   good = json.encode(Season(3))
-  miscounted = json.encode(third_street_shed()).replace(`"returned":7`, `"returned":12`)
+  miscounted = json.encode(street_3.shed()).replace(`"returned":7`, `"returned":12`)
   for saved in [
     good,
     miscounted,
     "",
     "null",
     "\{}",
-    save_with_stare(first_dawn(), 5000, 300),
+    save_with_stare(street_1.dawn(), 5000, 300),
     good,
   ] {
     tab.store(:local, "season", saved, is_heard: false)
@@ -244,7 +241,7 @@ test "any save that's set aside gives that message, and a first visit or a good 
 test "a page that's open when its save is damaged keeps its season, and has no such message" {
   set_time_limit(120s)
   for is_heard in [true, false] {
-    tab = open_season(marked_dusk(), browser: "heard {is_heard}")
+    tab = open_season(street_3.marked_dusk(), browser: "heard {is_heard}")
     tab.store(:local, "season", half_a_save(), is_heard)
     expect tab.is_visible("Olive, waiting") and not tab.is_visible(set_aside)
     tab.click("Scatter the rest")
@@ -275,7 +272,7 @@ test "the message goes at any first move or a new street, and stays gone, even i
 
 test "a save that sends the bird outside the picture is set aside, and any other replays" {
   set_time_limit(300s)
-  season = first_dawn(seed: 3)
+  season = street_3.dawn()
   tab = open_season(season)
   for saved in [
     json.encode(season),
@@ -304,10 +301,10 @@ test "a save that sends the bird outside the picture is set aside, and any other
 test "random clicks and reloads break nothing, whichever screen they start on" {
   set_time_limit(400s)
   for at, season in [
-    scattered(),
-    first_dawn(),
-    first_morning(),
-    chalked(first_brood(), [(200, 300)]),
+    street_1.scattered(),
+    street_1.dawn(),
+    street_1.shed(),
+    chalked(street_1.brood(), [(200, 300)]),
   ] {
     tab = open_season(season, browser: "browser {at}")
     tab.run_random_steps(25)
@@ -360,8 +357,7 @@ const day_parts = [".trying > p", ".chalk-box"]
 
 // A full jar that's ready to go out on each of nights 2 to 8, when the bird knows a pattern.
 fn every_brood() -> List<Season> {
-  var season = first_dawn(seed: 3)
-  season.go_home()
+  var season = street_3.shed()
   for first in [0, 2, 4] { season.pair(first, first + 1) }
   season.lay_eggs()
   season.feed_the_rest(:clover)
@@ -448,7 +444,7 @@ test "on a small screen, six marks' buttons and Undo are in sight too, and a fin
 
 test "on a small screen, the focus and the wheel bring the rest out from under the buttons" {
   set_time_limit(180s)
-  seasons = [Season(3), first_dawn(seed: 3)]
+  seasons = [Season(3), street_3.dawn()]
   for screen in small_screens {
     for season in seasons {
       (tab, footer) = (screen.open(season), css(".panel > footer"))
@@ -475,7 +471,7 @@ test "on a small screen, the focus and the wheel bring the rest out from under t
 
 test "on a small screen, any of the day's moths can be seen along with the street and the buttons" {
   set_time_limit(400s)
-  var shed = chalked(third_street_shed(), List.filled_by(6, at => (100 + 50 * at, 300)))
+  var shed = chalked(street_3.shed(), List.filled_by(6, at => (100 + 50 * at, 300)))
   for first in [0, 4, 7] { shed.pair(first, first + 1) }
   var nursery = copy shed
   nursery.lay_eggs()
@@ -542,7 +538,7 @@ fn Screen.dusk_parts(self) -> List<Text> {
 
 test "a mark that's taken is refused in plain sight, on a phone, a tablet or a laptop" {
   set_time_limit(400s)
-  season = marked_dusk()
+  season = street_3.marked_dusk()
   for has_touch in [false, true] {
     tab = open_season(season, browser: "touch {has_touch}", has_touch)
     for screen in marked_dusk_screens {
@@ -574,7 +570,7 @@ fn are_one_size(boxes: [BoundingBox]) -> Bool {
 
 test "a long name doesn't make its picture in the tray larger" {
   set_time_limit(120s)
-  tab = open_season(marked_dusk())
+  tab = open_season(street_3.marked_dusk())
   expect tab.is_visible("Wainscot, waiting")
   for screen in marked_dusk_screens {
     tab.resize(screen.width, screen.height)
@@ -630,7 +626,7 @@ fn Screen.expect_tidy_tray(self, tab: BrowserTab) {
 
 test "every promised window shows the way forward at dusk and dawn, and a tray of one size" {
   set_time_limit(900s)
-  dusk = marked_dusk()
+  dusk = street_3.marked_dusk()
   for has_touch in [false, true] {
     tab = open_season(dusk, browser: "touch {has_touch}", has_touch)
     tab.set_reduced_motion(true)
@@ -692,7 +688,10 @@ test "by day, every promised window keeps the street, the chalk and the buttons 
   set_time_limit(900s)
 
   // On this day the notes are at their longest, since a poster is about to be pasted over.
-  shed = chalked(moved_to_night(three_pairs(), 3), List.filled_by(6, at => (100 + 50 * at, 300)))
+  shed = chalked(
+    moved_to_night(street_3.three_pairs(), 3),
+    List.filled_by(6, at => (100 + 50 * at, 300)),
+  )
   var nursery = copy shed
   nursery.lay_eggs()
   nursery.feed_the_rest(:clover)
@@ -715,7 +714,7 @@ test "by day, every promised window keeps the street, the chalk and the buttons 
 test "on a small screen, the nursery opens with its headings in sight, wherever the shed was" {
   set_time_limit(300s)
   for screen in small_screens {
-    tab = screen.open(third_street_shed())
+    tab = screen.open(street_3.shed())
     for name in ["Footman", "Heath", "Lackey", "Brindle", "Magpie", "Nutmeg"] { tab.click(name) }
     scroll_to_end(tab)
     expect not is_at_top(tab)
@@ -729,7 +728,7 @@ test "on a small screen, the nursery opens with its headings in sight, wherever 
 
 test "each screen opens at its top, and a move or an Undo within one doesn't scroll it" {
   set_time_limit(300s)
-  tab = small_screens[0].open(third_street_eggs())
+  tab = small_screens[0].open(street_3.eggs())
   tab.set_reduced_motion(true)
   for (button, opens_a_screen) in [
     ("Give the rest clover", false),
@@ -751,6 +750,6 @@ test "each screen opens at its top, and a move or an Undo within one doesn't scr
 
   // So does the same kind of screen, when another tab brings a later night's.
   scroll_to_end(tab)
-  tab.store(:local, "season", json.encode(moved_to_night(third_street_shed(), 5)))
+  tab.store(:local, "season", json.encode(moved_to_night(street_3.shed(), 5)))
   expect is_at_top(tab)
 }

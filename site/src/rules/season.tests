@@ -1,26 +1,12 @@
-fn Season.roost(self) -> Roost {
-  :dusk(roost) = @phase else panic("it isn't dusk")
-  roost
-}
-
-fn Season.shed(self) -> Shed {
-  :pairing(shed) = @phase else panic("it isn't time to pair")
-  shed
-}
-
-fn after_first_dawn() -> Season {
-  var season = Season(1)
-  season.scatter()
-  season.put_out_lamps()
-  season
-}
+import ../testing/seasons { dawn_of, morning_of, roost_of, shed_of }
+import ../testing/street_1
 
 test "the lamps stay lit until every moth has a spot, and a dawn is counted only once" {
   set_time_limit(120s)
   var season = Season(1)
   expect season.settle(0, Point { x: 200, y: 300 }) is none
   season.put_out_lamps()
-  expect season.roost().waiting_count() == 11
+  expect roost_of(season).waiting_count() == 11
   season.scatter()
   season.put_out_lamps()
   season.put_out_lamps()
@@ -31,9 +17,8 @@ test "the lamps stay lit until every moth has a spot, and a dawn is counted only
 
 test "two pairs give eight moths for the next night, which keep their diets" {
   set_time_limit(120s)
-  var season = after_first_dawn()
-  season.go_home()
-  expect season.shed().adults.map(adult => adult.rested_at is none) == [false; 7][..] + [true; 2]
+  var season = street_1.shed()
+  expect shed_of(season).adults.map(adult => adult.rested_at is none) == [false; 7][..] + [true; 2]
   season.lay_eggs()
   season.pair(0, 8)
   season.pair(1, 2)
@@ -44,13 +29,13 @@ test "two pairs give eight moths for the next night, which keep their diets" {
   for _ in 0..3 { season.feed(1, :dock) }
   season.take_out_brood()
   expect season.night == 2
-  expect season.roost().moths().map(moth => moth.diet[0]) == [Leaf.ivy; 4][..] + [Leaf.dock; 4]
-  expect Set.of(season.roost().moths().map(moth => moth.name)).size == 8
+  expect roost_of(season).moths().map(moth => moth.diet[0]) == [Leaf.ivy; 4][..] + [Leaf.dock; 4]
+  expect Set.of(roost_of(season).moths().map(moth => moth.name)).size == 8
 }
 
 test "a season ends when no moth returns" {
   set_time_limit(120s)
-  var season = Season { ..Season(1), phase: :dusk(Roost(Season(1).roost().moths()[..1])) }
+  var season = Season { ..Season(1), phase: :dusk(Roost(roost_of(Season(1)).moths()[..1])) }
   expect season.settle(0, Point { x: 680, y: 200 }) is none
   season.put_out_lamps()
   season.go_home()
@@ -59,7 +44,7 @@ test "a season ends when no moth returns" {
 
 test "a season ends after the eighth dawn" {
   set_time_limit(120s)
-  first = after_first_dawn()
+  first = street_1.dawn()
   var season = Season { ..first, night: 8, journal: List.filled(8, first.journal[0]) }
   season.go_home()
   expect season.phase is :over(survivors) and survivors.size == 7
@@ -67,7 +52,7 @@ test "a season ends after the eighth dawn" {
 
 test "a season reads back from what's saved" {
   set_time_limit(120s)
-  season = after_first_dawn()
+  season = street_1.dawn()
   expect json.try_decode<Season>(json.encode(season)) == season
 }
 
@@ -75,11 +60,11 @@ test "through a whole season, the bird carries its last find forward and every m
   set_time_limit(300s)
   var season = Season(3), released = 0
   while season.phase is :dusk(_) {
-    (known, count) = (copy season.memory, season.roost().guests.size)
+    (known, count) = (copy season.memory, roost_of(season).guests.size)
     released += count
     season.scatter()
     season.put_out_lamps()
-    :dawn(morning) = copy season.phase else panic("the lamps are out")
+    morning = morning_of(season)
     scene = hunt.scene_of(street.paint(3, season.night), morning.dawn.perches)
     finds = morning.dawn.visits.filter(visit => visit.outcome is :chased(_))
     expect morning.memory_before == known
@@ -98,22 +83,20 @@ test "through a whole season, the bird carries its last find forward and every m
 
 test "the pattern that the bird learned yesterday counts from its first peck today" {
   set_time_limit(120s)
-  first = after_first_dawn()
-  :dawn(morning) = first.phase else panic("the lamps are out")
-  :chased(index) = morning.dawn.visits[4].outcome else panic("the fifth peck finds a moth")
-  last_found = morning.dawn.perches[index]
+  first = street_1.dawn()
+  :chased(index) = dawn_of(first).visits[4].outcome else panic("the fifth peck finds a moth")
+  last_found = dawn_of(first).perches[index]
   var season = Season { ..first, night: 2, phase: :dusk(Roost([last_found.moth])) }
   expect season.settle(0, last_found.spot) is none
   season.put_out_lamps()
-  expect season.phase is :dawn(next) and next.dawn.visits[0].sighting.likeness >= 22
+  expect dawn_of(season).visits[0].sighting.likeness >= 22
 }
 
 test "a saved dawn is refused if its journal is wrong, or a moth is in the sky or on another" {
   set_time_limit(120s)
-  season = after_first_dawn()
+  season = street_1.dawn()
   saved = json.encode(season)
-  :dawn(morning) = season.phase else panic("the lamps are out")
-  home = morning.dawn.fates().returned.map(perch => json.encode(perch.spot))
+  home = dawn_of(season).fates().returned.map(perch => json.encode(perch.spot))
   damaged = [
     saved.replace(`"returned":7,"chased":5`, `"returned":12,"chased":0`),
     saved.replace(home[0], `{"x":700,"y":20}`),
@@ -125,7 +108,7 @@ test "a saved dawn is refused if its journal is wrong, or a moth is in the sky o
 
 test "after the dawn too, a save is refused if its journal differs from the moths that came home" {
   set_time_limit(120s)
-  first = after_first_dawn()
+  first = street_1.dawn()
   for night in [1, 8] {
     var season = Season { ..first, night, journal: List.filled(night, first.journal[0]) }
     season.go_home()
@@ -139,8 +122,7 @@ test "after the dawn too, a save is refused if its journal differs from the moth
 
 test "a day's six marks are shared by shed and nursery, and change no egg, scattering or hunt" {
   set_time_limit(120s)
-  var plain = after_first_dawn()
-  plain.go_home()
+  var plain = street_1.shed()
   for first in [0, 2, 4] { plain.pair(first, first + 1) }
   var chalked = copy plain
   row = List.filled_by(7, step => Point { x: 100 + 20 * step, y: 200 })
@@ -168,7 +150,7 @@ test "a day's six marks are shared by shed and nursery, and change no egg, scatt
 
 test "nothing can be chalked at dusk or at dawn" {
   set_time_limit(120s)
-  for before in [Season(1), after_first_dawn()] {
+  for before in [Season(1), street_1.dawn()] {
     var season = copy before
     season.chalk_spot(Point { x: 200, y: 300 })
     expect season == before

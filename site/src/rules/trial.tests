@@ -1,5 +1,7 @@
 import random
 import ../street/street
+import ../testing/seasons { roost_of, shed_of }
+import ../testing/street_3
 import ./dawn { Dawn }
 import ./finding
 import ./genes
@@ -14,17 +16,12 @@ fn trial_of(points: [Int]) -> Trial {
 expect trial_of([]).best_mark() is none
 expect trial_of([40, 30, 45, 30]).best_mark() == 1
 
-test "the adults of street 3, and a twin of the bird's last find, get the ticket's points" {
+test "street 3's adults each have their own points, and the last find's twin has 24 for its pattern" {
   set_time_limit(120s)
-  var season = Season(3)
-  season.scatter()
-  :dusk(roost) = copy season.phase else panic("a season starts at dusk")
-  season.put_out_lamps()
-  season.go_home()
-  :pairing(shed) = season.phase else panic("some moths returned")
-  ermine = roost.moths()[4]
+  season = street_3.shed()
+  ermine = roost_of(Season(3)).moths()[4]
   marks = [(200, 300), (700, 450), (488, 300)].map(((x, y)) => Point { x, y })
-  moths = shed.adults.map(adult => adult.moth) + [ermine]
+  moths = shed_of(season).adults.map(adult => adult.moth) + [ermine]
   trials = try_moths(street.paint(3, 2), moths, marks, season.memory)
   expect trials.map(trial => trial.sightings[0].suspicion())
     == [61, 52, 88, 87, 54, 97, 40, 86, 67, 108]

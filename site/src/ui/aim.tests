@@ -1,7 +1,7 @@
 import random { Rng }
 import test_tabs { BoundingBox, BrowserTab, css, wait }
 import ../rules/season { Season }
-import ./playing { is_at, open_season, point_at_street, spot_of }
+import ../testing/playing { is_at, open_season, point_at_street, spot_of }
 
 with test_tabs
 

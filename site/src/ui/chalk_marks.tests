@@ -1,14 +1,15 @@
 import test_tabs { BrowserTab, css, wait }
 import ../rules/season { Season }
-import ./playing {
-  chalked, click_street, color_in, drawn_marks, open_season, pick_exactly, saved_season, spot_of,
-  status, third_street_eggs,
+import ../testing/playing {
+  click_street, color_in, drawn_marks, open_season, pick_exactly, saved_season, spot_of, status,
 }
+import ../testing/seasons { chalked }
+import ../testing/street_3
 
 with test_tabs
 
 fn brood_with(marks: [(Int, Int)]) -> Season {
-  var season = chalked(third_street_eggs(), marks)
+  var season = chalked(street_3.eggs(), marks)
   season.feed_the_rest(:willow)
   season
 }
@@ -66,7 +67,7 @@ test "a pick near a mark settles a moth exactly on it, unless another is there o
 
 test "a mark's button settles the moth in hand there, or gives the usual refusal" {
   set_time_limit(180s)
-  var season = chalked(third_street_eggs(), [(200, 300), (700, 450), (488, 300)])
+  var season = chalked(street_3.eggs(), [(200, 300), (700, 450), (488, 300)])
   season.feed_the_rest(:clover)
   tab = open_season(season)
   tab.click("Take them to the street")

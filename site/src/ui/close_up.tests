@@ -10,7 +10,8 @@ import ../rules/layout { Point }
 import ../rules/samples { plain }
 import ../rules/season { Season }
 import ../street/street
-import ./playing { color_in, dawn_of, open_season }
+import ../testing/playing { color_in, open_season }
+import ../testing/seasons { dawn_of, morning_of, roost_of }
 
 with test_tabs
 
@@ -18,7 +19,7 @@ const gold = rgb(255.0, 217.0, 138.0)
 const red = rgb(255.0, 127.0, 107.0)
 
 // By now a poster has been pasted over, and the bird arrives with a pattern in mind.
-fn fourth_dawn() -> Season {
+fn street_3_fourth_dawn() -> Season {
   var season = Season(3)
   loop {
     season.scatter()
@@ -33,9 +34,8 @@ fn fourth_dawn() -> Season {
 }
 
 // Ash is given these genes and this spot, and the rest are scattered.
-fn first_dawn_with_ash(looks: Genes, spot: Point) -> Season {
-  :dusk(roost) = Season(1).phase else panic("a season starts at dusk")
-  own = json.encode(roost.guests[0].moth.genes)
+fn street_1_dawn_with_ash(looks: Genes, spot: Point) -> Season {
+  own = json.encode(roost_of(Season(1)).guests[0].moth.genes)
   var season = json.decode<Season>(json.encode(Season(1)).replace(own, json.encode(looks)))
   expect season.settle(0, spot) is none
   season.scatter()
@@ -100,7 +100,7 @@ fn is_marked(tab: BrowserTab, pose: Pose, probe: outline.Probe) -> Bool {
 
 test "each discovery is shown on tonight's street, with its sharpest edges marked" {
   set_time_limit(240s)
-  season = fourth_dawn()
+  season = street_3_fourth_dawn()
   (tab, scene) = (open_season(season), scene_in(season))
   expect discoveries(season).size == 8 and tab.is_visible("It pecks at 42")
   for (name, sighting) in discoveries(season) {
@@ -117,7 +117,7 @@ test "each discovery is shown on tonight's street, with its sharpest edges marke
 test "an edge that blends in isn't marked" {
   set_time_limit(120s)
   barky = Genes { shade: 7, hue: 6, bands: 4, spacing: 9, speckles: 5, motif: :straight, angle: 9 }
-  season = first_dawn_with_ash(barky, Point { x: 456, y: 400 })
+  season = street_1_dawn_with_ash(barky, Point { x: 456, y: 400 })
   (tab, pose) = (open_season(season), Pose { x: 456, y: 400, hour: 9 })
   seen = evidence.examine(Retina(scene_in(season)), pose)
   tab.click("Ash, returned")
@@ -128,7 +128,7 @@ test "an edge that blends in isn't marked" {
 
 test "each discovery's discs have the colors that the bird compared, where it found them" {
   set_time_limit(240s)
-  season = fourth_dawn()
+  season = street_3_fourth_dawn()
   (tab, retina) = (open_season(season), Retina(scene_in(season)))
   for (name, sighting) in discoveries(season) {
     tab.click("{name}, chased away")
@@ -157,7 +157,7 @@ fn has_stroke(tab: BrowserTab, pose: Pose, patch: Patch, color: Color, degrees: 
 
 test "each discovery's strokes lie along the grains that the bird compared" {
   set_time_limit(240s)
-  season = fourth_dawn()
+  season = street_3_fourth_dawn()
   (tab, retina) = (open_season(season), Retina(scene_in(season)))
   var grained_count = 0
   for (name, sighting) in discoveries(season) {
@@ -179,7 +179,7 @@ test "each discovery's strokes lie along the grains that the bird compared" {
 test "a moth with bands at a slant gets strokes at that slant, and the brick gets level ones" {
   set_time_limit(120s)
   slanting = Genes { ..plain, shade: 20, bands: 0, angle: 2 }
-  season = first_dawn_with_ash(slanting, Point { x: 200, y: 360 })
+  season = street_1_dawn_with_ash(slanting, Point { x: 200, y: 360 })
   (_, sighting) =
     discoveries(season).first_where(found => found.0 == "Ash") else panic("Ash is easy to see")
   tab = open_season(season)
@@ -192,10 +192,9 @@ test "a moth with bands at a slant gets strokes at that slant, and the brick get
 
 test "each discovery is set beside the find before it, and the first beside yesterday's" {
   set_time_limit(240s)
-  season = fourth_dawn()
+  season = street_3_fourth_dawn()
   (tab, scene) = (open_season(season), scene_in(season))
-  :dawn(morning) = season.phase else panic("it's dawn")
-  var before = copy morning.memory_before
+  var before = morning_of(season).memory_before
   for (name, sighting) in discoveries(season) {
     tab.click("{name}, chased away")
     tab.click("Known pattern: {sighting.likeness}")

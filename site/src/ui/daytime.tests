@@ -4,10 +4,11 @@ import ../paint/color { Color }
 import ../rules/genes { Genes }
 import ../rules/season { Season }
 import ../street/street { Street }
-import ./playing {
-  chalked, click_street, clutches_of, color_in, drawn_marks, moved_to_night, open_season,
-  pick_exactly, saved_season, shows_moth, third_street_eggs, third_street_shed,
+import ../testing/playing {
+  click_street, color_in, drawn_marks, open_season, pick_exactly, saved_season, shows_moth,
 }
+import ../testing/seasons { chalked, clutches_of, moved_to_night, shed_of }
+import ../testing/street_3
 
 with test_tabs
 
@@ -40,10 +41,9 @@ fn is_pictured(tab: BrowserTab, canvas: Str, looks: Genes, night: Int, x: Int, y
 
 test "a pick pictures every adult on that spot, without its diet's tint, and saves nothing" {
   set_time_limit(180s)
-  fed = json.encode(third_street_shed()).replace(`"diet":[]`, `"diet":["ivy","ivy","dock"]`)
+  fed = json.encode(street_3.shed()).replace(`"diet":[]`, `"diet":["ivy","ivy","dock"]`)
   season = json.decode<Season>(fed)
-  :pairing(shed) = season.phase else panic("it's morning")
-  tab = open_season(season)
+  (tab, shed) = (open_season(season), shed_of(season))
   pick_exactly(tab, 200, 300)
   expect tab.count(css(".reading")) == 0
   expect advice_on(tab) == "Trying a spot on the brick." and shed.adults.size == 9
@@ -56,7 +56,7 @@ test "a pick pictures every adult on that spot, without its diet's tint, and sav
 
 test "the nursery pictures grown young there with their tint, and hungry ones' parents too" {
   set_time_limit(180s)
-  var season = third_street_eggs()
+  var season = street_3.eggs()
   for _ in 0..3 { season.feed(0, :ivy) }
   (tab, clutches) = (open_season(season), clutches_of(season))
   pick_exactly(tab, 700, 450)
@@ -72,11 +72,11 @@ test "the nursery pictures grown young there with their tint, and hungry ones' p
 
 test "a click or a tap picks with dusk's near misses and refusals, and a double one doesn't zoom" {
   set_time_limit(180s)
-  tab = open_season(third_street_shed())
+  tab = open_season(street_3.shed())
   click_street(tab, 391, 300)
   expect advice_on(tab) == too_far
   pick_exactly(tab, 410, 300)
-  :pairing(shed) = saved_season(tab).phase else panic("it's morning")
+  shed = shed_of(saved_season(tab))
   expect is_pictured(tab, "[aria-label=Magpie] canvas", shed.adults[7].moth.genes, 2, 432, 300)
   click_street(tab, 700, 450)
   expect advice_on(tab) == "Trying a spot on the posters."
@@ -88,7 +88,7 @@ test "a click or a tap picks with dusk's near misses and refusals, and a double 
 test "the street has the coming night's posters, whether they're new or have peeled" {
   set_time_limit(180s)
   expect Street(3, 3).is_bare_at(Point { x: 730, y: 335 })
-  pasted = open_season(moved_to_night(third_street_shed(), 3))
+  pasted = open_season(moved_to_night(street_3.shed(), 3))
   pick_exactly(pasted, 730, 335)
   expect advice_on(pasted) == "Trying a spot on the posters."
   for (x, y) in [(730, 335), (678, 250)] {
@@ -101,14 +101,14 @@ test "the street has the coming night's posters, whether they're new or have pee
   expect drawn_marks(pasted) == [(730, 335)]
 
   expect not Street(3, 7).is_bare_at(Point { x: 637, y: 334 })
-  peeled = open_season(moved_to_night(third_street_shed(), 7), browser: "later")
+  peeled = open_season(moved_to_night(street_3.shed(), 7), browser: "later")
   pick_exactly(peeled, 637, 334)
   expect advice_on(peeled) == no_paper and peeled.is_disabled("Chalk this spot")
 }
 
 test "marks are numbered, draw nearby picks to them and can't be chalked again" {
   set_time_limit(180s)
-  tab = open_season(third_street_shed())
+  tab = open_season(street_3.shed())
   expect marks_left(tab) == "6 marks left" and tab.is_disabled("Chalk this spot")
   chalk_at(tab, 200, 300)
   expect marks_left(tab) == "5 marks left"
@@ -128,11 +128,11 @@ test "marks are numbered, draw nearby picks to them and can't be chalked again" 
 
 test "shed and nursery share six marks, a reload gives no more, and the next day has six again" {
   set_time_limit(300s)
-  tab = open_season(chalked(third_street_shed(), [(100, 200), (200, 200), (300, 200)]))
+  tab = open_season(chalked(street_3.shed(), [(100, 200), (200, 200), (300, 200)]))
   chalk_at(tab, 488, 300)
   for name in ["Footman", "Heath", "Lackey", "Brindle", "Magpie", "Nutmeg"] { tab.click(name) }
   tab.click("Lay 24 eggs")
-  expect clutches_of(saved_season(tab)) == clutches_of(third_street_eggs())
+  expect clutches_of(saved_season(tab)) == clutches_of(street_3.eggs())
   expect advice_on(tab).starts_with("Mark 4,") and marks_left(tab) == "2 marks left"
   for y in [330, 360] { chalk_at(tab, 488, y) }
   tab.reload()
@@ -168,7 +168,7 @@ test "shed and nursery share six marks, a reload gives no more, and the next day
 
 test "two tabs can't both spend the last mark, whether or not one hears of the other's" {
   set_time_limit(180s)
-  five = chalked(third_street_shed(), List.filled_by(5, at => (100 + 50 * at, 200)))
+  five = chalked(street_3.shed(), List.filled_by(5, at => (100 + 50 * at, 200)))
   (first, second) = (open_season(five), open_tab("/"))
   pick_exactly(second, 488, 360)
   chalk_at(first, 488, 300)

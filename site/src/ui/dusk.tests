@@ -1,9 +1,10 @@
 import test_tabs { BrowserTab, css, wait }
 import ../rules/season { Season }
 import ../street/street { Street }
-import ./playing {
-  click_street, is_at, moved_to_night, open_season, point_at_street, shows_moth, spot_of, status,
+import ../testing/playing {
+  click_street, is_at, open_season, point_at_street, shows_moth, spot_of, status,
 }
+import ../testing/seasons { moved_to_night, roost_of }
 
 with test_tabs
 
@@ -98,8 +99,7 @@ test "scattering gives every other moth a spot" {
 test "aiming shows the moth in hand on the street and in the loupe, and settles nothing" {
   set_time_limit(120s)
   season = Season(1)
-  :dusk(roost) = season.phase else panic("a season starts at dusk")
-  tab = open_season(season)
+  (tab, roost) = (open_season(season), roost_of(season))
   tab.click("Carpet, waiting")
   point_at_street(tab, 480, 300)
   wait(300ms)

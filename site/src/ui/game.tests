@@ -1,9 +1,8 @@
 import json
 import test_tabs { BrowserTab, css, wait }
-import ./playing {
-  click_street, ended, first_brood, first_dawn, first_eggs, first_morning, first_pair, last_dawn,
-  marked_dusk, open_season, saved_season, scattered, status,
-}
+import ../testing/playing { click_street, open_season, saved_season, status }
+import ../testing/street_1
+import ../testing/street_3
 
 with test_tabs
 
@@ -14,7 +13,7 @@ fn save_unheard(tab: BrowserTab, key: Str, text: Str) {
 
 test "a click in a tab that was asleep doesn't undo the night that another tab played" {
   set_time_limit(120s)
-  (tab, newer) = (open_season(Season(1)), first_morning())
+  (tab, newer) = (open_season(Season(1)), street_1.shed())
   save_unheard(tab, "season", json.encode(newer))
   click_street(tab, 200, 300)
   expect saved_season(tab).journal == newer.journal
@@ -22,7 +21,7 @@ test "a click in a tab that was asleep doesn't undo the night that another tab p
 
 test "a tab that was asleep doesn't lower the best score" {
   set_time_limit(120s)
-  tab = open_season(last_dawn())
+  tab = open_season(street_1.last_dawn())
   save_unheard(tab, "best", "60")
   tab.click("End the season")
   expect tab.stored(:local, "best") == "60"
@@ -34,21 +33,21 @@ fn every_move() -> List<(Season, List<Text>)> {
     (Season(1), [css(".overlay")]),
     (Season(1), ["Scatter the rest"]),
     (Season(1), ["New street"]),
-    (scattered(), ["Put out the lamps"]),
-    (first_dawn(), ["Back to the shed"]),
-    (first_morning(), ["Ash", "Brindle"]),
-    (first_morning(), ["New street", "Leave"]),
-    (first_morning(), [css(".overlay"), "Chalk this spot"]),
-    (first_pair(), ["Ash"]),
-    (first_pair(), ["Part Ash and Brindle"]),
-    (first_pair(), ["Lay 8 eggs"]),
-    (first_eggs(), ["Feed Ivy to clutch 1"]),
-    (first_eggs(), ["Give the rest clover"]),
-    (first_brood(), ["Take back a leaf from clutch 1"]),
-    (first_brood(), ["Keep egg 5 of clutch 1"]),
-    (first_brood(), ["Take them to the street"]),
-    (last_dawn(), ["End the season"]),
-    (ended(), ["Try another street"]),
+    (street_1.scattered(), ["Put out the lamps"]),
+    (street_1.dawn(), ["Back to the shed"]),
+    (street_1.shed(), ["Ash", "Brindle"]),
+    (street_1.shed(), ["New street", "Leave"]),
+    (street_1.shed(), [css(".overlay"), "Chalk this spot"]),
+    (street_1.one_pair(), ["Ash"]),
+    (street_1.one_pair(), ["Part Ash and Brindle"]),
+    (street_1.one_pair(), ["Lay 8 eggs"]),
+    (street_1.eggs(), ["Feed Ivy to clutch 1"]),
+    (street_1.eggs(), ["Give the rest clover"]),
+    (street_1.brood(), ["Take back a leaf from clutch 1"]),
+    (street_1.brood(), ["Keep egg 5 of clutch 1"]),
+    (street_1.brood(), ["Take them to the street"]),
+    (street_1.last_dawn(), ["End the season"]),
+    (street_1.ended(), ["Try another street"]),
   ]
 }
 
@@ -79,10 +78,9 @@ test "no move changes a season that the player hasn't seen, and the tab catches 
 
 test "a moth that was waiting for a mate is forgotten when another tab brings a later shed" {
   set_time_limit(120s)
-  tab = open_season(first_morning())
+  tab = open_season(street_1.shed())
   tab.click("Ash")
-  var later = first_brood()
-  later.take_out_brood()
+  var later = street_1.second_dusk()
   later.scatter()
   later.put_out_lamps()
   later.go_home()
@@ -103,5 +101,5 @@ const scripts_save: [u8] = embed "../../test/support/marked_dusk.json"
 
 test "the scripts in site/test start from the marked dusk" {
   set_time_limit(120s)
-  expect json.decode<Season>(scripts_save.utf8_lossy()) == marked_dusk()
+  expect json.decode<Season>(scripts_save.utf8_lossy()) == street_3.marked_dusk()
 }

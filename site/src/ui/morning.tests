@@ -2,10 +2,10 @@ import test_tabs { BoundingBox, BrowserTab, TestColor, becomes_true, css, wait }
 import ../paint/picture { Picture }
 import ../rules/season { Season }
 import ../street/street
-import ./playing {
-  dawn_of, fatal_dawn, first_dawn, last_dawn, marked_dusk, open_season, press_where, saved_season,
-  scattered, status,
-}
+import ../testing/playing { open_season, press_where, saved_season, status }
+import ../testing/seasons { dawn_of }
+import ../testing/street_1
+import ../testing/street_3
 
 with test_tabs
 
@@ -26,7 +26,7 @@ test "the lamps can't go out while a moth is waiting" {
 
 test "the hunt is shown a peck at a time, and watching it again counts nothing twice" {
   set_time_limit(180s)
-  tab = open_season(scattered())
+  tab = open_season(street_1.scattered())
   tab.click("Put out the lamps")
   wait(2s)
   expect status(tab) == "12 still resting, and 0 chased away."
@@ -38,12 +38,12 @@ test "the hunt is shown a peck at a time, and watching it again counts nothing t
   expect status(tab) == "12 still resting, and 0 chased away."
   tab.click("Skip to the end")
   expect tab.count(css(".fate-returned")) == 7 and tab.count(css(".fate-chased")) == 5
-  expect saved_season(tab) == first_dawn()
+  expect saved_season(tab) == street_1.dawn()
 }
 
 test "a reload in the middle of the hunt can't undo it" {
   set_time_limit(120s)
-  tab = open_season(scattered())
+  tab = open_season(street_1.scattered())
   tab.click("Put out the lamps")
   wait(2s)
   tab.reload()
@@ -52,7 +52,7 @@ test "a reload in the middle of the hunt can't undo it" {
 
 test "someone who asks for less motion goes straight to the result" {
   set_time_limit(120s)
-  tab = open_season(scattered())
+  tab = open_season(street_1.scattered())
   tab.set_reduced_motion(true)
   tab.click("Put out the lamps")
   wait(2s)
@@ -61,7 +61,7 @@ test "someone who asks for less motion goes straight to the result" {
 
 test "the canvas has the pixels that the bird was given, and a chased moth leaves it" {
   set_time_limit(120s)
-  season = first_dawn()
+  season = street_1.dawn()
   (dawn, bare) = (dawn_of(season), street.paint(1, 1))
   scene = hunt.scene_of(bare, dawn.perches)
   tab = open_season(season)
@@ -85,7 +85,7 @@ fn mark_at(tab: BrowserTab, x: Int, y: Int) -> TestColor {
 
 test "skipping after the last moth has been chased takes the bird away, and rings the moths" {
   set_time_limit(120s)
-  tab = open_season(fatal_dawn())
+  tab = open_season(street_1.fatal_dawn())
   tab.click("Watch again")
   wait(8.3s)
   expect status(tab) == "0 returned, and 4 chased away."
@@ -109,7 +109,7 @@ fn marks_of(tab: BrowserTab, dawn: Dawn) -> List<TestColor> {
 
 test "wherever a hunt is skipped, or if it isn't, the street ends up marked as after a reload" {
   set_time_limit(400s)
-  for at, season in [first_dawn(), fatal_dawn()] {
+  for at, season in [street_1.dawn(), street_1.fatal_dawn()] {
     (tab, dawn) = (open_season(season, browser: "browser {at}"), dawn_of(season))
     fresh = marks_of(tab, dawn)
     for visit in 0..=dawn.visits.size + 1 {
@@ -140,7 +140,7 @@ fn watch_to_the_end(tab: BrowserTab) -> BoundingBox {
 test "a press that's just too late to skip the hunt leaves the dawn to be looked over" {
   set_time_limit(400s)
   for late in [100ms, 300ms] {
-    tab = open_season(marked_dusk(), browser: "{late} late")
+    tab = open_season(street_3.marked_dusk(), browser: "{late} late")
     for button in ["Scatter the rest", "Put out the lamps"] { tab.click(button) }
     wait(2s)
     skip = watch_to_the_end(tab)
@@ -159,10 +159,10 @@ test "a press that's just too late to skip the hunt leaves the dawn to be looked
 test "for a second after any hunt ends, no press where Skip was does anything, and then it does" {
   set_time_limit(900s)
   for at, (season, has_touch) in [
-    (first_dawn(), true),
-    (last_dawn(), false),
-    (last_dawn(), true),
-    (fatal_dawn(), false),
+    (street_1.dawn(), true),
+    (street_1.last_dawn(), false),
+    (street_1.last_dawn(), true),
+    (street_1.fatal_dawn(), false),
   ] {
     tab = open_season(season, browser: "browser {at}", has_touch)
     if has_touch { tab.resize(390, 800) }
@@ -190,7 +190,7 @@ test "for a second after any hunt ends, no press where Skip was does anything, a
 
 test "nor does a press that begins before that second is up, and is let go afterward" {
   set_time_limit(180s)
-  season = fatal_dawn()
+  season = street_1.fatal_dawn()
   for has_touch in [false, true] {
     tab = open_season(season, browser: "touch {has_touch}", has_touch)
     tab.click("Watch again")

@@ -2,10 +2,10 @@ import json
 import random
 import test_tabs { BoundingBox, BrowserTab, css, wait }
 import ../rules/season { Season }
-import ./playing {
-  dawn_of, first_dawn, first_morning, open_season, press_where, saved_season, status,
-  third_street_shed, three_pairs,
-}
+import ../testing/playing { open_season, press_where, saved_season, status }
+import ../testing/seasons { dawn_of }
+import ../testing/street_1
+import ../testing/street_3
 
 with test_tabs
 
@@ -13,7 +13,7 @@ fn pairs(tab: BrowserTab) -> List<Text> { tab.texts(css(".boxes li > span")) }
 
 test "the shed has the moths that returned and two wild ones, and none that was chased" {
   set_time_limit(120s)
-  season = first_dawn()
+  season = street_1.dawn()
   tab = open_season(season)
   tab.click("Back to the shed")
   returned = dawn_of(season).fates().returned.map(perch => perch.moth.name)
@@ -23,7 +23,7 @@ test "the shed has the moths that returned and two wild ones, and none that was 
 
 test "moths are paired two clicks at a time, and can be parted" {
   set_time_limit(120s)
-  tab = open_season(first_morning())
+  tab = open_season(street_1.shed())
   tab.click("Ash")
   expect status(tab) == "Choose a mate for Ash."
   tab.click("Ash")
@@ -47,7 +47,7 @@ fn cross_of(tab: BrowserTab, pair: Str) -> BoundingBox {
 
 test "a double click or tap on a pair's cross parts just that pair, as one move" {
   set_time_limit(300s)
-  season = three_pairs()
+  season = street_3.three_pairs()
   for has_touch in [false, true] {
     tab = open_season(season, browser: "touch {has_touch}", has_touch)
     for gap in [50ms, 150ms, 250ms] {
@@ -74,7 +74,7 @@ test "a double click or tap on a pair's cross parts just that pair, as one move"
 test "a separate press in the same place parts the next pair" {
   set_time_limit(120s)
   for has_touch in [false, true] {
-    tab = open_season(three_pairs(), browser: "touch {has_touch}", has_touch)
+    tab = open_season(street_3.three_pairs(), browser: "touch {has_touch}", has_touch)
     cross = cross_of(tab, "Footman and Heath")
     for _ in 0..2 {
       press_where(tab, cross, has_touch)
@@ -90,7 +90,7 @@ test "a separate press in the same place parts the next pair" {
 
 test "a quick press on another cross counts only if its pair hasn't moved" {
   set_time_limit(120s)
-  tab = open_season(three_pairs())
+  tab = open_season(street_3.three_pairs())
   for pair in ["Footman and Heath", "Magpie and Nutmeg", "Lackey and Brindle"] {
     tab.click("Part {pair}")
   }
@@ -106,7 +106,7 @@ type Hand = mouse | finger | keys
 test "a quick run of presses on any pair, in any shed, parts that pair and no other" {
   set_time_limit(400s)
   var rng = random.new(1)
-  empty = third_street_shed()
+  empty = street_3.shed()
   for hand in Hand.all {
     tab = open_season(empty, browser: hand.name, has_touch: hand == :finger)
     for round in 0..12 {
@@ -145,7 +145,7 @@ test "a quick run of presses on any pair, in any shed, parts that pair and no ot
 
 test "there's no fourth pair" {
   set_time_limit(120s)
-  var season = first_morning()
+  var season = street_1.shed()
   for first in [0, 2, 4] { season.pair(first, first + 1) }
   tab = open_season(season)
   expect status(tab) == "Every box has a pair."
@@ -154,8 +154,8 @@ test "there's no fourth pair" {
 
 test "a moth that looks like the bird's last find is marked, and no other is" {
   set_time_limit(120s)
-  season = first_morning()
-  dawn = dawn_of(first_dawn())
+  season = street_1.shed()
+  dawn = dawn_of(street_1.dawn())
   :chased(last) = dawn.visits[4].outcome else panic("the fifth peck finds a moth")
 
   // Ash is given the genes of the moth that was found last.

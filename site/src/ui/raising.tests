@@ -2,10 +2,10 @@ import json
 import test_tabs { BrowserTab, css, open_blank_tab, wait }
 import ../rules/hunt
 import ../rules/season { Season }
-import ./playing {
-  clutches_of, dawn_of, first_dawn, first_eggs, first_morning, open_season, roost_of, saved_season,
-  shows_moth, status, third_street_shed,
-}
+import ../testing/playing { open_season, saved_season, shows_moth, status }
+import ../testing/seasons { clutches_of, dawn_of, roost_of }
+import ../testing/street_1
+import ../testing/street_3
 
 with test_tabs
 
@@ -18,7 +18,7 @@ fn kept_in(tab: BrowserTab, clutch: Int) -> List<Text> {
 
 test "each clutch has its own diet, and the moths that come out are the next night's" {
   set_time_limit(180s)
-  var season = first_morning()
+  var season = street_1.shed()
   season.pair(0, 1)
   season.pair(2, 8)
   tab = open_season(season)
@@ -32,7 +32,7 @@ test "each clutch has its own diet, and the moths that come out are the next nig
     "1 · kept", "2 · kept", "3 · kept", "4 · kept", "5 · not kept", "6 · not kept", "7 · not kept",
     "8 · not kept",
   ]
-  :nursery(clutches) = saved_season(tab).phase else panic("the eggs have been laid")
+  clutches = clutches_of(saved_season(tab))
   (egg, mother) = (clutches[1].eggs[0], clutches[0].mother.moth.genes)
   wait(2s)
   expect shows_moth(tab, ".brood li:first-child canvas", Genes {
@@ -64,7 +64,7 @@ test "each clutch has its own diet, and the moths that come out are the next nig
 
 test "twelve young are kept from any of three clutches, and only those go out" {
   set_time_limit(300s)
-  tab = open_season(third_street_shed())
+  tab = open_season(street_3.shed())
   for name in ["Footman", "Heath", "Lackey", "Brindle", "Magpie", "Nutmeg"] { tab.click(name) }
   tab.click("Lay 24 eggs")
   expect tab.count(css(".young")) == 0
@@ -93,7 +93,7 @@ test "twelve young are kept from any of three clutches, and only those go out" {
 
 test "with one pair, eight hatch and four go out, with the looks that were shown" {
   set_time_limit(180s)
-  var season = first_eggs()
+  var season = street_1.eggs()
   season.feed_the_rest(:willow)
   tab = open_season(season)
   expect tab.count(css(".young")) == 8 and quota_on(tab) == "4 of 4 kept."
@@ -114,7 +114,7 @@ test "with one pair, eight hatch and four go out, with the looks that were shown
 
 test "leaves can be taken back one at a time, and the eggs and the choices stay as they were" {
   set_time_limit(180s)
-  (tab, take_back) = (open_season(first_eggs()), "Take back a leaf from clutch 1")
+  (tab, take_back) = (open_season(street_1.eggs()), "Take back a leaf from clutch 1")
   eggs = clutches_of(saved_season(tab))[0].eggs
   expect tab.is_disabled(take_back)
   for leaf in ["Ivy", "Dock", "Ivy"] { tab.click("Feed {leaf} to clutch 1") }
@@ -139,12 +139,12 @@ test "leaves can be taken back one at a time, and the eggs and the choices stay 
 
 test "young that look like the bird's last find are marked, by the looks that their diet gave them" {
   set_time_limit(180s)
-  dawn = dawn_of(first_dawn())
+  dawn = dawn_of(street_1.dawn())
   :chased(last) = dawn.visits[4].outcome else panic("the fifth peck finds a moth")
   twin = dawn.perches[last].moth.genes
 
   // Ash and Brindle are its twins but for their shades. Willow makes up Ash's, and not Brindle's.
-  var saved = json.encode(first_morning())
+  var saved = json.encode(street_1.shed())
   for parent, shade in [twin.shade - 3, twin.shade + 3] {
     own = dawn.perches[parent].moth.genes
     saved = saved.replace(json.encode(own), json.encode(Genes { ..twin, shade }))
@@ -165,7 +165,7 @@ test "young that look like the bird's last find are marked, by the looks that th
     == expected
 }
 
-// The version before this one wrote it. The bird's memory has been cut out, to keep it short.
+// It's from when a pair laid four eggs. The bird's memory has been cut out, to keep it short.
 const older_save: [u8] = embed "nursery_of_four.json"
 
 test "an older save keeps its clutches of four, which go out as they would have" {

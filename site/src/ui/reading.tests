@@ -9,9 +9,9 @@ import ../rules/moth { Moth }
 import ../rules/roost { Perch }
 import ../rules/season { Season }
 import ../street/street
-import ./playing {
-  chalked, clutches_of, moved_to_night, open_season, pick_exactly, saved_season, third_street_shed,
-}
+import ../testing/playing { open_season, pick_exactly, saved_season }
+import ../testing/seasons { chalked, clutches_of, moved_to_night }
+import ../testing/street_3
 
 with test_tabs
 
@@ -33,7 +33,7 @@ fn reported(season: Season, moths: [Moth], spot: Point) -> List<Int> {
 
 test "on a mark each adult has its points without its diet, the threshold in words, and its cues" {
   set_time_limit(180s)
-  fed = json.encode(third_street_shed()).replace(`"diet":[]`, `"diet":["ivy","ivy","dock"]`)
+  fed = json.encode(street_3.shed()).replace(`"diet":[]`, `"diet":["ivy","ivy","dock"]`)
   tab = open_season(json.decode<Season>(fed))
   pick_exactly(tab, 200, 300)
   expect points_on(tab) == []
@@ -50,14 +50,14 @@ test "on a mark each adult has its points without its diet, the threshold in wor
 
 test "points that just equal the coming dawn's threshold reach it" {
   set_time_limit(180s)
-  tab = open_season(chalked(moved_to_night(third_street_shed(), 4), [(200, 300)]))
+  tab = open_season(chalked(moved_to_night(street_3.shed(), 4), [(200, 300)]))
   tab.click("Try mark 1")
   expect tab.texts(css("[aria-label='How Lackey would do'] summary")) == ["40 points reaches 40"]
 }
 
 test "each moth has its best mark wherever it's tried, and points only on a mark" {
   set_time_limit(180s)
-  tab = open_season(chalked(third_street_shed(), three_marks))
+  tab = open_season(chalked(street_3.shed(), three_marks))
   for mark, expected in [(87, 86), (30, 45), (45, 33)] {
     tab.click("Try mark {mark + 1}")
     expect (points_on(tab)[3], points_on(tab)[7]) == expected
@@ -78,7 +78,7 @@ test "each moth has its best mark wherever it's tried, and points only on a mark
 
 test "a young moth's points are for the looks that it has now, as its parents' are before that" {
   set_time_limit(180s)
-  var season = chalked(third_street_shed(), [(200, 300)])
+  var season = chalked(street_3.shed(), [(200, 300)])
   season.pair(6, 1)
   season.lay_eggs()
   (tab, clutch, spot) = (open_season(season), clutches_of(season)[0], Point { x: 200, y: 300 })

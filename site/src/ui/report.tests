@@ -3,7 +3,9 @@ import test_tabs { BrowserTab, css, role, wait }
 import ../paint/silhouette
 import ../paint/wings
 import ../rules/season { Season }
-import ./playing { click_street, color_in, dawn_of, first_dawn, open_season, scattered }
+import ../testing/playing { click_street, color_in, open_season }
+import ../testing/seasons { dawn_of }
+import ../testing/street_1
 
 with test_tabs
 
@@ -11,7 +13,7 @@ fn verdict(tab: BrowserTab) -> Text { tab.texts(css(".verdict")).join("") }
 
 test "every discovery shows its own cues, and they add up to its suspicion" {
   set_time_limit(120s)
-  season = first_dawn()
+  season = street_1.dawn()
   (tab, dawn) = (open_season(season), dawn_of(season))
   for at, visit in dawn.visits {
     :chased(index) = visit.outcome else continue
@@ -30,7 +32,7 @@ test "every discovery shows its own cues, and they add up to its suspicion" {
 
 test "the close-up marks the moth's own edge, and its own color" {
   set_time_limit(120s)
-  season = first_dawn()
+  season = street_1.dawn()
   (tab, dawn) = (open_season(season), dawn_of(season))
   first = dawn.visits[0]
   :chased(index) = first.outcome else panic("the first peck finds a moth")
@@ -51,7 +53,7 @@ test "the close-up marks the moth's own edge, and its own color" {
 
 test "a click on the street picks a moth, and a lucky one is told from a well-hidden one" {
   set_time_limit(120s)
-  season = first_dawn()
+  season = street_1.dawn()
   (tab, returned) = (open_season(season), dawn_of(season).fates().returned)
   click_street(tab, returned[0].spot.x, returned[0].spot.y)
   expect verdict(tab) == "Ash went unnoticed." and tab.texts(css(".total .points")) == ["40"]
@@ -62,7 +64,7 @@ test "a click on the street picks a moth, and a lucky one is told from a well-hi
 
 test "the report keeps the outcome back until the bird pecks, and then the bird has learned it" {
   set_time_limit(120s)
-  tab = open_season(first_dawn())
+  tab = open_season(street_1.dawn())
   tab.click("Watch again")
   wait(1.2s)
   expect verdict(tab) == "Something has caught its eye…"
@@ -76,8 +78,8 @@ test "a twin that the bird had no peck left for is shown its points for a known 
   set_time_limit(120s)
 
   // Every moth is given the genes of Ash, who scores 40 when it looks like no other.
-  moths = dawn_of(first_dawn()).perches.map(perch => json.encode(perch.moth.genes))
-  var saved = json.encode(scattered())
+  moths = dawn_of(street_1.dawn()).perches.map(perch => json.encode(perch.moth.genes))
+  var saved = json.encode(street_1.scattered())
   for other in moths { saved = saved.replace(other, moths[0]) }
   var twins = json.decode<Season>(saved)
   twins.put_out_lamps()

@@ -1,8 +1,9 @@
 import test_tabs { BrowserTab, css, wait }
 import ../rules/season { Season }
-import ./playing {
-  click_street, first_dawn, is_at, open_season, point_at_street, saved_season, status,
+import ../testing/playing {
+  click_street, is_at, open_season, point_at_street, saved_season, status,
 }
+import ../testing/street_1
 
 with test_tabs
 
@@ -40,7 +41,7 @@ test "a double tap at dusk does the same" {
 
 test "after the hunt, a double click or a double tap zooms" {
   set_time_limit(120s)
-  season = first_dawn()
+  season = street_1.dawn()
   (clicked, tapped) = (open_season(season), open_season(season, browser: "phone"))
   double_click_street(clicked, 200, 300)
   for _ in 0..2 { tap_street(tapped, 200, 300) }

@@ -2,10 +2,12 @@ import json
 import test_tabs { BrowserTab, css, open_tab, wait }
 import ../rules/layout { Point }
 import ../rules/season { Season }
-import ./playing {
-  click_street, drawn_marks, first_brood, first_eggs, first_morning, first_pair, is_at, open_season,
-  pick_exactly, roost_of, saved_season, status, third_street_eggs, third_street_shed,
+import ../testing/playing {
+  click_street, drawn_marks, is_at, open_season, pick_exactly, saved_season, status,
 }
+import ../testing/seasons { roost_of }
+import ../testing/street_1
+import ../testing/street_3
 
 with test_tabs
 
@@ -117,7 +119,7 @@ test "Undo works when nothing can be saved" {
 
 test "laying too soon is taken back, and the three pairs then lay what they would have" {
   set_time_limit(180s)
-  tab = open_season(third_street_shed())
+  tab = open_season(street_3.shed())
   expect tab.is_disabled("Undo")
   for button in ["Footman", "Heath", "Lay 8 eggs"] { tab.click(button) }
   click_street(tab, 700, 450)
@@ -125,12 +127,12 @@ test "laying too soon is taken back, and the three pairs then lay what they woul
   expect tab.count(css(".adult")) == 9 and tab.is_disabled("Undo")
   expect tab.texts(css(".boxes li > span")) == ["Footman and Heath"]
   for button in ["Lackey", "Brindle", "Magpie", "Nutmeg", "Lay 24 eggs"] { tab.click(button) }
-  expect saved_season(tab) == third_street_eggs()
+  expect saved_season(tab) == street_3.eggs()
 }
 
 test "the rest's clover is one move, and a brood that's brought back goes out the same again" {
   set_time_limit(180s)
-  tab = open_season(third_street_eggs())
+  tab = open_season(street_3.eggs())
   for button in ["Feed Ivy to clutch 1", "Give the rest clover", "Undo"] { tab.click(button) }
   expect tab.texts(css(".diet"))
     == ["Fed on ivy. 2 leaves to go.", "3 leaves to go.", "3 leaves to go."]
@@ -155,16 +157,16 @@ test "each kind of move is undone to the very save and screen, and can be made a
   moves: List<(Season, List<Text>)> = [
     (Season(1), [css(".overlay")]),
     (Season(1), ["Scatter the rest"]),
-    (first_morning(), ["Ash", "Brindle"]),
-    (first_pair(), ["Ash"]),
-    (first_pair(), ["Part Ash and Brindle"]),
-    (first_pair(), ["Lay 8 eggs"]),
-    (first_eggs(), ["Feed Ivy to clutch 1"]),
-    (first_eggs(), ["Give the rest clover"]),
-    (first_brood(), ["Take back a leaf from clutch 1"]),
-    (first_brood(), ["Keep egg 5 of clutch 1"]),
-    (first_brood(), ["Keep egg 1 of clutch 1"]),
-    (first_brood(), ["Take them to the street"]),
+    (street_1.shed(), ["Ash", "Brindle"]),
+    (street_1.one_pair(), ["Ash"]),
+    (street_1.one_pair(), ["Part Ash and Brindle"]),
+    (street_1.one_pair(), ["Lay 8 eggs"]),
+    (street_1.eggs(), ["Feed Ivy to clutch 1"]),
+    (street_1.eggs(), ["Give the rest clover"]),
+    (street_1.brood(), ["Take back a leaf from clutch 1"]),
+    (street_1.brood(), ["Keep egg 5 of clutch 1"]),
+    (street_1.brood(), ["Keep egg 1 of clutch 1"]),
+    (street_1.brood(), ["Take them to the street"]),
   ]
 
   for at, (season, clicks) in moves {
@@ -185,17 +187,17 @@ test "each kind of move is undone to the very save and screen, and can be made a
 
 test "choosing a moth and letting it go isn't a move, and Undo leaves none waiting for a mate" {
   set_time_limit(120s)
-  tab = open_season(first_pair())
+  tab = open_season(street_1.one_pair())
   for button in ["Part Ash and Brindle", "Carpet", "Carpet", "Ash"] { tab.click(button) }
   expect status(tab) == "Choose a mate for Ash."
   tab.click("Undo")
-  expect saved_season(tab) == first_pair()
+  expect saved_season(tab) == street_1.one_pair()
   expect status(tab) == "Choose two moths. Each pair lays 8 eggs."
 }
 
 test "Undo never gives back a chalk mark" {
   set_time_limit(180s)
-  tab = open_season(third_street_shed())
+  tab = open_season(street_3.shed())
   for name in ["Footman", "Heath"] { tab.click(name) }
   pick_exactly(tab, 200, 300)
   expect tab.is_enabled("Undo")
@@ -208,7 +210,7 @@ test "Undo never gives back a chalk mark" {
 
 test "chalking makes the move before it final, and How to play warns of that" {
   set_time_limit(180s)
-  tab = open_season(third_street_shed())
+  tab = open_season(street_3.shed())
   for button in ["Footman", "Heath", "Lay 8 eggs"] { tab.click(button) }
   click_street(tab, 700, 450)
   expect tab.is_enabled("Undo")
@@ -227,5 +229,5 @@ test "Undo never takes back a hunt" {
   expect not tab.is_visible("Undo")
   wait(600ms)
   tab.click("Back to the shed")
-  expect tab.is_disabled("Undo") and saved_season(tab) == third_street_shed()
+  expect tab.is_disabled("Undo") and saved_season(tab) == street_3.shed()
 }

@@ -11,7 +11,7 @@ export { sleep };
 
 const types = { ".html": "text/html", ".js": "text/javascript", ".svg": "image/svg+xml" };
 
-// A test in site/src/ui/game.tests checks that this is `marked_dusk()`.
+// A test in site/src/ui/game.tests checks that this is `street_3.marked_dusk()`.
 const markedDusk = readFileSync(new URL("marked_dusk.json", import.meta.url), "utf8");
 
 // A connection is a function that's given each response, and a way to send the file that was asked for.
