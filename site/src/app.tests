@@ -3,7 +3,9 @@ import random
 import test_tabs { BoundingBox, BrowserTab, css, open_blank_tab, open_tab, wait }
 import ./rules/layout { Point }
 import ./rules/season { Season, last_night }
-import ./testing/playing { click_street, open_season, saved_season, spot_of, status }
+import ./testing/playing {
+  click_street, open_save, open_season, saved_season, spot_of, status, too_far,
+}
 import ./testing/seasons { chalked, moved_to_night, save_with_stare }
 import ./testing/street_1
 import ./testing/street_3
@@ -185,16 +187,6 @@ test "a save whose counts don't add up is set aside, and the game goes on when n
 
 const set_aside = "Your saved season couldn't be read, so this is a new street."
 
-fn open_save(saved: Str, browser: Str = "tab", has_touch: Bool = false) -> BrowserTab {
-  tab = open_blank_tab(browser)
-  if has_touch { tab.add_touch_screen() }
-  tab.set_frame_rate(4)
-  tab.store(:local, "best", "31")
-  tab.store(:local, "season", saved)
-  tab.visit("/")
-  tab
-}
-
 fn half_a_save() -> Text {
   saved = json.encode(street_3.shed())
   saved.first_bytes(saved.size / 2)
@@ -202,6 +194,7 @@ fn half_a_save() -> Text {
 
 test "a save that's cut in half gives a new street, and says why until the first move" {
   set_time_limit(120s)
+  open_blank_tab().store(:local, "best", "31")
   tab = open_save(half_a_save())
   expect tab.texts(css(".nights")) == ["Night 1 of 8"] and tab.is_visible(set_aside)
 
@@ -633,7 +626,7 @@ test "every promised window shows the way forward at dusk and dawn, and a tray o
 
     // This gets the longest refusal.
     click_street(tab, 391, 300)
-    expect status(tab).starts_with("A moth can't settle there.")
+    expect status(tab) == too_far
     in_every_window(tab, screen => {
       screen.expect_in_sight(tab, screen.dusk_parts())
       screen.expect_tidy_tray(tab)

@@ -1,23 +1,29 @@
 // Steps that the page tests share.
 import json
-import test_tabs { BoundingBox, BrowserTab, TestColor, css, open_blank_tab, wait }
-import ../paint/color { Color }
-import ../paint/silhouette { Offset }
-import ../paint/wings
-import ../rules/genes { Genes }
+import test_tabs { BoundingBox, BrowserTab, css, open_blank_tab, wait }
 import ../rules/layout { Point }
 import ../rules/season { Season }
 import ./seasons { roost_of }
 
-// Opens the page as if this season had been saved on an earlier visit.
-pub fn open_season(season: Season, browser: Str = "tab", has_touch: Bool = false) -> BrowserTab {
+// The page's words for two of its refusals.
+pub const too_far =
+  "A moth can't settle there. Try nearer the middle of the wall, the trunk or the posters."
+
+pub const no_paper = "There's no paper there. A moth needs a foot on a poster."
+
+// Opens the page as if an earlier visit had saved this text as its season.
+pub fn open_save(saved: Str, browser: Str = "tab", has_touch: Bool = false) -> BrowserTab {
   tab = open_blank_tab(browser)
   if has_touch { tab.add_touch_screen() }
   tab.set_frame_rate(4)
-  tab.store(:local, "season", json.encode(season))
+  tab.store(:local, "season", saved)
   tab.visit("/")
   wait(100ms)
   tab
+}
+
+pub fn open_season(season: Season, browser: Str = "tab", has_touch: Bool = false) -> BrowserTab {
+  open_save(json.encode(season), browser, has_touch)
 }
 
 pub fn saved_season(tab: BrowserTab) -> Season {
@@ -85,25 +91,6 @@ pub fn drawn_marks(tab: BrowserTab) -> List<(Int, Int)> {
       ((ring.y + ring.height / 2.0 - whole.y) * 960.0 / whole.width).round().to_int_clamped(0, 600),
     )
   )
-}
-
-// Reads the canvas at a place that's measured from its middle, in the street's pixels.
-pub fn color_in(tab: BrowserTab, canvas: Str, columns: F64, x: F64, y: F64) -> TestColor {
-  box = tab.bounding_box(css(canvas))
-  scale = box.width / columns
-  tab.color_at(
-    css(canvas),
-    box.width / 2.0 + (x + 0.5) * scale,
-    box.height / 2.0 + (y + 0.5) * scale,
-  )
-}
-
-// Whether the pixel in the middle of a canvas is the color of this moth's back.
-pub fn shows_moth(tab: BrowserTab, canvas: Str, looks: Genes) -> Bool {
-  box = tab.bounding_box(css(canvas))
-  found = tab.color_at(css(canvas), box.width / 2.0 + 0.2, box.height / 2.0 + 0.2)
-  back = wings.cover(Color {}, looks, Offset { across: 0.0, along: 0.0 }, 1.0)
-  (F64(found.r) - back.red).abs() <= 1.0 and (F64(found.b) - back.blue).abs() <= 1.0
 }
 
 pub fn status(tab: BrowserTab) -> Text { tab.texts(css("main hgroup [role=status]")).join("") }

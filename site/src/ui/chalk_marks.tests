@@ -1,7 +1,8 @@
 import test_tabs { BrowserTab, css, wait }
 import ../rules/season { Season }
+import ../testing/pixels { color_on_street }
 import ../testing/playing {
-  click_street, color_in, drawn_marks, open_season, pick_exactly, saved_season, spot_of, status,
+  click_street, drawn_marks, open_season, pick_exactly, saved_season, spot_of, status,
 }
 import ../testing/seasons { chalked }
 import ../testing/street_3
@@ -114,9 +115,8 @@ test "the chalk goes with the lamps, and leaves the scene and the hunt as they'd
   expect drawn_marks(marked) == [] and saved_season(marked) == saved_season(plain)
   for (x, y) in [(700, 450), (200, 300)] {
     for (across, down) in [(0, 0), (11, 0), (0, -11), (0, 28)] {
-      (from_x, from_y) = (F64(x + across - 480), F64(y + down - 300))
-      expect color_in(marked, ".scene", 960.0, from_x, from_y)
-        == color_in(plain, ".scene", 960.0, from_x, from_y)
+      expect color_on_street(marked, ".scene", x + across, y + down)
+        == color_on_street(plain, ".scene", x + across, y + down)
     }
   }
 }

@@ -10,7 +10,8 @@ import ../rules/layout { Point }
 import ../rules/samples { plain }
 import ../rules/season { Season }
 import ../street/street
-import ../testing/playing { color_in, open_season }
+import ../testing/pixels { color_in, is_color }
+import ../testing/playing { open_season }
 import ../testing/seasons { dawn_of, morning_of, roost_of }
 
 with test_tabs
@@ -56,35 +57,20 @@ fn discoveries(season: Season) -> List<(Text, Sighting)> {
   })
 }
 
-fn is_color(found: TestColor, wanted: Color) -> Bool {
-  gap = rgb(F64(found.r), F64(found.g), F64(found.b)) - wanted
-  found.a == 255 and max(gap.red.abs(), max(gap.green.abs(), gap.blue.abs())) <= 1.0
-}
-
-// The place is in the street's pixels, and the close-up is of `pose`.
-fn mark_at(tab: BrowserTab, pose: Pose, place: (F64, F64)) -> TestColor {
-  color_in(tab, ".cue-marks", 144.0, place.0 - F64(pose.x), place.1 - F64(pose.y))
+// What's drawn over a close-up of `pose`, at a place on the street.
+fn ink_at(tab: BrowserTab, pose: Pose, place: (F64, F64)) -> TestColor {
+  color_in(tab, ".cue-marks", place.0 - F64(pose.x), place.1 - F64(pose.y), zoom: 4)
 }
 
 // Whether a canvas has a picture's pixels, around a place that's in the canvas's middle.
-fn shows_around(
-  tab: BrowserTab,
-  canvas: Str,
-  columns: F64,
-  picture: Picture,
-  x: Int,
-  y: Int,
-) -> Bool {
+fn shows_around(tab: BrowserTab, canvas: Str, picture: Picture, x: Int, y: Int) -> Bool {
   [(0, 0), (12, -5), (-9, 8), (27, 19)].all(((across, down)) => {
-    is_color(
-      color_in(tab, canvas, columns, F64(across), F64(down)),
-      picture.at(x + across, y + down),
-    )
+    is_color(color_in(tab, canvas, F64(across), F64(down)), picture.at(x + across, y + down))
   })
 }
 
 fn shows_scrap(tab: BrowserTab, canvas: Str, memory: Memory?) -> Bool {
-  memory is some(known) and shows_around(tab, canvas, 60.0, known.scrap, 30, 22)
+  memory is some(known) and shows_around(tab, canvas, known.scrap, 30, 22)
 }
 
 // The pieces of an outline, from the faintest to the sharpest.
@@ -94,11 +80,11 @@ fn by_sharpness(seen: Evidence) -> List<outline.Probe> {
   order.map(at => outline.probes[at])
 }
 
-fn is_marked(tab: BrowserTab, pose: Pose, probe: outline.Probe) -> Bool {
-  is_color(mark_at(tab, pose, pose.locate(probe.middle)), gold)
+fn is_traced(tab: BrowserTab, pose: Pose, probe: outline.Probe) -> Bool {
+  is_color(ink_at(tab, pose, pose.locate(probe.middle)), gold)
 }
 
-test "each discovery is shown on tonight's street, with its sharpest edges marked" {
+test "each discovery is shown on tonight's street, with its sharpest edges traced" {
   set_time_limit(240s)
   season = street_3_fourth_dawn()
   (tab, scene) = (open_season(season), scene_in(season))
@@ -107,14 +93,14 @@ test "each discovery is shown on tonight's street, with its sharpest edges marke
     pose = sighting.pose
     tab.click("{name}, chased away")
     tab.click("Outline: {sighting.outline}")
-    expect shows_around(tab, ".close-up canvas:first-child", 144.0, scene, pose.x, pose.y)
+    expect shows_around(tab, ".close-up canvas:first-child", scene, pose.x, pose.y)
     for probe in by_sharpness(evidence.examine(Retina(scene), pose))[44..] {
-      expect is_marked(tab, pose, probe)
+      expect is_traced(tab, pose, probe)
     }
   }
 }
 
-test "an edge that blends in isn't marked" {
+test "an edge that blends in isn't traced" {
   set_time_limit(120s)
   barky = Genes { shade: 7, hue: 6, bands: 4, spacing: 9, speckles: 5, motif: :straight, angle: 9 }
   season = street_1_dawn_with_ash(barky, Point { x: 456, y: 400 })
@@ -122,8 +108,8 @@ test "an edge that blends in isn't marked" {
   seen = evidence.examine(Retina(scene_in(season)), pose)
   tab.click("Ash, returned")
   tab.click("Outline: {seen.outline()}")
-  expect is_marked(tab, pose, by_sharpness(seen)[47])
-  for probe in by_sharpness(seen)[..8] { expect not is_marked(tab, pose, probe) }
+  expect is_traced(tab, pose, by_sharpness(seen)[47])
+  for probe in by_sharpness(seen)[..8] { expect not is_traced(tab, pose, probe) }
 }
 
 test "each discovery's discs have the colors that the bird compared, where it found them" {
@@ -136,7 +122,7 @@ test "each discovery's discs have the colors that the bird compared, where it fo
     seen = evidence.examine(retina, sighting.pose)
     expect seen.beside.size == 3 and seen.contrast() == sighting.contrast
     for patch in [seen.inside][..] + seen.beside {
-      expect is_color(mark_at(tab, sighting.pose, (patch.x, patch.y)), patch.tone.color())
+      expect is_color(ink_at(tab, sighting.pose, (patch.x, patch.y)), patch.tone.color())
     }
   }
 }
@@ -150,9 +136,9 @@ fn is_stroke(found: TestColor, color: Color) -> Bool {
 // it.
 fn has_stroke(tab: BrowserTab, pose: Pose, patch: Patch, color: Color, degrees: F64) -> Bool {
   (across, down) = (1.8 * degrees.to_radians().cos(), 1.8 * degrees.to_radians().sin())
-  is_stroke(mark_at(tab, pose, (patch.x + across, patch.y + down)), color)
-    and is_stroke(mark_at(tab, pose, (patch.x - across, patch.y - down)), color)
-    and not is_stroke(mark_at(tab, pose, (patch.x - down, patch.y + across)), color)
+  is_stroke(ink_at(tab, pose, (patch.x + across, patch.y + down)), color)
+    and is_stroke(ink_at(tab, pose, (patch.x - across, patch.y - down)), color)
+    and not is_stroke(ink_at(tab, pose, (patch.x - down, patch.y + across)), color)
 }
 
 test "each discovery's strokes lie along the grains that the bird compared" {
@@ -165,7 +151,7 @@ test "each discovery's strokes lie along the grains that the bird compared" {
     tab.click("Broken texture: {sighting.texture}")
     seen = evidence.examine(retina, sighting.pose)
     for (patch, color) in [(seen.inside, red)][..] + seen.beside.map(patch => (patch, gold)) {
-      expect mark_at(tab, sighting.pose, (patch.x + 7.5, patch.y)).a > 128
+      expect ink_at(tab, sighting.pose, (patch.x + 7.5, patch.y)).a > 128
       if patch.grain.0.hypot(patch.grain.1) < 0.4 { continue }
       grained_count += 1
       degrees = patch.grain.1.atan2(patch.grain.0).to_degrees() / 2.0 + 90.0

@@ -1,21 +1,16 @@
 import json
-import test_tabs { BrowserTab, TestColor, css, open_tab, wait }
-import ../paint/color { Color }
+import test_tabs { BrowserTab, css, open_tab, wait }
 import ../rules/genes { Genes }
 import ../rules/season { Season }
 import ../street/street { Street }
+import ../testing/pixels { color_in, color_on_street, is_color, shows_moth }
 import ../testing/playing {
-  click_street, color_in, drawn_marks, open_season, pick_exactly, saved_season, shows_moth,
+  click_street, drawn_marks, no_paper, open_season, pick_exactly, saved_season, too_far,
 }
 import ../testing/seasons { chalked, clutches_of, moved_to_night, shed_of }
 import ../testing/street_3
 
 with test_tabs
-
-const too_far =
-  "A moth can't settle there. Try nearer the middle of the wall, the trunk or the posters."
-
-const no_paper = "There's no paper there. A moth needs a foot on a poster."
 
 fn advice_on(tab: BrowserTab) -> Text { tab.texts(css(".trying [role=status]")).join("") }
 
@@ -26,16 +21,12 @@ fn chalk_at(tab: BrowserTab, x: Int, y: Int) {
   tab.click("Chalk this spot")
 }
 
-fn is_alike(found: TestColor, color: Color) -> Bool {
-  (F64(found.r) - color.red).abs() <= 1.0 and (F64(found.b) - color.blue).abs() <= 1.0
-}
-
 // Whether a portrait has this moth in its middle, and that night's street round this spot beside
 // it.
 fn is_pictured(tab: BrowserTab, canvas: Str, looks: Genes, night: Int, x: Int, y: Int) -> Bool {
   shows_moth(tab, canvas, looks) and [(-30, -30), (30, -24), (24, 30)].all(((across, down)) => {
-    found = color_in(tab, canvas, 136.0, F64(2 * across), F64(2 * down))
-    is_alike(found, Street(3, night).color_at(F64(x + across), F64(y + down)))
+    found = color_in(tab, canvas, F64(2 * across), F64(2 * down))
+    is_color(found, Street(3, night).color_at(F64(x + across), F64(y + down)))
   })
 }
 
@@ -92,9 +83,9 @@ test "the street has the coming night's posters, whether they're new or have pee
   pick_exactly(pasted, 730, 335)
   expect advice_on(pasted) == "Trying a spot on the posters."
   for (x, y) in [(730, 335), (678, 250)] {
-    found = color_in(pasted, ".scene", 960.0, F64(x - 480), F64(y - 300))
-    expect is_alike(found, Street(3, 4).color_at(F64(x), F64(y)))
-      and not is_alike(found, Street(3, 3).color_at(F64(x), F64(y)))
+    found = color_on_street(pasted, ".scene", x, y)
+    expect is_color(found, Street(3, 4).color_at(F64(x), F64(y)))
+      and not is_color(found, Street(3, 3).color_at(F64(x), F64(y)))
   }
 
   pasted.click("Chalk this spot")

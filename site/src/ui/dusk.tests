@@ -1,17 +1,13 @@
 import test_tabs { BrowserTab, css, wait }
 import ../rules/season { Season }
 import ../street/street { Street }
+import ../testing/pixels { color_on_street, shows_moth }
 import ../testing/playing {
-  click_street, is_at, open_season, point_at_street, shows_moth, spot_of, status,
+  click_street, is_at, no_paper, open_season, point_at_street, spot_of, status, too_far,
 }
 import ../testing/seasons { moved_to_night, roost_of }
 
 with test_tabs
-
-const too_far =
-  "A moth can't settle there. Try nearer the middle of the wall, the trunk or the posters."
-
-const no_paper = "There's no paper there. A moth needs a foot on a poster."
 
 test "each click settles the next moth, and a reload keeps them" {
   set_time_limit(120s)
@@ -107,9 +103,8 @@ test "aiming shows the moth in hand on the street and in the loupe, and settles 
   expect not shows_moth(tab, ".loupe canvas", roost.guests[0].moth.looks())
 
   // The night alone is see-through, so a solid pixel is the moth's.
-  box = tab.bounding_box(css(".overlay"))
-  expect tab.color_at(css(".overlay"), box.width / 2.0, box.height / 2.0).a == 255
-  expect tab.color_at(css(".overlay"), box.width / 4.0, box.height / 2.0).a < 128
+  expect color_on_street(tab, ".overlay", 480, 300).a == 255
+  expect color_on_street(tab, ".overlay", 240, 300).a < 128
   expect spot_of(tab, 2) is none
 }
 

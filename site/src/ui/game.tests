@@ -1,5 +1,6 @@
 import json
-import test_tabs { BrowserTab, css, wait }
+import test_tabs { BrowserTab, wait }
+import ../testing/moves { every_move }
 import ../testing/playing { click_street, open_season, saved_season, status }
 import ../testing/street_1
 import ../testing/street_3
@@ -27,33 +28,11 @@ test "a tab that was asleep doesn't lower the best score" {
   expect tab.stored(:local, "best") == "60"
 }
 
-// Each kind of move that the page can save, with a season in which it's on offer.
-fn every_move() -> List<(Season, List<Text>)> {
-  [
-    (Season(1), [css(".overlay")]),
-    (Season(1), ["Scatter the rest"]),
-    (Season(1), ["New street"]),
-    (street_1.scattered(), ["Put out the lamps"]),
-    (street_1.dawn(), ["Back to the shed"]),
-    (street_1.shed(), ["Ash", "Brindle"]),
-    (street_1.shed(), ["New street", "Leave"]),
-    (street_1.shed(), [css(".overlay"), "Chalk this spot"]),
-    (street_1.one_pair(), ["Ash"]),
-    (street_1.one_pair(), ["Part Ash and Brindle"]),
-    (street_1.one_pair(), ["Lay 8 eggs"]),
-    (street_1.eggs(), ["Feed Ivy to clutch 1"]),
-    (street_1.eggs(), ["Give the rest clover"]),
-    (street_1.brood(), ["Take back a leaf from clutch 1"]),
-    (street_1.brood(), ["Keep egg 5 of clutch 1"]),
-    (street_1.brood(), ["Take them to the street"]),
-    (street_1.last_dawn(), ["End the season"]),
-    (street_1.ended(), ["Try another street"]),
-  ]
-}
-
 test "no move changes a season that the player hasn't seen, and the tab catches up instead" {
   set_time_limit(400s)
-  for at, (shown, clicks) in every_move() {
+  for at, move in every_move() {
+    (shown, clicks) = (move.season, move.clicks)
+
     // The same move would be allowed in the newer season, which is on another street.
     newer = if shown == Season(1) {
       json.encode(Season(2))

@@ -1,20 +1,13 @@
 import test_tabs { BoundingBox, BrowserTab, TestColor, becomes_true, css, wait }
-import ../paint/picture { Picture }
 import ../rules/season { Season }
 import ../street/street
+import ../testing/pixels { color_on_street, is_color }
 import ../testing/playing { open_season, press_where, saved_season, status }
 import ../testing/seasons { dawn_of }
 import ../testing/street_1
 import ../testing/street_3
 
 with test_tabs
-
-fn shows_pixel_of(tab: BrowserTab, scene: Picture, x: Int, y: Int) -> Bool {
-  scale = tab.bounding_box(css(".scene")).width / F64(layout.width)
-  at = (y * scene.width + x) * 4
-  tab.color_at(css(".scene"), (F64(x) + 0.5) * scale, (F64(y) + 0.5) * scale)
-    == TestColor { r: scene.bytes[at], g: scene.bytes[at + 1], b: scene.bytes[at + 2], a: 255 }
-}
 
 test "the lamps can't go out while a moth is waiting" {
   set_time_limit(120s)
@@ -66,7 +59,8 @@ test "the canvas has the pixels that the bird was given, and a chased moth leave
   scene = hunt.scene_of(bare, dawn.perches)
   tab = open_season(season)
   for perch in dawn.perches {
-    expect shows_pixel_of(tab, scene, perch.spot.x + 5, perch.spot.y)
+    (x, y) = (perch.spot.x + 5, perch.spot.y)
+    expect is_color(color_on_street(tab, ".scene", x, y), scene.at(x, y), within: 0.0)
   }
 
   for perch in dawn.fates().chased { expect tab.is_visible("{perch.moth.name}, chased away") }
@@ -74,13 +68,9 @@ test "the canvas has the pixels that the bird was given, and a chased moth leave
   tab.click("Watch again")
   wait(2s)
   first = dawn.visits[0].sighting.pose
-  expect shows_pixel_of(tab, bare, first.x, first.y)
-    and not shows_pixel_of(tab, scene, first.x, first.y)
-}
-
-fn mark_at(tab: BrowserTab, x: Int, y: Int) -> TestColor {
-  scale = tab.bounding_box(css(".overlay")).width / F64(layout.width)
-  tab.color_at(css(".overlay"), (F64(x) + 0.5) * scale, (F64(y) + 0.5) * scale)
+  found = color_on_street(tab, ".scene", first.x, first.y)
+  expect is_color(found, bare.at(first.x, first.y), within: 0.0)
+    and not is_color(found, scene.at(first.x, first.y), within: 0.0)
 }
 
 test "skipping after the last moth has been chased takes the bird away, and rings the moths" {
@@ -91,34 +81,35 @@ test "skipping after the last moth has been chased takes the bird away, and ring
   expect status(tab) == "0 returned, and 4 chased away."
   tab.click("Skip to the end")
   wait(1s)
-  expect mark_at(tab, 100, 236) == TestColor { r: 255, g: 127, b: 107, a: 255 }
+  expect color_on_street(tab, ".overlay", 100, 236) == TestColor { r: 255, g: 127, b: 107, a: 255 }
 }
 
 // What's drawn round each moth, and wherever the bird stood or peered.
-fn marks_of(tab: BrowserTab, dawn: Dawn) -> List<TestColor> {
-  var found = dawn.perches.map(perch => mark_at(tab, perch.spot.x, perch.spot.y + 36))
+fn overlay_of(tab: BrowserTab, dawn: Dawn) -> List<TestColor> {
+  var found =
+    dawn.perches.map(perch => color_on_street(tab, ".overlay", perch.spot.x, perch.spot.y + 36))
   for visit in dawn.visits {
     pose = visit.sighting.pose
     for across in [-70, 70] {
-      found.push(mark_at(tab, (pose.x + across).clamp(0, 959), pose.y))
+      found.push(color_on_street(tab, ".overlay", (pose.x + across).clamp(0, 959), pose.y))
     }
   }
 
   found
 }
 
-test "wherever a hunt is skipped, or if it isn't, the street ends up marked as after a reload" {
+test "wherever a hunt is skipped, or if it isn't, the street ends up drawn as after a reload" {
   set_time_limit(400s)
   for at, season in [street_1.dawn(), street_1.fatal_dawn()] {
     (tab, dawn) = (open_season(season, browser: "browser {at}"), dawn_of(season))
-    fresh = marks_of(tab, dawn)
+    fresh = overlay_of(tab, dawn)
     for visit in 0..=dawn.visits.size + 1 {
       tab.click("Watch again")
       wait(1.8s * visit + 700ms)
-      expect (marks_of(tab, dawn) == fresh) == (visit > dawn.visits.size)
+      expect (overlay_of(tab, dawn) == fresh) == (visit > dawn.visits.size)
       if visit <= dawn.visits.size { tab.click("Skip to the end") }
       wait(700ms)
-      expect marks_of(tab, dawn) == fresh
+      expect overlay_of(tab, dawn) == fresh
     }
 
     tab.close()

@@ -1,8 +1,9 @@
 import json
-import test_tabs { BrowserTab, css, open_blank_tab, wait }
+import test_tabs { BrowserTab, css, wait }
 import ../rules/hunt
 import ../rules/season { Season }
-import ../testing/playing { open_season, saved_season, shows_moth, status }
+import ../testing/pixels { shows_moth }
+import ../testing/playing { open_save, open_season, saved_season, status }
 import ../testing/seasons { clutches_of, dawn_of, roost_of }
 import ../testing/street_1
 import ../testing/street_3
@@ -170,10 +171,7 @@ const older_save: [u8] = embed "nursery_of_four.json"
 
 test "an older save keeps its clutches of four, which go out as they would have" {
   set_time_limit(180s)
-  tab = open_blank_tab()
-  tab.set_frame_rate(4)
-  tab.store(:local, "season", older_save.utf8_lossy())
-  tab.visit("/")
+  tab = open_save(older_save.utf8_lossy())
   tab.click("Give the rest clover")
   expect tab.is_visible("6 marks left")
   expect tab.count(css(".young")) == 12 and quota_on(tab) == "12 of 12 kept."

@@ -3,7 +3,8 @@ import test_tabs { BrowserTab, css, role, wait }
 import ../paint/silhouette
 import ../paint/wings
 import ../rules/season { Season }
-import ../testing/playing { click_street, color_in, open_season }
+import ../testing/pixels { color_in }
+import ../testing/playing { click_street, open_season }
 import ../testing/seasons { dawn_of }
 import ../testing/street_1
 
@@ -40,11 +41,11 @@ test "the close-up marks the moth's own edge, and its own color" {
 
   tab.click("Outline: {first.sighting.outline}")
   (edge_x, edge_y) = pose.locate(silhouette.Offset { across: 17.5, along: -12.5 })
-  expect color_in(tab, ".cue-marks", 144.0, edge_x - F64(pose.x), edge_y - F64(pose.y)).r > 200
-  expect color_in(tab, ".cue-marks", 144.0, 0.0, 0.0).a == 0
+  expect color_in(tab, ".cue-marks", edge_x - F64(pose.x), edge_y - F64(pose.y), zoom: 4).r > 200
+  expect color_in(tab, ".cue-marks", 0.0, 0.0, zoom: 4).a == 0
 
   tab.click("Contrast: {first.sighting.contrast}")
-  swatch = color_in(tab, ".cue-marks", 144.0, 0.0, 0.0)
+  swatch = color_in(tab, ".cue-marks", 0.0, 0.0, zoom: 4)
   ground = wings.ground_color(dawn.perches[index].moth.looks())
   expect swatch.a == 255
     and (F64(swatch.r) - ground.red).abs() < 30.0

@@ -2,8 +2,9 @@ import json
 import test_tabs { BrowserTab, css, open_tab, wait }
 import ../rules/layout { Point }
 import ../rules/season { Season }
+import ../testing/moves { every_move }
 import ../testing/playing {
-  click_street, drawn_marks, is_at, open_season, pick_exactly, saved_season, status,
+  click_street, drawn_marks, is_at, open_season, pick_exactly, saved_season, status, too_far,
 }
 import ../testing/seasons { roost_of }
 import ../testing/street_1
@@ -35,7 +36,7 @@ test "picking a moth up and a refused pick leave the last move to be taken back"
   expect is_at(tab, 0, 700, 450)
   tab.click("Brindle, waiting")
   click_street(tab, 391, 300)
-  expect status(tab).starts_with("A moth can't settle there.")
+  expect status(tab) == too_far
   tab.click("Undo")
   expect is_at(tab, 0, 200, 300) and status(tab) == "Find a wall that looks like Brindle. 11 to go."
 }
@@ -154,32 +155,18 @@ test "the rest's clover is one move, and a brood that's brought back goes out th
 
 test "each kind of move is undone to the very save and screen, and can be made again" {
   set_time_limit(400s)
-  moves: List<(Season, List<Text>)> = [
-    (Season(1), [css(".overlay")]),
-    (Season(1), ["Scatter the rest"]),
-    (street_1.shed(), ["Ash", "Brindle"]),
-    (street_1.one_pair(), ["Ash"]),
-    (street_1.one_pair(), ["Part Ash and Brindle"]),
-    (street_1.one_pair(), ["Lay 8 eggs"]),
-    (street_1.eggs(), ["Feed Ivy to clutch 1"]),
-    (street_1.eggs(), ["Give the rest clover"]),
-    (street_1.brood(), ["Take back a leaf from clutch 1"]),
-    (street_1.brood(), ["Keep egg 5 of clutch 1"]),
-    (street_1.brood(), ["Keep egg 1 of clutch 1"]),
-    (street_1.brood(), ["Take them to the street"]),
-  ]
-
-  for at, (season, clicks) in moves {
-    tab = open_season(season, browser: "browser {at}")
+  for at, move in every_move() {
+    if move.is_final { continue }
+    tab = open_season(move.season, browser: "browser {at}")
     (before, shown) = (tab.stored(:local, "season"), tab.screen())
-    for target in clicks { tab.click(target) }
+    for target in move.clicks { tab.click(target) }
     after = tab.stored(:local, "season")
     wait(600ms)
     tab.click("Undo")
     expect tab.stored(:local, "season") == before and tab.screen() == shown
     expect tab.is_disabled("Undo")
     wait(600ms)
-    for target in clicks { tab.click(target) }
+    for target in move.clicks { tab.click(target) }
     expect tab.stored(:local, "season") == after and tab.is_enabled("Undo")
     tab.close()
   }
