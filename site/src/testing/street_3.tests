@@ -1,4 +1,5 @@
 // A season on street 3, at each of its stages.
+import ../rules/layout { Point }
 import ../rules/season { Season }
 import ./seasons { chalked }
 
@@ -38,3 +39,23 @@ pub fn marked_dusk() -> Season {
   season.take_out_brood()
   season
 }
+
+// Night 2, with just the young of Footman and Heath: Olive, Pug, Quaker and Rustic.
+pub fn small_dusk() -> Season {
+  var season = shed()
+  season.pair(3, 5)
+  season.lay_eggs()
+  season.feed_the_rest(:clover)
+  season.take_out_brood()
+  season
+}
+
+// Those four, each settled on one of these spots.
+pub fn small_dusk_on(spots: [(Int, Int)]) -> Season {
+  var season = small_dusk()
+  for at, (x, y) in spots { expect season.settle(at, Point { x, y }) is none }
+  season
+}
+
+// On these spots Quaker and Rustic are chased away, and Pug is stared at.
+pub const mixed_spots = [(700, 450), (678, 270), (700, 207), (488, 300)]

@@ -1,7 +1,8 @@
 import random { Rng }
 import test_tabs { BoundingBox, BrowserTab, css, wait }
 import ../rules/season { Season }
-import ../testing/playing { is_at, open_season, point_at_street, spot_of }
+import ../testing/playing { is_at, open_season, point_at_street, spot_of, status, too_far }
+import ../testing/street_3
 
 with test_tabs
 
@@ -43,6 +44,18 @@ test "when the whole street shows, the keyboard's aim begins on the trunk" {
   for _ in 0..30 { tab.press("left") }
   tab.press("enter")
   expect spot_of(tab, 0) == Point { x: 128, y: 330 } and view_of(tab) == whole
+}
+
+test "the aim stops at the street's edge, and Space picks as Enter does" {
+  set_time_limit(120s)
+  tab = open_season(street_3.small_dusk())
+  tab.focus(css(".overlay"))
+  for _ in 0..50 { tab.press("left") }
+  tab.press("space")
+  expect status(tab) == too_far
+  for _ in 0..10 { tab.press("right") }
+  tab.press("space")
+  expect spot_of(tab, 0) == Point { x: 120, y: 330 } and tab.is_visible("Olive, on the brick")
 }
 
 test "a zoomed view follows the keyboard's aim, so the moth settles in sight" {

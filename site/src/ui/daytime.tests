@@ -97,6 +97,25 @@ test "the street has the coming night's posters, whether they're new or have pee
   expect advice_on(peeled) == no_paper and peeled.is_disabled("Chalk this spot")
 }
 
+test "the shed and the nursery tell of a poster that's about to be pasted over, and of no other" {
+  set_time_limit(180s)
+  (shed, nursery) = (street_3.shed(), street_3.eggs())
+  tab = open_season(shed)
+  for night in 1..=7 {
+    expected: List<Text> = match night {
+      3 => ["The top left poster will be pasted over tonight."]
+      6 => ["The bottom right poster will be pasted over tonight."]
+      else => []
+    }
+
+    for (season, heading) in [(shed, "Pair the adults"), (nursery, "Raise the caterpillars")] {
+      tab.store(:local, "season", json.encode(moved_to_night(season, night)))
+      expect tab.texts(css(".nights, h2")) == ["Night {night} of 8", heading]
+      expect tab.texts(css(".forecast")) == expected
+    }
+  }
+}
+
 test "marks are numbered, draw nearby picks to them and can't be chalked again" {
   set_time_limit(180s)
   tab = open_season(street_3.shed())

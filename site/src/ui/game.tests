@@ -76,9 +76,11 @@ test "when nothing can be saved, each move still builds on the last" {
   expect tab.is_visible("Ash, on the brick") and tab.is_visible("Brindle, on the bark")
 }
 
-const scripts_save: [u8] = embed "../../test/support/marked_dusk.json"
+const first_dusk_save: [u8] = embed "../../test/support/first_dusk.json"
+const marked_dusk_save: [u8] = embed "../../test/support/marked_dusk.json"
 
-test "the scripts in site/test start from the marked dusk" {
+test "the scripts in site/test start from street 3's first dusk, or its marked one" {
   set_time_limit(120s)
-  expect json.decode<Season>(scripts_save.utf8_lossy()) == street_3.marked_dusk()
+  expect json.decode<Season>(first_dusk_save.utf8_lossy()) == Season(3)
+  expect json.decode<Season>(marked_dusk_save.utf8_lossy()) == street_3.marked_dusk()
 }

@@ -39,6 +39,33 @@ test "moths are paired two clicks at a time, and can be parted" {
   expect pairs(tab) == [] and tab.is_disabled("Lay eggs")
 }
 
+test "a card says where its moth rested, or that it's wild" {
+  set_time_limit(120s)
+  captions = open_season(street_3.shed()).texts(css(".adult span:has(strong)"))
+  for caption in ["Ash · posters", "Footman · bark", "Gothic · brick", "Magpie · wild"] {
+    expect captions.has(caption)
+  }
+}
+
+fn pair_numbers(tab: BrowserTab, names: [Str]) -> List<Text> {
+  names.map(name => tab.texts(css("[aria-label={name}] .pair-number")).join(""))
+}
+
+test "Escape lets go of a chosen moth, and each card has its pair's number, which a parting lowers" {
+  set_time_limit(120s)
+  tab = open_season(street_3.shed())
+  tab.click("Footman")
+  tab.press("escape")
+  expect status(tab) == "Choose two moths. Each pair lays 8 eggs."
+  tab.click("Heath")
+  expect status(tab) == "Choose a mate for Heath." and pairs(tab) == []
+  for name in ["Footman", "Lackey", "Brindle"] { tab.click(name) }
+  names = ["Heath", "Footman", "Lackey", "Brindle"]
+  expect pair_numbers(tab, names) == ["Pair 1", "Pair 1", "Pair 2", "Pair 2"]
+  tab.click("Part Heath and Footman")
+  expect pair_numbers(tab, names) == ["", "", "Pair 1", "Pair 1"]
+}
+
 // The focus scrolls it into sight.
 fn cross_of(tab: BrowserTab, pair: Str) -> BoundingBox {
   tab.focus("Part {pair}")
@@ -150,6 +177,18 @@ test "there's no fourth pair" {
   tab = open_season(season)
   expect status(tab) == "Every box has a pair."
   expect tab.is_disabled("Magpie") and tab.is_enabled("Lay 24 eggs")
+}
+
+test "a shed of four runs out of moths with a box still free" {
+  set_time_limit(120s)
+  var season = street_3.small_dusk_on(street_3.mixed_spots)
+  season.put_out_lamps()
+  tab = open_season(season)
+  tab.click("Back to the shed")
+  expect tab.texts(css(".adult strong")) == ["Olive", "Pug", "Cinder", "Drinker"]
+  for name in ["Olive", "Cinder", "Pug", "Drinker"] { tab.click(name) }
+  expect status(tab) == "There are no more to pair." and tab.is_enabled("Lay 16 eggs")
+  expect tab.texts(css(".boxes li")) == ["Olive and Cinder", "Pug and Drinker", "Room for a pair"]
 }
 
 test "a moth that looks like the bird's last find is marked, and no other is" {

@@ -138,6 +138,19 @@ test "leaves can be taken back one at a time, and the eggs and the choices stay 
   expect clutches_of(saved_season(tab))[0].eggs == eggs
 }
 
+test "a twig is named for how far its caterpillars have grown" {
+  set_time_limit(120s)
+  (tab, twig) = (open_season(street_3.eggs()), css(".clutch:first-child .twig"))
+  expect tab.name_of(twig) == "8 tiny caterpillars"
+  for name in ["8 growing caterpillars", "8 plump caterpillars", "8 cocoons"] {
+    tab.click("Feed Clover to clutch 1")
+    expect tab.name_of(twig) == name
+  }
+
+  tab.click("Take back a leaf from clutch 1")
+  expect tab.name_of(twig) == "8 plump caterpillars"
+}
+
 test "young that look like the bird's last find are marked, by the looks that their diet gave them" {
   set_time_limit(180s)
   dawn = dawn_of(street_1.dawn())

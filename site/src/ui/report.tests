@@ -1,5 +1,5 @@
 import json
-import test_tabs { BrowserTab, css, role, wait }
+import test_tabs { BrowserTab, becomes_true, css, role, wait }
 import ../paint/silhouette
 import ../paint/wings
 import ../rules/season { Season }
@@ -7,6 +7,7 @@ import ../testing/pixels { color_in }
 import ../testing/playing { click_street, open_season }
 import ../testing/seasons { dawn_of }
 import ../testing/street_1
+import ../testing/street_3
 
 with test_tabs
 
@@ -91,4 +92,31 @@ test "a twin that the bird had no peck left for is shown its points for a known 
   expect tab.is_visible("Known pattern: 24") and tab.texts(css(".total .points")) == ["64"]
   tab.click("Known pattern: 24")
   expect tab.is_visible(role(:img, "The bird's last find"))
+}
+
+test "the report tells of each peck and stare in turn, and afterward of the moth that's picked" {
+  set_time_limit(120s)
+  tab = open_season(street_3.small_dusk_on(street_3.mixed_spots))
+  tab.click("Put out the lamps")
+  expect becomes_true(3s, () => tab.is_visible("The bird is here"))
+  var told = List<Text>()
+  while tab.is_visible("The bird is here") {
+    for words in tab.texts(css(".verdict")) {
+      if words != "Something has caught its eye…" and words != told.last() { told.push(words) }
+    }
+
+    wait(200ms)
+  }
+
+  expect told == [
+    "Rustic was chased away, mostly for its outline.",
+    "Quaker was chased away, mostly for its outline.",
+    "The bird stared right at Pug, and let it be.",
+    "The bird stared at this, and let it be.",
+  ]
+
+  tab.click("Pug, returned")
+  expect verdict(tab) == told[2] and tab.texts(css(".total .points")) == ["43"]
+  tab.click("Olive, returned")
+  expect verdict(tab) == "Olive went unnoticed." and tab.texts(css(".total .points")) == ["30"]
 }

@@ -1,4 +1,4 @@
-// Plays the built site in Chromium. A page test has no real worker, and so fetches no script for one.
+// Plays the built site in Chromium. A page test has no real worker, and can't hold Ctrl as it turns the wheel.
 import { spawn } from "node:child_process";
 import { once } from "node:events";
 import { existsSync, mkdtempSync, readFileSync, rmSync } from "node:fs";
@@ -10,9 +10,6 @@ import { setTimeout as sleep } from "node:timers/promises";
 export { sleep };
 
 const types = { ".html": "text/html", ".js": "text/javascript", ".svg": "image/svg+xml" };
-
-// A test in site/src/ui/game.tests checks that this is `street_3.marked_dusk()`.
-const markedDusk = readFileSync(new URL("marked_dusk.json", import.meta.url), "utf8");
 
 // A connection is a function that's given each response, and a way to send the file that was asked for.
 export const healthy = (_response, send) => send();
@@ -52,19 +49,20 @@ async function ask(method, params = {}, sessionId) {
   return result;
 }
 
-// Opens the marked dusk in a browser of its own, and scatters the moths.
-export async function openDusk() {
+// Opens one of this folder's saves in a browser of its own. site/src/ui/game.tests says what each holds.
+export async function openSave(name) {
   connection = healthy;
   const { browserContextId } = await ask("Target.createBrowserContext");
   const { targetId } = await ask("Target.createTarget", { url: "about:blank", browserContextId });
   const { sessionId } = await ask("Target.attachToTarget", { targetId, flatten: true });
   const run = async (expression) =>
-    (await ask("Runtime.evaluate", { expression, returnByValue: true }, sessionId)).result.value;
+    (await ask("Runtime.evaluate", { expression, returnByValue: true, awaitPromise: true }, sessionId)).result.value;
   const button = (name) => `[...document.querySelectorAll("button")].find(
     (it) => (it.ariaLabel ?? it.textContent) === ${JSON.stringify(name)} && !it.disabled)`;
 
   const tab = {
     can: (name) => run(`${button(name)} !== undefined`),
+    box: (selector) => run(`document.querySelector("${selector}").getBoundingClientRect().toJSON()`),
     texts: (selector) => run(`[...document.querySelectorAll("${selector}")].map((it) => it.textContent)`),
     saved: () => run("localStorage.season"),
     close: () => ask("Target.disposeBrowserContext", { browserContextId }),
@@ -81,6 +79,13 @@ export async function openDusk() {
         await run(`${button(name)}.click()`);
       }
     },
+    // Turns the wheel by notches toward the player, over the middle of the street.
+    async turnWheel(notches, { withCtrl }) {
+      const { x, y, width, height } = await tab.box(".stage");
+      const wheel = { type: "mouseWheel", x: x + width / 2, y: y + height / 2, deltaX: 0, deltaY: 100 * notches };
+      await ask("Input.dispatchMouseEvent", { ...wheel, modifiers: withCtrl ? 2 : 0 }, sessionId);
+      await run("new Promise((drawn) => requestAnimationFrame(() => requestAnimationFrame(drawn)))");
+    },
     // Gives the seconds that the dawn took to come over that connection, which then stays as it is.
     async putOutLamps(over) {
       connection = over;
@@ -91,10 +96,17 @@ export async function openDusk() {
     },
   };
 
-  const source = `localStorage.season = ${JSON.stringify(markedDusk)}`;
+  const save = readFileSync(new URL(name, import.meta.url), "utf8");
+  const source = `localStorage.season = ${JSON.stringify(save)}`;
   await ask("Page.enable", {}, sessionId);
   await ask("Page.addScriptToEvaluateOnNewDocument", { source }, sessionId);
   await ask("Page.navigate", { url: `http://127.0.0.1:${server.address().port}/` }, sessionId);
+  return tab;
+}
+
+// Opens the marked dusk, and scatters the moths.
+export async function openDusk() {
+  const tab = await openSave("marked_dusk.json");
   await tab.press("Scatter the rest");
   await tab.waitFor("Put out the lamps");
   return tab;
