@@ -3,16 +3,15 @@ import random
 import test_tabs { BoundingBox, BrowserTab, css, open_blank_tab, open_tab, wait }
 import ./rules/layout { Point }
 import ./rules/season { Season, last_night }
+import ./ui/damaged_saves { half_a_save, set_aside }
 import ./testing/playing {
-  click_street, open_save, open_season, saved_season, spot_of, status, too_far,
+  click_street, open_save, open_season, saved_season, spot_of, status, too_far, totals,
 }
-import ./testing/seasons { chalked, moved_to_night, save_with_stare }
+import ./testing/seasons { chalked, moved_to_night }
 import ./testing/street_1
 import ./testing/street_3
 
 with test_tabs
-
-fn totals(tab: BrowserTab) -> List<Text> { tab.texts(css(".totals b")) }
 
 test "a first visit opens on the street, with twelve moths to hide" {
   set_time_limit(120s)
@@ -22,273 +21,6 @@ test "a first visit opens on the street, with twelve moths to hide" {
   expect tab.count(css(".tray li")) == 12 and totals(tab) == ["0", "0"]
   tab.click("Journal")
   expect tab.is_visible("The bird hasn't been yet.")
-}
-
-test "How to play opens at its top, and tells of the chalk, the eight eggs, the eye and Undo" {
-  set_time_limit(120s)
-  tab = open_tab("/")
-  tab.resize(390, 800)
-  tab.click("How to play")
-  expect tab.bounding_box(css("#sheet-title")).y > 0.0
-  for words in [
-    "chalk six spots a day",
-    "eight eggs",
-    "Keep four young for each pair",
-    "An eye marks",
-    "Undo takes back your last move",
-  ] {
-    expect tab.has_text(css(".help"), words)
-  }
-}
-
-test "the totals and the journal don't give away a hunt that's still being shown" {
-  set_time_limit(120s)
-  tab = open_season(street_1.scattered())
-  tab.click("Put out the lamps")
-  wait(2s)
-  expect totals(tab) == ["0", "0"]
-  tab.click("Skip to the end")
-  expect totals(tab) == ["7", "5"]
-  tab.click("Journal")
-  expect tab.texts(css("tbody td")) == ["1", "12", "7", "5"]
-}
-
-test "a worse season leaves the best score alone" {
-  set_time_limit(120s)
-  tab = open_season(street_1.last_dawn())
-  tab.store(:local, "best", "60")
-  tab.click("End the season")
-  expect tab.texts(css(".stats dd")) == ["49", "19", "60"]
-}
-
-test "the last dawn leads to the score, which is kept as the best" {
-  set_time_limit(120s)
-  tab = open_season(street_1.last_dawn())
-  tab.click("End the season")
-  expect tab.texts(css("h2")) == ["A promising moth keeper"]
-  expect tab.is_visible("Your family lasted all 8 nights, and 7 moths came home from the last.")
-  expect tab.texts(css(".stats dd")) == ["49", "19", "49"]
-  expect tab.texts(css("tbody td"))[24..] == ["7", "8", "6", "2", "8", "12", "7", "5"]
-  expect tab.texts(css(".lineage li")) == ["Night 8: Ash"]
-  tab.click("Try another street")
-  expect totals(tab) == ["0", "0"] and tab.stored(:local, "best") == "49"
-}
-
-test "a score isn't lost by going to a new street straight from the last dawn" {
-  set_time_limit(120s)
-  tab = open_season(street_1.last_dawn())
-  tab.click("New street")
-  tab.click("Leave")
-  expect tab.stored(:local, "best") == "49"
-}
-
-test "a season counts toward the best just when its score is final, however it's left" {
-  set_time_limit(300s)
-  ways_out: List<List<Text>> = [
-    ["End the season"],
-    ["New street", "Leave"],
-    ["Watch again", "New street", "Leave"],
-  ]
-  for (season, score) in [(street_1.last_dawn(), "49"), (street_1.fatal_dawn(), "7")] {
-    for at, clicks in ways_out {
-      tab = open_season(season, browser: "score {score}, way {at}")
-      for target in clicks { tab.click(target) }
-      expect tab.stored(:local, "best") == score
-      tab.close()
-    }
-  }
-
-  unfinished = open_season(street_1.dawn())
-  for target in ways_out[1] { unfinished.click(target) }
-  expect unfinished.stored(:local, "best") is none
-}
-
-test "leaving a street in the middle of a season asks first" {
-  set_time_limit(120s)
-  season = street_1.shed()
-  tab = open_season(season)
-  tab.click("New street")
-  tab.click("Stay")
-  expect saved_season(tab) == season
-  tab.click("New street")
-  tab.click("Leave")
-  expect saved_season(tab).seed != 1 and status(tab) == "Find a wall that looks like Ash. 12 to go."
-}
-
-test "spots that were chosen on the first night aren't thrown away without asking" {
-  set_time_limit(120s)
-  tab = open_tab("/")
-  click_street(tab, 200, 300)
-  tab.click("New street")
-  expect tab.is_visible("Leave this street?")
-  tab.click("Stay")
-  expect tab.is_visible("Ash, on the brick")
-}
-
-test "New street asks first at every stage, unless the season is untouched or over" {
-  set_time_limit(300s)
-  stages = [
-    Season(1),
-    street_1.scattered(),
-    street_1.dawn(),
-    street_1.shed(),
-    street_1.eggs(),
-    street_1.second_dusk(),
-    street_1.ended(),
-  ]
-  for at, season in stages {
-    tab = open_season(season, browser: "browser {at}")
-    tab.click("New street")
-    has_play_to_lose = 0 < at < stages.size - 1
-    expect tab.is_visible("Leave this street?") == has_play_to_lose
-    expect (saved_season(tab).seed == 1) == has_play_to_lose
-    tab.close()
-  }
-}
-
-test "a new street that's begun while the lamps fade isn't replaced by the old one's dawn" {
-  set_time_limit(120s)
-  tab = open_season(street_1.scattered())
-  tab.click("Put out the lamps")
-  tab.click("New street")
-  tab.click("Leave")
-  wait(3s)
-  expect status(tab) == "Find a wall that looks like Ash. 12 to go." and totals(tab) == ["0", "0"]
-}
-
-test "two tabs that put out the lamps together count the dawn once" {
-  set_time_limit(180s)
-  (first, second) = (open_season(street_1.scattered()), open_tab("/"))
-  first.click("Put out the lamps")
-  second.click("Put out the lamps")
-  wait(2s)
-  expect saved_season(first) == street_1.dawn()
-  second.reload()
-  expect totals(second) == ["7", "5"]
-}
-
-test "a double click on Skip doesn't skip the report too" {
-  set_time_limit(120s)
-  tab = open_season(street_1.dawn())
-  tab.click("Watch again")
-  tab.double_click("Skip to the end")
-  expect tab.is_visible("The bird has gone")
-}
-
-test "a save whose counts don't add up is set aside, and the game goes on when nothing can be saved" {
-  set_time_limit(120s)
-  tab = open_tab("/")
-  tab.store(:local, "season", json.encode(street_1.dawn()).replace(`"returned":7`, `"returned":12`))
-  expect totals(tab) == ["0", "0"]
-  tab.set_storage_full(true)
-  click_street(tab, 200, 300)
-  expect tab.is_visible("Ash, on the brick")
-}
-
-const set_aside = "Your saved season couldn't be read, so this is a new street."
-
-fn half_a_save() -> Text {
-  saved = json.encode(street_3.shed())
-  saved.first_bytes(saved.size / 2)
-}
-
-test "a save that's cut in half gives a new street, and says why until the first move" {
-  set_time_limit(120s)
-  open_blank_tab().store(:local, "best", "31")
-  tab = open_save(half_a_save())
-  expect tab.texts(css(".nights")) == ["Night 1 of 8"] and tab.is_visible(set_aside)
-
-  // Neither time, nor a refused pick, nor choosing a moth is a move.
-  wait(20s)
-  click_street(tab, 391, 300)
-  tab.click("Brindle, waiting")
-  expect tab.is_visible(set_aside)
-  click_street(tab, 200, 300)
-  expect not tab.is_visible(set_aside) and saved_season(tab).seed != 3
-  tab.reload()
-  expect tab.is_visible("Brindle, on the brick") and not tab.is_visible(set_aside)
-  expect tab.stored(:local, "best") == "31"
-}
-
-test "any save that's set aside gives that message, and a first visit or a good save doesn't" {
-  set_time_limit(180s)
-  tab = open_tab("/")
-  expect not tab.is_visible(set_aside)
-  good = json.encode(Season(3))
-  miscounted = json.encode(street_3.shed()).replace(`"returned":7`, `"returned":12`)
-  for saved in [
-    good,
-    miscounted,
-    "",
-    "null",
-    "\{}",
-    save_with_stare(street_1.dawn(), 5000, 300),
-    good,
-  ] {
-    tab.store(:local, "season", saved, is_heard: false)
-    tab.reload()
-    expect tab.is_visible(set_aside) == (saved != good)
-  }
-}
-
-test "a page that's open when its save is damaged keeps its season, and has no such message" {
-  set_time_limit(120s)
-  for is_heard in [true, false] {
-    tab = open_season(street_3.marked_dusk(), browser: "heard {is_heard}")
-    tab.store(:local, "season", half_a_save(), is_heard)
-    expect tab.is_visible("Olive, waiting") and not tab.is_visible(set_aside)
-    tab.click("Scatter the rest")
-    expect saved_season(tab).night == 2 and not tab.is_visible(set_aside)
-    tab.close()
-  }
-}
-
-test "the message goes at any first move or a new street, and stays gone, even if nothing can be saved" {
-  set_time_limit(300s)
-  damaged = half_a_save()
-  ways_on: List<List<Text>> = [["New street"], ["Scatter the rest", "Undo"], [css(".overlay")]]
-  for is_full in [false, true] {
-    for at, clicks in ways_on {
-      tab = open_save(damaged, browser: "way {at}, full {is_full}")
-      tab.set_storage_full(is_full)
-      expect tab.is_visible(set_aside)
-      for target in clicks {
-        tab.click(target)
-        wait(600ms)
-        expect not tab.is_visible(set_aside)
-      }
-
-      tab.close()
-    }
-  }
-}
-
-test "a save that sends the bird outside the picture is set aside, and any other replays" {
-  set_time_limit(300s)
-  season = street_3.dawn()
-  tab = open_season(season)
-  for saved in [
-    json.encode(season),
-    save_with_stare(season, 0, 0),
-    save_with_stare(season, 959, 599),
-  ] {
-    tab.store(:local, "season", saved)
-    tab.reload()
-    tab.click("Watch again")
-    expect tab.is_visible("The bird is here")
-    wait(18s)
-    expect tab.is_visible("The bird has gone")
-  }
-
-  for (x, y) in [(5000, 300), (960, 300), (300, -1)] {
-    damaged = save_with_stare(season, x, y)
-    tab.store(:local, "season", damaged)
-    tab.reload()
-    expect status(tab) == "Find a wall that looks like Ash. 12 to go."
-    click_street(tab, 200, 300)
-    expect tab.stored(:local, "season.unread") == damaged
-    tab.store(:local, "season.unread", none)
-  }
 }
 
 test "random clicks and reloads break nothing, whichever screen they start on" {

@@ -94,3 +94,6 @@ pub fn drawn_marks(tab: BrowserTab) -> List<(Int, Int)> {
 }
 
 pub fn status(tab: BrowserTab) -> Text { tab.texts(css("main hgroup [role=status]")).join("") }
+
+// The masthead's counts of those that returned and those that were chased away.
+pub fn totals(tab: BrowserTab) -> List<Text> { tab.texts(css(".totals b")) }

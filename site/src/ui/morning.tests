@@ -116,6 +116,14 @@ test "wherever a hunt is skipped, or if it isn't, the street ends up drawn as af
   }
 }
 
+test "a double click on Skip doesn't skip the report too" {
+  set_time_limit(120s)
+  tab = open_season(street_1.dawn())
+  tab.click("Watch again")
+  tab.double_click("Skip to the end")
+  expect tab.is_visible("The bird has gone")
+}
+
 // Returns just as the hunt ends by itself, and gives the place where Skip was.
 fn watch_to_the_end(tab: BrowserTab) -> BoundingBox {
   var place = tab.bounding_box("Skip to the end")
