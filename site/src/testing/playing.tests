@@ -5,11 +5,12 @@ import ../rules/layout { Point }
 import ../rules/season { Season }
 import ./seasons { roost_of }
 
-// The page's words for two of its refusals.
+// The page's words for its refusals.
 pub const too_far =
   "A moth can't settle there. Try nearer the middle of the wall, the trunk or the posters."
 
 pub const no_paper = "There's no paper there. A moth needs a foot on a poster."
+pub const too_close = "That's too close to another moth."
 
 // Opens the page as if an earlier visit had saved this text as its season.
 pub fn open_save(saved: Str, browser: Str = "tab", has_touch: Bool = false) -> BrowserTab {

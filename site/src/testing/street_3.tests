@@ -1,7 +1,7 @@
 // A season on street 3, at each of its stages.
 import ../rules/layout { Point }
-import ../rules/season { Season }
-import ./seasons { chalked }
+import ../rules/season { Season, last_night }
+import ./seasons { chalked, moved_to_night }
 
 // The moths were scattered, and the bird finds five of the twelve.
 pub fn dawn() -> Season {
@@ -59,3 +59,25 @@ pub fn small_dusk_on(spots: [(Int, Int)]) -> Season {
 
 // On these spots Quaker and Rustic are chased away, and Pug is stared at.
 pub const mixed_spots = [(700, 450), (678, 270), (700, 207), (488, 300)]
+
+// Six marks in a row along the brick.
+pub const row_of_marks = List.filled_by(6, at => (100 + 50 * at, 300))
+
+// The shed and the nursery with the most on them: three pairs, six marks and a poster to warn of.
+pub fn busiest_days() -> List<Season> {
+  paired = chalked(moved_to_night(three_pairs(), 3), row_of_marks)
+  var grown = copy paired
+  grown.lay_eggs()
+  grown.feed_the_rest(:clover)
+  [paired, grown]
+}
+
+// A full brood that's ready to go out on each of nights 2 to 8, when the bird knows a pattern.
+pub fn every_brood() -> List<Season> {
+  var season = shed()
+  for first in [0, 2, 4] { season.pair(first, first + 1) }
+  season.lay_eggs()
+  season.feed_the_rest(:clover)
+  expect season.memory is not none
+  List.filled_by(last_night - 1, at => moved_to_night(season, at + 1))
+}

@@ -2,7 +2,7 @@ import test_tabs { BrowserTab, css, wait }
 import ../rules/season { Season }
 import ../testing/pixels { color_on_street }
 import ../testing/playing {
-  click_street, drawn_marks, open_season, pick_exactly, saved_season, spot_of, status,
+  click_street, drawn_marks, open_season, pick_exactly, saved_season, spot_of, status, too_close,
 }
 import ../testing/seasons { chalked }
 import ../testing/street_3
@@ -55,7 +55,7 @@ test "a pick near a mark settles a moth exactly on it, unless another is there o
 
   // This pick is far enough from Olive, but the mark that it goes to isn't.
   click_street(tab, 768, 450)
-  expect status(tab) == "That's too close to another moth." and spot_of(tab, 1) is none
+  expect status(tab) == too_close and spot_of(tab, 1) is none
   click_street(tab, 708, 455)
   expect status(tab) == "Pick a new spot for Olive." and spot_of(tab, 1) is none
   tab.press("escape")
@@ -78,7 +78,7 @@ test "a mark's button settles the moth in hand there, or gives the usual refusal
   expect spot_of(tab, 0) == Point { x: 700, y: 450 }
   expect mark_buttons(tab) == ["Mark 1 69", "Mark 2 50", "Mark 3 47"]
   tab.click("Mark 2, 50 points")
-  expect status(tab) == "That's too close to another moth." and spot_of(tab, 1) is none
+  expect status(tab) == too_close and spot_of(tab, 1) is none
   expect tab.attribute("Pug, waiting", "aria-pressed") == "true"
   tab.click("Undo")
   expect tab.is_visible("Olive, waiting") and spot_of(tab, 0) is none

@@ -6,12 +6,13 @@ import ../testing/playing { click_street, open_save, open_season, saved_season, 
 import ../testing/seasons { save_with_stare }
 import ../testing/street_1
 import ../testing/street_3
+import ../testing/windows { Viewport, in_every_window }
 
 with test_tabs
 
-pub const set_aside = "Your saved season couldn't be read, so this is a new street."
+const set_aside = "Your saved season couldn't be read, so this is a new street."
 
-pub fn half_a_save() -> Text {
+fn half_a_save() -> Text {
   saved = json.encode(street_3.shed())
   saved.first_bytes(saved.size / 2)
 }
@@ -122,5 +123,31 @@ test "a save that sends the bird outside the picture is set aside, and any other
     click_street(tab, 200, 300)
     expect tab.stored(:local, "season.unread") == damaged
     tab.store(:local, "season.unread", none)
+  }
+}
+
+test "the message about a save is in sight in any window, and hides nothing that's promised" {
+  set_time_limit(400s)
+  damaged = half_a_save()
+  for has_touch in [false, true] {
+    tab = open_save(damaged, browser: "touch {has_touch}", has_touch)
+    tab.set_reduced_motion(true)
+    expect tab.texts(css(".way-forward > p")) == [set_aside]
+    in_every_window(tab, window => window.expect_dusk_in_sight(tab))
+
+    // No layout is promised in these, but the message still has to show.
+    for (width, height) in [
+      (320, 568), (568, 320), (844, 390), (932, 430), (599, 600), (900, 600),
+    ] {
+      tab.resize(width, height)
+      expect Viewport { width, height }.holds(tab.bounding_box(css(".set-aside")))
+    }
+
+    // If the street moved as it went, the rest of a double tap would settle a second moth.
+    tab.resize(390, 800)
+    street = tab.bounding_box(css(".overlay"))
+    click_street(tab, 200, 300)
+    expect not tab.is_visible(set_aside) and tab.bounding_box(css(".overlay")) == street
+    tab.close()
   }
 }

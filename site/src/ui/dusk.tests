@@ -3,7 +3,7 @@ import ../rules/season { Season }
 import ../street/street { Street }
 import ../testing/pixels { color_on_street, shows_moth }
 import ../testing/playing {
-  click_street, is_at, no_paper, open_season, point_at_street, spot_of, status, too_far,
+  click_street, is_at, no_paper, open_season, point_at_street, spot_of, status, too_close, too_far,
 }
 import ../testing/seasons { moved_to_night, roost_of }
 
@@ -34,7 +34,7 @@ test "the sky and a crowded spot are refused, with the reason" {
   expect status(tab) == too_far
   click_street(tab, 200, 300)
   click_street(tab, 245, 300)
-  expect status(tab) == "That's too close to another moth."
+  expect status(tab) == too_close
   expect spot_of(tab, 1) is none
 }
 
@@ -132,7 +132,7 @@ test "brick, bark and sky outside the areas get the same advice, and a near miss
   click_street(tab, 410, 300)
   expect is_at(tab, 0, 432, 300)
   click_street(tab, 480, 300)
-  expect status(tab) == "That's too close to another moth."
+  expect status(tab) == too_close
 }
 
 test "a torn poster is refused for having no paper" {

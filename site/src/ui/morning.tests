@@ -178,7 +178,7 @@ test "for a second after any hunt ends, no press where Skip was does anything, a
       }
 
       expect tab.screen() == finished
-      press_where(tab, tab.bounding_box(css(".panel > footer")), has_touch, afterward)
+      press_where(tab, tab.bounding_box(css(".way-forward")), has_touch, afterward)
       expect not tab.is_visible("The bird has gone")
     }
 
@@ -195,7 +195,7 @@ test "nor does a press that begins before that second is up, and is let go after
     tab.click("Watch again")
     _ = watch_to_the_end(tab)
     wait(950ms)
-    (footer, box) = (css(".panel > footer"), tab.bounding_box(css(".panel > footer")))
+    (footer, box) = (css(".way-forward"), tab.bounding_box(css(".way-forward")))
     (x, y) = (box.width * 0.75, box.height / 2.0)
     if has_touch {
       tab.finger_down(footer, x, y)
