@@ -8,6 +8,8 @@ import ./aim { Aim, preview }
 import ./bird_card { BirdCard }
 import ./familiar { FamiliarBadge }
 import ./game
+import ./lamps
+import ./motion
 import ./picker { Picker }
 import ./picture_view { PictureView }
 import ./portrait { Portrait }
@@ -91,7 +93,7 @@ pub view Dusk(roost: Roost) {
 
     if @pen is some(pen) {
       @aiming.draw(pen, @ghost, @seconds)
-      while roost.waiting_count() > 0 and not game.prefers_stillness() {
+      while roost.waiting_count() > 0 and not motion.prefers_stillness() {
         @seconds = await Window.next_frame() / 1000.0
         @aiming.draw(pen, @ghost, @seconds)
       }
@@ -102,8 +104,8 @@ pub view Dusk(roost: Roost) {
     class="play"
     tabindex="-1"
     autofocus
-    class.lamps-out={game.put_out_lamps.running}
-    inert={game.put_out_lamps.running}
+    class.lamps-out={lamps.put_out.running}
+    inert={lamps.put_out.running}
     on.keydown.escape={@chosen = none}
   >
     <section class="scenery">
@@ -158,11 +160,7 @@ pub view Dusk(roost: Roost) {
         <button disabled={roost.waiting_count() == 0} on.click={scatter()}>
           "Scatter the rest"
         </button>
-        <button
-          class="primary"
-          disabled={roost.waiting_count() > 0}
-          on.click={game.put_out_lamps()}
-        >
+        <button class="primary" disabled={roost.waiting_count() > 0} on.click={lamps.put_out()}>
           "Put out the lamps"
         </button>
       </footer>

@@ -3,7 +3,9 @@ import ../rules/roost { Perch }
 import ../rules/season { last_night }
 import ./game
 import ./journal { Journal }
+import ./leaving
 import ./portrait { Portrait }
+import ./score
 
 // Moths that are scattered at random bring about 25 home, and 96 is the most that can be released.
 table title(returned: Int) -> Str {
@@ -17,7 +19,7 @@ table title(returned: Int) -> Str {
 pub view Ending(survivors: [Perch]) {
   <main class="ending" tabindex="-1" autofocus>
     <hgroup>
-      <h2>{title(game.returned)}</h2>
+      <h2>{title(score.returned)}</h2>
       <p role="status">
         if survivors.is_empty() {
           "No moth came home on night {game.night}, and that's the end of the family."
@@ -27,12 +29,12 @@ pub view Ending(survivors: [Perch]) {
       </p>
     </hgroup>
     <dl class="stats">
-      <div><dt>"Returned"</dt><dd>"{game.returned}"</dd></div>
-      <div><dt>"Chased away"</dt><dd>"{game.chased}"</dd></div>
-      <div><dt>"Your best"</dt><dd>"{game.best}"</dd></div>
+      <div><dt>"Returned"</dt><dd>"{score.returned}"</dd></div>
+      <div><dt>"Chased away"</dt><dd>"{score.chased}"</dd></div>
+      <div><dt>"Your best"</dt><dd>"{score.best}"</dd></div>
     </dl>
     <ol class="lineage" aria-label="One moth that came home from each night">
-      for at, entry in game.journal key at {
+      for at, entry in score.journal key at {
         perch = entry.example else continue
         <li class="tile">
           <Portrait looks={perch.moth.looks()} spot={perch.spot} night={at + 1}/>
@@ -40,7 +42,7 @@ pub view Ending(survivors: [Perch]) {
         </li>
       }
     </ol>
-    <button class="primary" on.click={game.start_over()}>"Try another street"</button>
-    <div class="panel journal"><Journal entries={game.journal}/></div>
+    <button class="primary" on.click={leaving.start_over()}>"Try another street"</button>
+    <div class="panel journal"><Journal entries={score.journal}/></div>
   </main>
 }

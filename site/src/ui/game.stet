@@ -1,6 +1,5 @@
-// The season that's being played, which the browser keeps from one visit to the next.
+// The season that's being played, which the browser keeps from one visit to the next, and Undo.
 import storage
-import worker
 import extra/undo { History }
 import ../rules/moth { Moth }
 import ../rules/season { Season }
@@ -14,7 +13,6 @@ var first_seed = new_seed()
 var history = History<Season>.new(max_steps: 1)
 
 live saved = storage.slot("season", Season(@first_seed), on.outside_change: @history.clear())
-live saved_best = storage.slot("best", 0)
 
 pub live season = @saved.value
 pub live seed = @season.seed
@@ -37,33 +35,7 @@ pub fn try_on_marks(moths: [Moth]) -> List<Trial> {
   trial.try_moths(@bare_street, moths, @chalk.marks, @memory)
 }
 
-// A hunt that's being shown is left out of these, so that they don't give away its end.
-pub live journal = if @is_watching and @season.phase is :dawn(_) {
-  @season.journal[..@night - 1].list()
-} else {
-  @season.journal
-}
-
-pub live returned = @journal.sum(entry => entry.returned)
-pub live chased = @journal.sum(entry => entry.chased)
-pub live best = @saved_best.value
-
-pub fn start_over() {
-  put_out_lamps.stop()
-  @is_watching = false
-  keep_best()
-  _ = save(copy @season, Season(new_seed()))
-}
-
-pub fn go_home() {
-  keep_best()
-  play(season => season.go_home())
-}
-
-fn keep_best() {
-  score = @season.final_score() else return
-  @saved_best.change(it => it = max(it, score))
-}
+pub fn begin_new_season() { _ = save(copy @season, Season(new_seed())) }
 
 // A move that changes nothing leaves Undo as it was.
 pub fn play(move: fn(edit Season)) {
@@ -82,7 +54,7 @@ pub fn undo() {
 
 // Another tab may have moved on, and a tab that was asleep won't have heard. Then this saves
 // nothing and returns false, and the page shows the newer season.
-fn save(before: Season, after: Season) -> Bool {
+pub fn save(before: Season, after: Season) -> Bool {
   // Any change ends the chance to take back the one before it.
   if after != before { @history.clear() }
   @saved.change(it => {
@@ -91,48 +63,5 @@ fn save(before: Season, after: Season) -> Bool {
     true
   })
 }
-
-// A dawn's outcome is saved at once. This is true while it's being shown for the player to watch.
-pub var is_watching = false
-
-pub fn watch() { @is_watching = true }
-pub fn stop_watching() { @is_watching = false }
-
-// The hunt takes a moment to work out, so a worker does that while the lamps fade.
-pub action put_out_lamps() {
-  skip if running
-
-  before = copy @season
-  faded_at = Clock.now() + 1.2s
-  from_worker = if await does_worker_start() {
-    await worker.run(() => after_hunt(before))
-  } else {
-    none
-  }
-
-  after = from_worker else after_hunt(before)
-  await sleep(max(faded_at - Clock.now(), 0s))
-  if save(before, after) { @is_watching = not prefers_stillness() }
-}
-
-// A worker's script comes from the server, which may have stalled. Only the start is timed, so that
-// a slow device doesn't give up on a hunt that's under way, and have to work it out again.
-fn does_worker_start() -> Bool {
-  await race(
-    () => await worker.run(() => true) else false,
-    () => {
-      await sleep(1s)
-      false
-    },
-  )
-}
-
-fn after_hunt(before: Season) -> Season {
-  var after = copy before
-  after.put_out_lamps()
-  after
-}
-
-pub fn prefers_stillness() -> Bool { Window.matches_media("(prefers-reduced-motion: reduce)") }
 
 fn new_seed() -> u32 { u32(Random.below(1_000_000)) }

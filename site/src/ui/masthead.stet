@@ -4,6 +4,8 @@ import widgets/dialog
 import ../rules/season { Season, last_night }
 import ./game
 import ./journal { Journal }
+import ./leaving
+import ./score
 
 type Sheet = help | journal
 
@@ -20,7 +22,7 @@ pub view Masthead() {
           decline: "Stay",
           is_destructive: true,
         ) {
-      game.start_over()
+      leaving.start_over()
     }
   }
 
@@ -34,7 +36,9 @@ pub view Masthead() {
       </span>
       "Night {game.night} of {last_night}"
     </p>
-    <p class="totals"><b>"{game.returned}"</b>" returned, "<b>"{game.chased}"</b>" chased away"</p>
+    <p class="totals">
+      <b>"{score.returned}"</b>" returned, "<b>"{score.chased}"</b>" chased away"
+    </p>
     <nav aria-label="Game">
       <button class="ghost" on.click={@open = :help}><Icon name={icons.info}/>"How to play"</button>
       <button class="ghost" on.click={@open = :journal}>
@@ -51,7 +55,7 @@ pub view Masthead() {
       <h2 id="sheet-title" tabindex="-1" autofocus={sheet == :help}>
         if sheet == :help { "How to play" } else { "Journal" }
       </h2>
-      if sheet == :help { <Help/> } else { <Journal entries={game.journal}/> }
+      if sheet == :help { <Help/> } else { <Journal entries={score.journal}/> }
       <footer><button on.click={@open = none}>"Close"</button></footer>
     </dialog.Dialog>
   }

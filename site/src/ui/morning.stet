@@ -12,8 +12,10 @@ import ../rules/season { Morning, eagerness_on }
 import ./bird_card { BirdCard }
 import ./chase
 import ./game
+import ./leaving
 import ./marks
 import ./portrait { Portrait }
+import ./replay
 import ./report { Report }
 import ./stage { Stage }
 import ./timeline
@@ -31,15 +33,15 @@ pub view MorningScreen(morning: Morning) {
   var did_press_begin_early = false
 
   live dawn = morning.dawn
-  live decided = if game.is_watching {
+  live decided = if replay.is_playing {
     min(timeline.decided_count(@seconds), @dawn.visits.size)
   } else {
     @dawn.visits.size
   }
 
-  live fates = fates_so_far(@dawn, @decided, game.is_watching)
+  live fates = fates_so_far(@dawn, @decided, replay.is_playing)
   live whole_scene = hunt.scene_of(game.bare_street, @dawn.perches)
-  live scene = if game.is_watching {
+  live scene = if replay.is_playing {
     hunt.scene_of(game.bare_street, still_resting(@dawn, @fates))
   } else {
     @whole_scene
@@ -50,7 +52,7 @@ pub view MorningScreen(morning: Morning) {
   // The report follows the bird while it hunts, and afterward shows the moth that's chosen.
   live visit = min(timeline.visit_at(@seconds - timeline.lands_at), @dawn.visits.size - 1)
   live selected = @chosen else first_found(@dawn)
-  live shown = if game.is_watching {
+  live shown = if replay.is_playing {
     finding.of_visit(@dawn, @visit)
   } else {
     finding.of_moth(@dawn, @retina, @memory_now, @selected)
@@ -64,14 +66,14 @@ pub view MorningScreen(morning: Morning) {
   }
 
   fn choose_at(point: Point) {
-    if game.is_watching { return }
+    if replay.is_playing { return }
     if @dawn.perches.find_where(perch => perch.spot.is_within(31, point)) is some(index) {
       @chosen = index
     }
   }
 
   task play_hunt {
-    run while game.is_watching
+    run while replay.is_playing
 
     @seconds = 0.0
     var last_frame = await Window.next_frame()
@@ -84,7 +86,7 @@ pub view MorningScreen(morning: Morning) {
     }
 
     hold_buttons()
-    game.stop_watching()
+    replay.stop()
   }
 
   // The other buttons take Skip's place unasked, so a press that was meant for it may be on its
@@ -101,15 +103,15 @@ pub view MorningScreen(morning: Morning) {
 
   fn watch_again() {
     @seconds = 0.0
-    game.watch()
+    replay.start()
   }
 
   task draw {
-    restart on @pen, game.is_watching, @dawn, @seconds, @selected
+    restart on @pen, replay.is_playing, @dawn, @seconds, @selected
 
     if @pen is some(pen) {
       pen.clear_rect(0, 0, layout.width, layout.height)
-      if game.is_watching {
+      if replay.is_playing {
         chase.draw(pen, @dawn, @seconds)
       } else {
         draw_fates(pen, @dawn, @selected)
@@ -131,8 +133,8 @@ pub view MorningScreen(morning: Morning) {
             <FateTile
               perch={perch}
               fate={@fates[index]}
-              aria-pressed={not game.is_watching and index == @selected}
-              disabled={game.is_watching}
+              aria-pressed={not replay.is_playing and index == @selected}
+              disabled={replay.is_playing}
               on.click={@chosen = index}
             />
           </li>
@@ -142,7 +144,7 @@ pub view MorningScreen(morning: Morning) {
     <aside class="panel">
       <hgroup>
         <h2>
-          if game.is_watching { "The bird is here" } else { "The bird has gone" }
+          if replay.is_playing { "The bird is here" } else { "The bird has gone" }
         </h2>
         <p role="status">{tally(@fates)}</p>
       </hgroup>
@@ -154,16 +156,16 @@ pub view MorningScreen(morning: Morning) {
           retina={@retina}
           memory={@memory_then}
           threshold={eagerness_on(game.night).threshold}
-          is_pending={game.is_watching and @decided <= @visit}
+          is_pending={replay.is_playing and @decided <= @visit}
         />
       }
       <BirdCard memory={@memory_now}/>
       <footer
         class="way-forward"
-        on.pointerdown={@did_press_begin_early = game.is_watching or hold_buttons.running}
+        on.pointerdown={@did_press_begin_early = replay.is_playing or hold_buttons.running}
       >
-        if game.is_watching {
-          <button on.click={game.stop_watching()}>"Skip to the end"</button>
+        if replay.is_playing {
+          <button on.click={replay.stop()}>"Skip to the end"</button>
         } else {
           <button disabled={hold_buttons.running} on.click={if is_meant(event) { watch_again() }}>
             "Watch again"
@@ -171,7 +173,7 @@ pub view MorningScreen(morning: Morning) {
           <button
             class="primary"
             disabled={hold_buttons.running}
-            on.click={if is_meant(event) { game.go_home() }}
+            on.click={if is_meant(event) { leaving.go_home() }}
           >
             if game.season.final_score() is not none {
               "End the season"

@@ -7,6 +7,7 @@ import ../rules/genes { Genes }
 import ../rules/moth { Leaf, meals_to_grow }
 import ./game
 import ./marks
+import ./motion
 
 const height = 300
 
@@ -30,7 +31,7 @@ pub view Twig(brood: [Genes], diet: [Leaf]) {
     restart on @pen, brood, diet
 
     if @pen is some(pen) {
-      is_still = diet.size == meals_to_grow or game.prefers_stillness()
+      is_still = diet.size == meals_to_grow or motion.prefers_stillness()
       draw(pen, brood, diet, 0.0)
       while not is_still { draw(pen, brood, diet, await Window.next_frame() / 1000.0) }
     }
