@@ -11,6 +11,8 @@ pub fn Color.mix(self, other: Color, amount: F64) -> Color {
 
 pub fn Color.lightness(self) -> F64 { 0.3 * @red + 0.59 * @green + 0.11 * @blue }
 
+pub fn Color.css(self) -> Text { "rgb({@red.round()} {@green.round()} {@blue.round()})" }
+
 // Rises smoothly from 0 to 1 as `value` goes from `from` to `to`, which may be the smaller.
 pub fn ramp(from: F64, to: F64, value: F64) -> F64 {
   ease(((value - from) / (to - from)).clamp(0.0, 1.0))

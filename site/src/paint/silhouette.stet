@@ -50,8 +50,6 @@ pub spec fn Pose.is_inside(self, width: Int, height: Int) -> Bool {
   0 <= @x < width and 0 <= @y < height
 }
 
-pub fn Pose.radians(self) -> F64 { F64(@hour) * tau / 12.0 }
-
 // Where a place on the moth is in the picture.
 pub fn Pose.locate(self, place: Offset) -> (F64, F64) {
   (cos, sin) = turns[@hour]

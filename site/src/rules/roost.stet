@@ -11,7 +11,7 @@ part proofs/roost
 // No moth is this close to another, so one can't be hidden under another's wings.
 pub const wingspan = 62
 
-// This many always fit on the street, wherever the others have been put.
+// The most that a night can hold. They always fit on the street, wherever the others have been put.
 pub const most_guests = 12
 
 pub data Guest { moth: Moth, spot: Point? = none }

@@ -10,14 +10,12 @@ import ./genes
 import ./hunt
 import ./layout { Point }
 import ./moth { Leaf, Moth }
-import ./names { name_of }
+import ./names { name_of, name_of_wild }
 import ./nursery { Clutch, chosen_from }
-import ./roost { Perch, Refusal, Roost, are_well_placed }
-import ./shed { Adult, Pair, Shed }
+import ./roost { Perch, Refusal, Roost, are_well_placed, most_guests }
+import ./shed { Adult, Pair, Shed, wild_visitors }
 
 pub const last_night = 8
-const founders = 12
-const wild_visitors = 2
 
 pub type Night = Int where 1 <= it <= last_night
 
@@ -45,7 +43,7 @@ pub type Phase =
 
 pub Phase is Json
 
-// The bird's earlier memory is kept so that the hunt can be shown again from its start.
+// A dawn's hunt, with the bird's earlier memory so that it can be shown again from its start.
 pub data Morning { dawn: Dawn, memory_before: Memory? }
 pub Morning is Json
 
@@ -103,7 +101,7 @@ pub fn Season.new(seed: u32) -> Season {
   claim result.phase is :dusk(roost) and roost.guests.size == 12 and roost.waiting_count() == 12
 
   var rng = random.stream(seed, 0)
-  moths = List.filled_by(founders, number => Moth {
+  moths = List.filled_by(most_guests, number => Moth {
     name: name_of(1, number),
     genes: genes.wild(edit rng),
   })
@@ -262,8 +260,9 @@ pub fn Season.go_home(edit self) {
 
   var rng = @rng(:visitors)
   var adults = returned.map(perch => Adult { moth: perch.moth, rested_at: perch.spot })
-  for number in founders..founders + wild_visitors {
-    adults.push(Adult { moth: Moth { name: name_of(@night, number), genes: genes.wild(edit rng) } })
+  for visitor in 0..wild_visitors {
+    wild = Moth { name: name_of_wild(@night, visitor), genes: genes.wild(edit rng) }
+    adults.push(Adult { moth: wild })
   }
 
   @phase = :pairing(Shed(adults))

@@ -6,6 +6,9 @@ import ./roost { Perch }
 
 pub const max_pairs = 3
 
+// This many wild moths join those that came home.
+pub const wild_visitors = 2
+
 // A wild moth was never released, so it has no spot.
 pub data Adult { moth: Moth, rested_at: Point? = none }
 pub Adult is Json

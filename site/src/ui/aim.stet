@@ -7,7 +7,7 @@ import ../rules/layout { Point }
 import ../rules/roost { Perch, Roost }
 import ../street/street { Street }
 import ./light
-import ./marks
+import ./overlay
 import ./picture_view
 
 // `held` is the moth's position in the roost.
@@ -25,8 +25,8 @@ pub fn Aim.target(self) -> Perch? {
   Perch { moth: @roost.guests[index].moth, spot }
 }
 
-// What's marked as aimed at: the target, or else the moth under the pointer, or else the pointer.
-pub fn Aim.marked(self) -> Point? { @target()?.spot else @spot_of(@hovered()) else @pointer }
+// Where the aim's ring is: on the target, or else the moth under the pointer, or else the pointer.
+pub fn Aim.ring(self) -> Point? { @target()?.spot else @spot_of(@hovered()) else @pointer }
 
 // A moth that's being moved is left out while it shows somewhere else.
 pub fn Aim.resting(self) -> List<Perch> {
@@ -52,20 +52,20 @@ pub fn Aim.draw(self, pen: CanvasRenderingContext2D, ghost: Picture?, seconds: F
 
   light.draw_night(pen)
   light.draw_circling(pen, @roost.guests, seconds)
-  @draw_marks(pen)
+  @draw_rings(pen)
 }
 
-fn Aim.draw_marks(self, pen: CanvasRenderingContext2D) {
+fn Aim.draw_rings(self, pen: CanvasRenderingContext2D) {
   if @target() is some(perch) {
-    return marks.ring(pen, perch.spot, marks.gold, is_dashed: true)
+    return overlay.ring(pen, perch.spot, overlay.gold, is_dashed: true)
   }
 
-  if @spot_of(@held) is some(spot) { marks.ring(pen, spot, marks.gold) }
+  if @spot_of(@held) is some(spot) { overlay.ring(pen, spot, overlay.gold) }
   if @hovered() is some(index) and @spot_of(index) is some(spot) {
-    marks.label(pen, spot, @roost.guests[index].moth.name, marks.gold)
+    overlay.label(pen, spot, @roost.guests[index].moth.name, overlay.gold)
   } else if @pointer is some(point) {
-    color = if @held is none { "rgb(255 255 255 / 0.4)" } else { marks.red }
-    marks.ring(pen, point, color, is_dashed: true)
+    color = if @held is none { "rgb(255 255 255 / 0.4)" } else { overlay.red }
+    overlay.ring(pen, point, color, is_dashed: true)
   }
 }
 

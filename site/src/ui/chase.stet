@@ -7,7 +7,7 @@ import ../rules/layout { Point }
 import ../rules/roost { Perch }
 import ./flutter
 import ./great_tit { Stance }
-import ./marks
+import ./overlay
 import ./timeline { lands_at, pecks_at }
 
 const way_in = Stance { x: -20.0, y: 30.0, facing: 1.0 }
@@ -20,7 +20,7 @@ pub fn draw(pen: CanvasRenderingContext2D, dawn: Dawn, seconds: F64) {
   current = timeline.visit_at(seconds)
   into_visit = seconds - timeline.start_of(current)
   if dawn.visits.get(current) is some(visit) and into_visit > lands_at {
-    marks.ring(pen, place_of(visit), marks.gold, is_dashed: true)
+    overlay.ring(pen, place_of(visit), overlay.gold, is_dashed: true)
   }
 
   great_tit.draw(pen, stance_at(dawn.visits, current, into_visit))
@@ -70,10 +70,10 @@ fn draw_outcome(pen: CanvasRenderingContext2D, dawn: Dawn, visit: Visit, seconds
   match visit.outcome {
     :chased(index) => {
       draw_fleeing(pen, dawn.perches[index], seconds)
-      marks.label(pen, place_of(visit), "{dawn.perches[index].moth.name} is seen!", marks.red)
+      overlay.label(pen, place_of(visit), "{dawn.perches[index].moth.name} is seen!", overlay.red)
     }
-    :nothing_there => marks.label(pen, place_of(visit), "Nothing there", marks.gold)
-    :passed_over => marks.label(pen, place_of(visit), "Not sure enough to peck", marks.green)
+    :nothing_there => overlay.label(pen, place_of(visit), "Nothing there", overlay.gold)
+    :passed_over => overlay.label(pen, place_of(visit), "Not sure enough to peck", overlay.green)
   }
 }
 

@@ -1,4 +1,4 @@
-// A magnified place on the street, marked with one of the things that the bird saw there.
+// A magnified place on the street, with one of the things that the bird saw there drawn over it.
 import browser
 import math { tau }
 import ../bird/evidence { Evidence, Patch, patch_radius }
@@ -8,7 +8,7 @@ import ../bird/search { Cue }
 import ../paint/color { ramp }
 import ../paint/picture { Picture }
 import ../paint/silhouette { Offset, Pose }
-import ./marks
+import ./overlay
 import ./picture_view { PictureView }
 
 // These are in the street's pixels.
@@ -30,7 +30,7 @@ pub view CloseUp(scene: Picture, retina: Retina, pose: Pose, cue: Cue) {
   <div class="layers close-up" role="img" aria-label="Close-up, marked to show: {cue.label}">
     <PictureView picture={scene.around(pose.x, pose.y, width, height)}/>
     <canvas
-      class="cue-marks"
+      class="cue-drawing"
       width={width * zoom}
       height={height * zoom}
       on.mount={@pen = element.get_context("2d")}
@@ -49,8 +49,8 @@ fn draw_cue(pen: CanvasRenderingContext2D, seen: Evidence, pose: Pose, cue: Cue)
     :outline | :likeness => draw_edges(pen, seen, pose)
     :contrast => for patch in [seen.inside][..] + seen.beside { draw_swatch(pen, patch) }
     :texture => {
-      draw_grain(pen, seen.inside, marks.red)
-      for patch in seen.beside { draw_grain(pen, patch, marks.gold) }
+      draw_grain(pen, seen.inside, overlay.red)
+      for patch in seen.beside { draw_grain(pen, patch, overlay.gold) }
     }
   }
 }
@@ -58,7 +58,7 @@ fn draw_cue(pen: CanvasRenderingContext2D, seen: Evidence, pose: Pose, cue: Cue)
 // The sharper a piece of the outline is, the thicker it's drawn. A piece that blends in isn't
 // drawn.
 fn draw_edges(pen: CanvasRenderingContext2D, seen: Evidence, pose: Pose) {
-  for (color, rim) in [("rgb(10 12 24 / 0.7)", 1.0), (marks.gold, 0.0)] {
+  for (color, rim) in [("rgb(10 12 24 / 0.7)", 1.0), (overlay.gold, 0.0)] {
     pen.stroke_style = color
     for at, probe in outline.probes {
       strength = ramp(0.0, 0.5, seen.edges[at] - 0.7 * seen.clutter)
@@ -71,7 +71,7 @@ fn draw_edges(pen: CanvasRenderingContext2D, seen: Evidence, pose: Pose) {
 }
 
 fn draw_swatch(pen: CanvasRenderingContext2D, patch: Patch) {
-  draw_disc(pen, patch, marks.css(patch.tone.color()), "#fff")
+  draw_disc(pen, patch, patch.tone.color().css(), "#fff")
 }
 
 // Strokes lie along a patch's grain. They're long for stripes, and shrink to dots for speckles.

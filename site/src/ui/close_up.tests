@@ -59,7 +59,7 @@ fn discoveries(season: Season) -> List<(Text, Sighting)> {
 
 // What's drawn over a close-up of `pose`, at a place on the street.
 fn ink_at(tab: BrowserTab, pose: Pose, place: (F64, F64)) -> TestColor {
-  color_in(tab, ".cue-marks", place.0 - F64(pose.x), place.1 - F64(pose.y), zoom: 4)
+  color_in(tab, ".cue-drawing", place.0 - F64(pose.x), place.1 - F64(pose.y), zoom: 4)
 }
 
 // Whether a canvas has a picture's pixels, around a place that's in the canvas's middle.

@@ -6,7 +6,7 @@ import ../rules/season { eagerness_on }
 import ../street/posters
 import ./bird_card { BirdCard }
 import ./game
-import ./marks
+import ./overlay
 import ./picker { Picker }
 import ./trying
 import ./words
@@ -49,12 +49,12 @@ view ComingStreet() {
 
     if @pen is some(pen) {
       pen.clear_rect(0, 0, layout.width, layout.height)
-      if trying.spot is some(spot) { marks.ring(pen, spot, marks.gold) }
+      if trying.spot is some(spot) { overlay.ring(pen, spot, overlay.gold) }
       if @ring is some(middle) {
-        marks.ring(
+        overlay.ring(
           pen,
           middle,
-          if @target is none { marks.red } else { marks.gold },
+          if @target is none { overlay.red } else { overlay.gold },
           is_dashed: true,
         )
       }

@@ -113,7 +113,7 @@ pub view Dusk(roost: Roost) {
         scene={@scene}
         pen={edit @pen}
         pointer={edit @pointer}
-        ring={@aiming.marked()}
+        ring={@aiming.ring()}
         points={@points}
         purpose="settle a moth"
         on.pick={press(value)}

@@ -3,7 +3,6 @@ import browser
 import ../paint/silhouette { half_outline }
 import ../paint/wings
 import ../rules/genes { Genes }
-import ./marks
 
 pub fn draw(pen: CanvasRenderingContext2D, looks: Genes, x: F64, y: F64, size: F64, seconds: F64) {
   pen.save()
@@ -13,7 +12,7 @@ pub fn draw(pen: CanvasRenderingContext2D, looks: Genes, x: F64, y: F64, size: F
   pen.begin_path()
   for corner in half_outline { pen.line_to(corner.across, corner.along) }
   for corner in half_outline.reversed() { pen.line_to(-corner.across, corner.along) }
-  pen.fill_style = marks.css(wings.ground_color(looks))
+  pen.fill_style = wings.ground_color(looks).css()
   pen.fill()
   pen.stroke_style = "rgb(255 244 220 / 0.8)"
   pen.line_width = 1.0 / size

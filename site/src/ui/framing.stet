@@ -1,7 +1,7 @@
 // Which part of the street is in view, for a keyboard that has to aim within it.
 import extra/zoomable { Zoom }
 import ../rules/layout { Point }
-import ./marks { ring_reach }
+import ./overlay { ring_reach }
 
 const middle_of_street = Point { x: 488, y: 330 }
 

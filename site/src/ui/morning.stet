@@ -13,7 +13,7 @@ import ./bird_card { BirdCard }
 import ./chase
 import ./game
 import ./leaving
-import ./marks
+import ./overlay
 import ./portrait { Portrait }
 import ./replay
 import ./report { Report }
@@ -125,7 +125,7 @@ pub view MorningScreen(morning: Morning) {
         scene={@scene}
         pen={edit @pen}
         role="presentation"
-        on.click={choose_at(marks.point_of(event))}
+        on.click={choose_at(stage.point_of(event))}
       />
       <ul class="tray" aria-label="This morning's moths">
         for index, perch in @dawn.perches key index {
@@ -228,10 +228,10 @@ fn first_found(dawn: Dawn) -> Size {
 
 fn draw_fates(pen: CanvasRenderingContext2D, dawn: Dawn, selected: Int) {
   for index, perch in dawn.perches {
-    marks.ring(pen, perch.spot, if dawn.is_chased(index) { marks.red } else { marks.green })
+    overlay.ring(pen, perch.spot, if dawn.is_chased(index) { overlay.red } else { overlay.green })
   }
 
   if dawn.perches.get(selected) is some(perch) {
-    marks.label(pen, perch.spot, perch.moth.name, marks.gold)
+    overlay.label(pen, perch.spot, perch.moth.name, overlay.gold)
   }
 }

@@ -1,4 +1,4 @@
-// The morning in the shed, when the moths that came home are paired.
+// The shed, where the moths that came home are paired.
 import icons { Icon }
 import ../rules/layout
 import ../rules/moth { Moth }

@@ -191,7 +191,7 @@ test "a shed of four runs out of moths with a box still free" {
   expect tab.texts(css(".boxes li")) == ["Olive and Cinder", "Pug and Drinker", "Room for a pair"]
 }
 
-test "a moth that looks like the bird's last find is marked, and no other is" {
+test "a moth that looks like the bird's last find gets an eye, and no other does" {
   set_time_limit(120s)
   season = street_1.shed()
   dawn = dawn_of(street_1.dawn())

@@ -7,7 +7,6 @@ import ../rules/layout { Point }
 import ./aim { steered }
 import ./framing
 import ./game
-import ./marks
 import ./stage { Stage }
 
 // `ring` is where the pointer's aim is drawn, which the keyboard keeps in view. `points` are
@@ -27,7 +26,7 @@ pub view Picker(
 
   // The second half of a double press is dropped. Browsers count clicks, but not always taps.
   fn click(event: PointerEvent) {
-    if not @taps.is_double(event) and event.click_count <= 1 { on.pick(marks.point_of(event)) }
+    if not @taps.is_double(event) and event.click_count <= 1 { on.pick(stage.point_of(event)) }
   }
 
   fn steer(event: KeyEvent) {
@@ -66,7 +65,7 @@ pub view Picker(
     tabindex="0"
     role="button"
     aria-label="The street. Aim with the arrow keys, and press Enter to {purpose}."
-    on.pointermove={if not event.touch { @pointer = marks.point_of(event) }}
+    on.pointermove={if not event.touch { @pointer = stage.point_of(event) }}
     on.pointerleave={@pointer = none}
     on.click={click(event)}
     on.keydown={steer(event)}

@@ -151,7 +151,7 @@ test "a twig is named for how far its caterpillars have grown" {
   expect tab.name_of(twig) == "8 plump caterpillars"
 }
 
-test "young that look like the bird's last find are marked, by the looks that their diet gave them" {
+test "young that look like the bird's last find get an eye, by the looks that their diet gave them" {
   set_time_limit(180s)
   dawn = dawn_of(street_1.dawn())
   :chased(last) = dawn.visits[4].outcome else panic("the fifth peck finds a moth")

@@ -32,7 +32,7 @@ test "every discovery shows its own cues, and they add up to its suspicion" {
   }
 }
 
-test "the close-up marks the moth's own edge, and its own color" {
+test "the close-up traces the moth's own edge, and shows its own color" {
   set_time_limit(120s)
   season = street_1.dawn()
   (tab, dawn) = (open_season(season), dawn_of(season))
@@ -42,11 +42,11 @@ test "the close-up marks the moth's own edge, and its own color" {
 
   tab.click("Outline: {first.sighting.outline}")
   (edge_x, edge_y) = pose.locate(silhouette.Offset { across: 17.5, along: -12.5 })
-  expect color_in(tab, ".cue-marks", edge_x - F64(pose.x), edge_y - F64(pose.y), zoom: 4).r > 200
-  expect color_in(tab, ".cue-marks", 0.0, 0.0, zoom: 4).a == 0
+  expect color_in(tab, ".cue-drawing", edge_x - F64(pose.x), edge_y - F64(pose.y), zoom: 4).r > 200
+  expect color_in(tab, ".cue-drawing", 0.0, 0.0, zoom: 4).a == 0
 
   tab.click("Contrast: {first.sighting.contrast}")
-  swatch = color_in(tab, ".cue-marks", 0.0, 0.0, zoom: 4)
+  swatch = color_in(tab, ".cue-drawing", 0.0, 0.0, zoom: 4)
   ground = wings.ground_color(dawn.perches[index].moth.looks())
   expect swatch.a == 255
     and (F64(swatch.r) - ground.red).abs() < 30.0

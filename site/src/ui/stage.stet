@@ -43,3 +43,11 @@ pub view Stage(
     </div>
   </Zoomable>
 }
+
+// Where a pointer is on the street, which may be drawn at any size.
+pub fn point_of(event: PointerEvent) -> Point {
+  Point {
+    x: (event.x * F64(layout.width) / event.width).round().to_int_clamped(0, layout.width - 1),
+    y: (event.y * F64(layout.height) / event.height).round().to_int_clamped(0, layout.height - 1),
+  }
+}

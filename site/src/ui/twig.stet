@@ -6,7 +6,6 @@ import ../paint/wings
 import ../rules/genes { Genes }
 import ../rules/moth { Leaf, meals_to_grow }
 import ./game
-import ./marks
 import ./motion
 
 const height = 300
@@ -90,8 +89,8 @@ fn draw_caterpillar(
     lift = arch * 46.0 * (0.5 + 0.5 * (along * tau / 2.0).cos())
     y = twig_y(x) - 5.0 - size * (10.0 + lift)
     band = if segment % 2 == 1 { 1.0 + 0.035 * F64(looks.bands - 10) } else { 1.0 }
-    oval(pen, marks.css(color * 0.55), x, y, size * 11.6, size * 11.6)
-    oval(pen, marks.css(color * band), x, y - 1.0, size * 10.4, size * 10.2)
+    oval(pen, (color * 0.55).css(), x, y, size * 11.6, size * 11.6)
+    oval(pen, (color * band).css(), x, y - 1.0, size * 10.4, size * 10.2)
     if looks.speckles >= 6 and segment < 12 {
       oval(pen, "rgb(0 0 0 / 0.35)", x - size * 4.0, y - size * 3.0, size * 1.7, size * 1.7)
     }
@@ -107,8 +106,8 @@ fn draw_cocoon(pen: CanvasRenderingContext2D, color: Color, x: F64) {
   oval(pen, "#a89c84", x, top + 14.0, 1.2, 14.0)
   for ring in reverse 0..7 {
     girth = [12.0, 18.0, 21.0, 21.0, 18.0, 13.0, 7.0][ring]
-    oval(pen, marks.css(color * 0.6), x, top + 38.0 + 12.0 * F64(ring), girth + 1.0, 13.0)
-    oval(pen, marks.css(color), x, top + 36.5 + 12.0 * F64(ring), girth, 12.0)
+    oval(pen, (color * 0.6).css(), x, top + 38.0 + 12.0 * F64(ring), girth + 1.0, 13.0)
+    oval(pen, color.css(), x, top + 36.5 + 12.0 * F64(ring), girth, 12.0)
   }
 }
 

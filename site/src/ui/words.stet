@@ -34,8 +34,8 @@ fn markings(looks: Genes) -> Text {
 
   tone = if looks.bands <= 7 { "dark" } else if looks.bands >= 13 { "pale" } else { "" }
   bands = if tone.is_empty() { "" } else { "{tone} {looks.motif.name} bands" }
-  marks = [bands, Text(speckles)].filter(mark => not mark.is_empty())
-  if marks.is_empty() { "nearly plain" } else { "with {marks.join(" and ")}" }
+  parts = [bands, Text(speckles)].filter(part => not part.is_empty())
+  if parts.is_empty() { "nearly plain" } else { "with {parts.join(" and ")}" }
 }
 
 table angle(hour: Int) -> Str {

@@ -1,7 +1,6 @@
 // Rings and labels that are drawn over the street for the player. The bird never sees them.
 import browser
 import math { tau }
-import ../paint/color { Color }
 import ../rules/layout { Point }
 
 pub const gold = "#ffd98a"
@@ -13,10 +12,6 @@ const ring_shadow_width = 4
 
 // How far a ring's paint goes from its middle.
 pub const ring_reach = ring_radius + ring_shadow_width / 2
-
-pub fn css(color: Color) -> Text {
-  "rgb({color.red.round()} {color.green.round()} {color.blue.round()})"
-}
 
 pub fn ring(pen: CanvasRenderingContext2D, point: Point, color: Str, is_dashed: Bool = false) {
   pen.save()
@@ -44,12 +39,4 @@ pub fn label(pen: CanvasRenderingContext2D, point: Point, text: Str, color: Str)
   pen.fill()
   pen.fill_style = color
   pen.fill_text(text, left + 8.0, top + 16)
-}
-
-// Converts a pointer's place on the canvas, which may be drawn at any size.
-pub fn point_of(event: PointerEvent) -> Point {
-  Point {
-    x: (event.x * F64(layout.width) / event.width).round().to_int_clamped(0, layout.width - 1),
-    y: (event.y * F64(layout.height) / event.height).round().to_int_clamped(0, layout.height - 1),
-  }
 }
