@@ -27,7 +27,7 @@ pub view Daytime(children: view(), ...main) {
         <p class="muted hint">
           "On a chalk mark, each moth shows the points of suspicion that the bird would give it alone there. The real hunt can differ, since the bird aims by eye and learns as it goes."
         </p>
-        <BirdCard memory={game.season.memory} eagerness={eagerness_on(game.street_night)}/>
+        <BirdCard memory={game.memory} eagerness={eagerness_on(game.street_night)}/>
         <p class="muted hint">
           "An eye marks each moth that looks like the bird's last find, which it will spot sooner."
         </p>

@@ -6,13 +6,14 @@ import ../rules/roost { Guest, Perch, Roost }
 import ../rules/season { eagerness_on }
 import ./aim { Aim, preview }
 import ./bird_card { BirdCard }
-import ./familiar { FamiliarBadge }
+import ./familiar { FamiliarBadge, is_familiar }
 import ./game
 import ./lamps
 import ./motion
 import ./picker { Picker }
 import ./picture_view { PictureView }
-import ./portrait { Portrait }
+import ./portrait { Portrait, resting_place }
+import ./way_forward { UndoButton, WayForward }
 import ./words
 
 pub view Dusk(roost: Roost) {
@@ -49,9 +50,7 @@ pub view Dusk(roost: Roost) {
   }
 
   live moths = roost.moths()
-  live memory = game.season.memory
-  live has_familiar =
-    @memory is some(known) and @moths.any(moth => hunt.looks_familiar(known, moth.looks()))
+  live has_familiar = @moths.any(moth => is_familiar(moth.looks()))
 
   fn press(point: Point) {
     if roost.guest_at(point) is some(index) and index != @held { return choose(index) }
@@ -77,12 +76,10 @@ pub view Dusk(roost: Roost) {
 
   fn scatter() {
     game.play(season => season.scatter())
-    @chosen = none
-    @notice = ""
+    let_go()
   }
 
-  fn undo() {
-    game.undo()
+  fn let_go() {
     @chosen = none
     @notice = ""
   }
@@ -144,8 +141,8 @@ pub view Dusk(roost: Roost) {
           "An eye marks each moth that looks like the bird's last find. Those need the best spots."
         </p>
       }
-      <BirdCard memory={game.season.memory} eagerness={eagerness_on(game.night)}/>
-      <footer class="way-forward">
+      <BirdCard memory={game.memory} eagerness={eagerness_on(game.night)}/>
+      <WayForward>
         // A new street has no marks, so this has their buttons' room, and the street stays put as
         // it goes.
         if game.is_save_set_aside {
@@ -156,14 +153,14 @@ pub view Dusk(roost: Roost) {
         if @in_hand is some(moth) and not @points.is_empty() {
           <MarkButtons name={moth.name} points={@points} on.pick={settle(game.chalk.marks[value])}/>
         }
-        <button class="undo" disabled={not game.can_undo} on.click={undo()}>"Undo"</button>
+        <UndoButton on.undo={let_go()}/>
         <button disabled={roost.waiting_count() == 0} on.click={scatter()}>
           "Scatter the rest"
         </button>
         <button class="primary" disabled={roost.waiting_count() > 0} on.click={lamps.put_out()}>
           "Put out the lamps"
         </button>
-      </footer>
+      </WayForward>
     </aside>
   </main>
 }
@@ -175,7 +172,7 @@ view GuestButton(guest: Guest, is_held: Bool, on.click) {
     aria-label="{guest.moth.name}, {whereabouts(guest)}"
     on.click={on.click()}
   >
-    <Portrait looks={guest.moth.looks()} spot={guest.spot}/>
+    <Portrait looks={guest.moth.looks()} backdrop={resting_place(game.night, guest.spot)}/>
     <FamiliarBadge looks={guest.moth.looks()}/>
     <span>{guest.moth.name}</span>
   </button>
@@ -208,7 +205,7 @@ view Loupe(guest: Guest, target: Perch?) {
         aria-hidden="true"
       />
     } else {
-      <Portrait looks={guest.moth.looks()} zoom={4}/>
+      <Portrait looks={guest.moth.looks()} backdrop={:card(zoom: 4)}/>
     }
     <figcaption>
       <strong>"{guest.moth.name}."</strong>" {words.describe(guest.moth.looks())}"

@@ -4,7 +4,7 @@ import ../rules/season { last_night }
 import ./game
 import ./journal { Journal }
 import ./leaving
-import ./portrait { Portrait }
+import ./portrait { Portrait, resting_place }
 import ./score
 
 // Moths that are scattered at random bring about 25 home, and 96 is the most that can be released.
@@ -37,7 +37,7 @@ pub view Ending(survivors: [Perch]) {
       for at, entry in score.journal key at {
         perch = entry.example else continue
         <li class="tile">
-          <Portrait looks={perch.moth.looks()} spot={perch.spot} night={at + 1}/>
+          <Portrait looks={perch.moth.looks()} backdrop={resting_place(at + 1, perch.spot)}/>
           <span>"Night {at + 1}: {perch.moth.name}"</span>
         </li>
       }

@@ -18,6 +18,7 @@ pub live season = @saved.value
 pub live seed = @season.seed
 pub live night = @season.night
 pub live chalk = @season.chalk
+pub live memory = @season.memory
 
 // This lasts until the first move or a new street. If storage is full, the unreadable text outlasts
 // those.
@@ -27,8 +28,6 @@ pub live is_save_set_aside = @saved.is_unreadable and @saved.found is none
 pub live street_night = @season.street_night()
 pub live tonight = Street(@seed, @street_night)
 pub live bare_street = street.paint(@seed, @street_night)
-
-live memory = @season.memory
 
 // This is slow, so keep its answer in a live value.
 pub fn try_on_marks(moths: [Moth]) -> List<Trial> {

@@ -14,7 +14,7 @@ import ./chase
 import ./game
 import ./leaving
 import ./overlay
-import ./portrait { Portrait }
+import ./portrait { Portrait, resting_place }
 import ./replay
 import ./report { Report }
 import ./stage { Stage }
@@ -189,7 +189,7 @@ pub view MorningScreen(morning: Morning) {
 
 view FateTile(perch: Perch, fate: Fate, ...button) {
   <button class="plain tile fate-{fate.name}" aria-label="{perch.moth.name}, {fate.label}" ...>
-    <Portrait looks={perch.moth.looks()} spot={perch.spot}/>
+    <Portrait looks={perch.moth.looks()} backdrop={resting_place(game.night, perch.spot)}/>
     <span>{perch.moth.name}</span>
   </button>
 }

@@ -7,19 +7,21 @@ import ../rules/shed { Adult, Pair, Shed, max_pairs }
 import ./daytime { Daytime }
 import ./familiar { FamiliarBadge }
 import ./game
-import ./portrait { Portrait }
+import ./portrait { Portrait, plain_card, resting_place }
 import ./reading { Reading }
 import ./trying
+import ./way_forward { UndoButton, WayForward }
 import ./words
 
 const double_press_ms = 500.0
 
-data CrossPress { box: Int, time_stamp: F64 }
+// Presses on the pairs' crosses, each of which came within `double_press_ms` of the one before.
+data QuickPresses { lowest_box: Int, latest_ms: F64 }
 
 pub view Pairing(shed: Shed) {
   // This moth has been chosen, and is waiting for a mate.
   var suitor: Int? = none
-  var last_cross: CrossPress? = none
+  var presses: QuickPresses? = none
 
   live untinted = shed.adults.map(adult => Moth { ..adult.moth, diet: [] })
   live trials = game.try_on_marks(@untinted)
@@ -37,20 +39,15 @@ pub view Pairing(shed: Shed) {
   // Parting moves the later pairs up a box, so a press on one of those boxes that comes straight
   // afterward wasn't aimed at the pair that's in it now. Browsers don't count every double press.
   fn press_cross(box: Int, event: PointerEvent) {
-    first_moved = match @last_cross {
-      some(last) if event.time_stamp - last.time_stamp < double_press_ms => last.box
-      else => max_pairs
+    if edit @presses is some(earlier)
+        and event.time_stamp - earlier.latest_ms < double_press_ms
+        and box >= earlier.lowest_box {
+      earlier.latest_ms = event.time_stamp
+      return
     }
 
-    @last_cross = CrossPress { box: min(box, first_moved), time_stamp: event.time_stamp }
-    if box < first_moved and event.click_count <= 1 {
-      game.play(season => season.part(shed.pairs[box].mother))
-    }
-  }
-
-  fn undo() {
-    game.undo()
-    @suitor = none
+    @presses = QuickPresses { lowest_box: box, latest_ms: event.time_stamp }
+    if event.click_count <= 1 { game.play(season => season.part(shed.pairs[box].mother)) }
   }
 
   <Daytime on.keydown.escape={@suitor = none}>
@@ -85,8 +82,8 @@ pub view Pairing(shed: Shed) {
         "They're shown without the tint of their diet, which their young won't inherit."
       </p>
     }
-    <footer class="way-forward">
-      <button class="undo" disabled={not game.can_undo} on.click={undo()}>"Undo"</button>
+    <WayForward>
+      <UndoButton on.undo={@suitor = none}/>
       <button
         class="primary"
         disabled={shed.pairs.is_empty()}
@@ -94,7 +91,7 @@ pub view Pairing(shed: Shed) {
       >
         if shed.pairs.is_empty() { "Lay eggs" } else { "Lay {shed.pairs.size * clutch_size} eggs" }
       </button>
-    </footer>
+    </WayForward>
   </Daytime>
 }
 
@@ -105,7 +102,10 @@ view AdultCard(adult: Adult, box: Int?, ...button) {
     aria-description={words.describe(adult.moth.genes)}
     ...
   >
-    <Portrait looks={adult.moth.genes} spot={adult.rested_at} zoom={3} wall={trying.wall}/>
+    <Portrait
+      looks={adult.moth.genes}
+      backdrop={trying.wall else resting_place(game.night, adult.rested_at, zoom: 3)}
+    />
     <FamiliarBadge looks={adult.moth.genes}/>
     if box is some(number) { <span class="pair-number">"Pair {number + 1}"</span> }
     <span><strong>{adult.moth.name}</strong>" · {origin(adult)}"</span>
@@ -117,8 +117,8 @@ view PairBox(shed: Shed, pair: Pair?, on.part: PointerEvent) {
   <li class.vacant={pair is none}>
     if pair is some(both) {
       (mother, father) = (shed.adults[both.mother].moth, shed.adults[both.father].moth)
-      <Portrait looks={mother.genes} wall={trying.wall}/>
-      <Portrait looks={father.genes} wall={trying.wall}/>
+      <Portrait looks={mother.genes} backdrop={trying.wall else plain_card}/>
+      <Portrait looks={father.genes} backdrop={trying.wall else plain_card}/>
       <span>"{mother.name} and {father.name}"</span>
       <button
         class="ghost icon"

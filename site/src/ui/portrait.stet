@@ -12,35 +12,38 @@ import ./picture_view { PictureView }
 // A portrait shows this many of the street's pixels each way.
 const span = 68
 
-const wall_zoom = 2
+const usual_zoom = 2
 
 // The style sheet gives the loupe this color too.
-const card = rgb(228.0, 220.0, 202.0)
+const card_color = rgb(228.0, 220.0, 202.0)
 
-// The street is this night's, unless another is given. A `wall` from `wall_at` is shown instead.
-pub view Portrait(
-  looks: Genes,
-  spot: Point? = none,
-  night: Int? = none,
-  zoom: Int = 2,
-  wall: Picture? = none,
-) {
-  live picture = match wall {
-    some(behind) => paint(looks, wall_zoom, (x, y) => behind.sample(x, y))
-    none => {
-      street = Street(game.seed, night else game.night)
-      paint(looks, zoom, (x, y) => {
-        if spot is some(point) { color_near(street, point, zoom, x, y) } else { card }
-      })
+// What a moth is pictured on. A `zoom` is how many of the portrait's pixels go to the street's one.
+// A `wall` is a piece of the street that's already painted, so that many portraits can share it.
+pub type Backdrop = card(zoom: Int) | street(night: Int, spot: Point, zoom: Int) | wall(Picture)
+
+pub view Portrait(looks: Genes, backdrop: Backdrop) {
+  live picture = match backdrop {
+    :card(zoom) => paint(looks, zoom, (_, _) => card_color)
+    :street(night, spot, zoom) => {
+      street = Street(game.seed, night)
+      paint(looks, zoom, (x, y) => color_near(street, spot, zoom, x, y))
     }
+    :wall(piece) => paint(looks, usual_zoom, (x, y) => piece.sample(x, y))
   }
 
   <PictureView picture={@picture} class="portrait" aria-hidden="true"/>
 }
 
-pub fn wall_at(street: Street, spot: Point) -> Picture {
-  side = span * wall_zoom
-  Picture.painted(side, side, (x, y) => color_near(street, spot, wall_zoom, x, y))
+pub const plain_card = Backdrop.card(usual_zoom)
+
+// That night's street round a moth's spot, or a card if it has none.
+pub fn resting_place(night: Int, spot: Point?, zoom: Int = usual_zoom) -> Backdrop {
+  if spot is some(point) { :street(night, point, zoom) } else { :card(zoom) }
+}
+
+pub fn wall_at(street: Street, spot: Point) -> Backdrop {
+  side = span * usual_zoom
+  :wall(Picture.painted(side, side, (x, y) => color_near(street, spot, usual_zoom, x, y)))
 }
 
 fn paint(looks: Genes, zoom: Int, under: fn(F64, F64) -> Color) -> Picture {

@@ -6,10 +6,11 @@ import ../rules/nursery { Clutch, kept_per_pair }
 import ./daytime { Daytime }
 import ./familiar { FamiliarBadge }
 import ./game
-import ./portrait { Portrait }
+import ./portrait { Portrait, plain_card, resting_place }
 import ./reading { Reading }
 import ./trying
 import ./twig { Twig }
+import ./way_forward { UndoButton, WayForward }
 import ./words
 
 pub view Raising(clutches: [Clutch]) {
@@ -29,11 +30,11 @@ pub view Raising(clutches: [Clutch]) {
     <div class="clutches">
       for box, clutch in clutches key box { <ClutchCard box={box} clutch={clutch}/> }
     </div>
-    <footer class="way-forward">
+    <WayForward>
       <p role="status" class="quota" class.warning={nursery.shortfall(clutches) != 0}>
         {quota(clutches)}
       </p>
-      <button class="undo" disabled={not game.can_undo} on.click={game.undo()}>"Undo"</button>
+      <UndoButton/>
       <button disabled={@hungry == 0} on.click={game.play(season => season.feed_the_rest(:clover))}>
         "Give the rest clover"
       </button>
@@ -44,7 +45,7 @@ pub view Raising(clutches: [Clutch]) {
       >
         "Take them to the street"
       </button>
-    </footer>
+    </WayForward>
   </Daytime>
 }
 
@@ -108,9 +109,7 @@ view ClutchCard(box: Int, clutch: Clutch) {
           <div>
             <Portrait
               looks={@shown[at].looks()}
-              spot={parent.rested_at}
-              zoom={3}
-              wall={trying.wall}
+              backdrop={trying.wall else resting_place(game.night, parent.rested_at, zoom: 3)}
             />
             <Reading trial={@trials[at]} whose="{parent.moth.name} on this diet"/>
           </div>
@@ -130,7 +129,7 @@ view YoungCard(looks: Genes, number: Int, is_kept: Bool, ...button) {
     aria-description={words.describe(looks)}
     ...
   >
-    <Portrait looks={looks} wall={trying.wall}/>
+    <Portrait looks={looks} backdrop={trying.wall else plain_card}/>
     <FamiliarBadge looks={looks}/>
     <span>
       if is_kept { <Icon name={icons.check}/>"{number} · kept" } else { "{number} · not kept" }
