@@ -60,11 +60,6 @@ main:focus {
   align-content: start;
 }
 
-.stage {
-  border-radius: var(--radius);
-  box-shadow: 0 0 0 1px var(--line), 0 18px 50px rgb(0 0 0 / 0.45);
-}
-
 .layers {
   display: grid;
   width: 100%;
@@ -74,11 +69,6 @@ main:focus {
   grid-area: 1 / 1;
   width: 100%;
   height: auto;
-}
-
-.overlay {
-  cursor: crosshair;
-  outline-offset: -3px;
 }
 
 .lamps-out :is(.overlay, .chalk) {
@@ -108,42 +98,6 @@ h2 {
   font-size: 0.85rem;
 }
 
-.panel > footer {
-  display: flex;
-  flex-wrap: wrap;
-  gap: 8px;
-  margin-top: auto;
-}
-
-.panel > footer > button {
-  flex: auto;
-  padding-inline: 4px; /* They grow to fill the row, and three have to fit in it. */
-}
-
-/* A touch screen's larger letters would need a second row. */
-.panel > footer:has(.undo) > button {
-  font-size: 0.875rem;
-}
-
-.panel > footer > .undo {
-  flex: 0 0 3.5em;
-}
-
-/* These buttons stay in sight however tall the panel is, and the rest scrolls out from under them. */
-.panel > .way-forward {
-  position: sticky;
-  bottom: 0;
-  margin: auto -16px -10px;
-  padding: 10px 16px;
-  border-radius: 0 0 var(--radius) var(--radius);
-  background: var(--slate);
-}
-
-/* Their padding takes the place of the gap above them. */
-.panel > :has(+ .way-forward) {
-  margin-bottom: -10px;
-}
-
 .app :is(table, thead, tbody, tr, th, td) {
   background: var(--slate);
 }
@@ -161,13 +115,6 @@ h2 {
 
 .tray li {
   margin: 0;
-}
-
-.portrait {
-  display: block;
-  width: 100%;
-  height: auto;
-  border-radius: 8px;
 }
 
 .tile {
@@ -200,40 +147,6 @@ h2 {
 .tile[aria-pressed="true"] .portrait {
   outline: 2px solid var(--lamp);
   outline-offset: 2px;
-}
-
-/* A badge's sign says the same as its color. */
-.fate-returned::after,
-.fate-chased::after {
-  position: absolute;
-  top: -4px;
-  right: -4px;
-  width: 20px;
-  border-radius: 50%;
-  color: #10121f;
-  font-weight: 700;
-  line-height: 20px;
-}
-
-.fate-returned::after {
-  content: "✓";
-  background: var(--safe);
-}
-
-.fate-chased::after {
-  content: "✕";
-  background: var(--seen);
-}
-
-.familiar {
-  position: absolute;
-  top: -4px;
-  right: -4px;
-  display: grid;
-  padding: 3px;
-  border-radius: 50%;
-  background: var(--seen);
-  color: #10121f;
 }
 
 .loupe {
@@ -293,118 +206,6 @@ h2 {
   font-weight: 400;
 }
 
-/* The bird */
-
-.bird-card {
-  display: grid;
-  grid-template-columns: 72px 1fr;
-  gap: 12px;
-  align-items: center;
-  padding: 8px;
-  border-radius: 8px;
-  background: rgb(255 255 255 / 0.05);
-  font-size: 0.85rem;
-}
-
-.bird-card canvas {
-  width: 100%;
-  border-radius: 6px;
-}
-
-.bird-card svg {
-  width: 100%;
-  height: 52px;
-  padding: 8px;
-  color: var(--lamp);
-  stroke-width: 1.3;
-}
-
-.report,
-.report figure {
-  display: grid;
-  gap: 6px;
-  margin: 0;
-}
-
-.verdict {
-  min-height: 2.6em;
-  font-weight: 600;
-  line-height: 1.3;
-}
-
-.close-up {
-  aspect-ratio: 144 / 100;
-  overflow: hidden;
-  border-radius: 8px;
-}
-
-.twins {
-  display: grid;
-  grid-template-columns: 1fr 1fr;
-  gap: 6px;
-  align-items: center;
-  padding: 6px;
-  background: rgb(0 0 0 / 0.3);
-}
-
-.twins canvas {
-  width: 100%;
-  border-radius: 6px;
-}
-
-.report figcaption {
-  min-height: 2.5em;
-  color: var(--muted-foreground);
-  font-size: 0.8rem;
-  line-height: 1.25;
-}
-
-.cue {
-  display: grid;
-  grid-template-columns: 7.2em 1fr 2em;
-  gap: 8px;
-  align-items: center;
-  width: 100%;
-  min-height: 25px;
-  padding: 0 6px;
-  scroll-margin-bottom: 70px; /* A cue that takes the focus is scrolled clear of the panel's buttons. */
-  font-size: 0.85rem;
-  text-align: start;
-}
-
-.cue[aria-pressed="true"] {
-  background: rgb(255 217 138 / 0.13);
-  color: var(--lamp);
-}
-
-.cue .bar {
-  height: 6px;
-  border-radius: 3px;
-  background: rgb(255 255 255 / 0.1);
-}
-
-.cue .bar span {
-  display: block;
-  height: 100%;
-  border-radius: inherit;
-  background: currentColor;
-}
-
-.points {
-  font-variant-numeric: tabular-nums;
-  text-align: end;
-}
-
-.total {
-  margin-top: 3px;
-  border-top: 1px solid var(--line);
-  font-weight: 700;
-}
-
-.total small {
-  font-weight: 400;
-}
-
 @media (max-width: 900px) {
   .app {
     padding: 10px;
@@ -417,12 +218,6 @@ h2 {
 
   .scenery {
     gap: 8px;
-  }
-
-  /* On a small screen the zoom buttons would cover a poster, so they go up in the tree. */
-  .stage :has(> button) {
-    inset: 4px auto auto 50%;
-    translate: -50% 0;
   }
 
   /* At dusk, these have to fit between the tray and the buttons. */

@@ -1,0 +1,6 @@
+.portrait {
+  display: block;
+  width: 100%;
+  height: auto;
+  border-radius: 8px;
+}
