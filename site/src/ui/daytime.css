@@ -68,7 +68,7 @@
 }
 
 /* In one column, the moths scroll between the street and the buttons, and the notes follow them. */
-@media (max-width: 900px) and (orientation: portrait) {
+@media (width <= 900px) and (orientation: portrait) {
   .daytime {
     display: flex;
     flex-direction: column;

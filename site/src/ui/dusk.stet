@@ -13,6 +13,8 @@ import ./motion
 import ./picker { Picker }
 import ./picture_view { PictureView }
 import ./portrait { Portrait, resting_place }
+import ./street_screen { Scenery, StreetScreen }
+import ./tray { Tray }
 import ./way_forward { UndoButton, WayForward }
 import ./words
 
@@ -97,15 +99,12 @@ pub view Dusk(roost: Roost) {
     }
   }
 
-  <main
-    class="play"
-    tabindex="-1"
-    autofocus
+  <StreetScreen
     class.lamps-out={lamps.put_out.running}
     inert={lamps.put_out.running}
     on.keydown.escape={@chosen = none}
   >
-    <section class="scenery">
+    <Scenery>
       <Picker
         scene={@scene}
         pen={edit @pen}
@@ -115,12 +114,12 @@ pub view Dusk(roost: Roost) {
         purpose="settle a moth"
         on.pick={press(value)}
       />
-      <ul class="tray" aria-label="Tonight's moths">
+      <Tray label="Tonight's moths">
         for index, guest in roost.guests key index {
           <li><GuestButton guest={guest} is_held={index == @held} on.click={choose(index)}/></li>
         }
-      </ul>
-    </section>
+      </Tray>
+    </Scenery>
     <aside class="panel">
       <hgroup>
         <h2>"Choose their spots"</h2>
@@ -162,7 +161,7 @@ pub view Dusk(roost: Roost) {
         </button>
       </WayForward>
     </aside>
-  </main>
+  </StreetScreen>
 }
 
 view GuestButton(guest: Guest, is_held: Bool, on.click) {

@@ -65,7 +65,7 @@
   color: var(--lamp);
 }
 
-@media (max-width: 900px) {
+@media (width <= 900px) {
   .masthead {
     justify-content: space-between;
     gap: 0 10px;

@@ -10,6 +10,8 @@ import ./morning_street { MorningStreet }
 import ./portrait { Portrait, resting_place }
 import ./replay
 import ./showing { Fate, Showing, hunt_at }
+import ./street_screen { Scenery, StreetScreen }
+import ./tray { Tray }
 
 pub view MorningScreen(morning: Morning) {
   var chosen: Size? = none
@@ -32,15 +34,15 @@ pub view MorningScreen(morning: Morning) {
     replay.stop()
   }
 
-  <main class="play" tabindex="-1" autofocus>
-    <section class="scenery">
+  <StreetScreen>
+    <Scenery>
       <MorningStreet
         dawn={@dawn}
         whole_scene={@whole_scene}
         showing={@showing}
         on.choose={@chosen = value}
       />
-      <ul class="tray" aria-label="This morning's moths">
+      <Tray label="This morning's moths">
         for index, perch in @dawn.perches key index {
           <li>
             <FateTile
@@ -52,8 +54,8 @@ pub view MorningScreen(morning: Morning) {
             />
           </li>
         }
-      </ul>
-    </section>
+      </Tray>
+    </Scenery>
     <aside class="panel">
       <hgroup>
         <h2>
@@ -64,7 +66,7 @@ pub view MorningScreen(morning: Morning) {
       <MorningReport morning={morning} whole_scene={@whole_scene} showing={@showing}/>
       <MorningButtons/>
     </aside>
-  </main>
+  </StreetScreen>
 }
 
 view FateTile(perch: Perch, fate: Fate, ...button) {

@@ -75,7 +75,7 @@
   text-align: center;
 }
 
-@media (max-width: 600px) {
+@media (width <= 600px) {
   .adults {
     grid-template-columns: repeat(4, minmax(0, 1fr));
     gap: 8px;

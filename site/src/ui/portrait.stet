@@ -14,7 +14,7 @@ const span = 68
 
 const usual_zoom = 2
 
-// The style sheet gives the loupe this color too.
+// dusk.css gives the loupe this color too.
 const card_color = rgb(228.0, 220.0, 202.0)
 
 // What a moth is pictured on. A `zoom` is how many of the portrait's pixels go to the street's one.
