@@ -1,7 +1,8 @@
 // The page as a whole.
 import json
-import test_tabs { css, open_tab, wait }
-import ./testing/playing { open_season, totals }
+import test_tabs { becomes_true, css, open_tab, wait }
+import ./rules/season { Season }
+import ./testing/playing { click_street, open_season, status, totals }
 import ./testing/seasons { chalked, moved_to_night }
 import ./testing/street_1
 import ./testing/street_3
@@ -17,6 +18,32 @@ test "a first visit opens on the street, with twelve moths to hide" {
   expect tab.count(css(".tray li")) == 12 and totals(tab) == ["0", "0"]
   tab.click("Journal")
   expect tab.is_visible("The bird hasn't been yet.")
+}
+
+test "the first night in README.md goes as it says, on any street" {
+  set_time_limit(300s)
+  for seed in [0, 10, 999_999] {
+    tab = open_season(Season(u32(seed)), browser: "street {seed}")
+    expect status(tab) == "Find a wall that looks like Ash. 12 to go."
+    click_street(tab, 488, 300)
+    expect tab.is_visible("Ash, on the bark")
+    for button in ["Scatter the rest", "Put out the lamps"] { tab.click(button) }
+    wait(2s)
+    expect becomes_true(60s, () => tab.is_visible("The bird has gone"))
+    expect tab.count(css(".fate-returned")) >= 7
+    tab.click(css(".tray li:first-child button"))
+    expect tab.has_text(css(".verdict"), "Ash")
+    wait(1.5s)
+    for button in ["Back to the shed", "Magpie", "Nutmeg", "Lay 8 eggs", "Give the rest clover"] {
+      tab.click(button)
+    }
+
+    expect tab.count(css(".young")) == 8 and tab.is_visible("4 of 4 kept.")
+    tab.click("Take them to the street")
+    expect tab.texts(css(".nights, .tray li"))
+      == ["Night 2 of 8", "Olive", "Pug", "Quaker", "Rustic"]
+    tab.close()
+  }
 }
 
 test "each screen opens at its top, and a move or an Undo within one doesn't scroll it" {
